@@ -1,0 +1,15 @@
+// The older C module that packs and reads survey files. It lives in legacy/, and old_format.c
+// answers this port with it.
+
+// Samples cross as one flat list, which is several times quicker than a list of records. Each is
+// three values: x and y in decimeters, and the delay in nanoseconds or `no_echo`.
+pub const values_per_sample = 3
+pub const no_echo: i32 = -1
+
+// The C module's own reason for refusing a file or a sample.
+pub data Refused { reason: Text }
+
+pub port OldFormat {
+  pack(values: [i32]) readonly -> List<u8> fails Refused
+  read(file: [u8]) readonly -> List<i32> fails Refused
+}
