@@ -1,5 +1,6 @@
 // The older C module that packs and reads survey files. It lives in legacy/, and old_format.c
 // answers this port with it.
+import ./survey { Sample }
 
 // Samples cross as one flat list, which is several times quicker than a list of records. Each is
 // three values: x and y in decimeters, and the delay in nanoseconds or `no_echo`.
@@ -12,4 +13,14 @@ pub data Refused { reason: Text }
 pub port OldFormat {
   pack(values: [i32]) readonly -> List<u8> fails Refused
   read(file: [u8]) readonly -> List<i32> fails Refused
+}
+
+pub fn flatten(samples: [Sample]) -> List<i32> {
+  var values = List<i32>()
+  values.reserve(samples.size * values_per_sample)
+  for sample in samples {
+    values.extend([sample.at.x, sample.at.y, sample.delay else no_echo])
+  }
+
+  values
 }
