@@ -2,6 +2,7 @@
 import cli
 import io
 import system
+import ./comparison
 import ./old_format { OldFormat }
 import ./raw_csv
 import ./survey { Sample }
@@ -10,6 +11,9 @@ import ./survey { Sample }
 type Command =
   | pack(csv: cli.File, Pack)  // pack a CSV of x_m, y_m and delay_ns with the old C module
   | dump(file: cli.File)       // print a survey file's raw values as CSV
+  | compare(files: Files)      // check that the old and new readers give the same raw values
+
+type Files = List<cli.File> where it.size > 0
 
 data Pack {
   out: cli.File,  // the survey file to write
@@ -66,10 +70,35 @@ fn dump(file: cli.File) {
   }
 }
 
+// Goes on past a damaged file or a difference, so that one run shows them all.
+fn compare(files: [cli.File]) {
+  var problem_count = 0
+  for file in files {
+    bytes = read_input(file)
+    verdict = describe_agreement(comparison.read_with_both(bytes)) catch problem {
+      problem_count += 1
+      problem.message()
+    }
+
+    io.write_stdout("{file.text()}: {verdict}\n") catch e { fail lost_output(e) }
+  }
+
+  if problem_count > 0 {
+    message = "{problem_count} of {files.size.with_noun("file", "files")} failed the comparison"
+    fail Failure { cause: :bad_data, message }
+  }
+}
+
+fn describe_agreement(samples: [Sample]) -> Text {
+  missing = samples.count(sample => sample.delay is none)
+  "the readers agree on {samples.size.with_noun("sample", "samples")}, {missing} with no echo"
+}
+
 fn run(command: Command) {
   match command {
     :pack(input, options) => pack(input, options.out.path())
     :dump(file) => dump(file)
+    :compare(files) => compare(files)
   }
 }
 

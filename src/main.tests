@@ -38,3 +38,18 @@ test "pack and dump say what's wrong" with scenarios {
       == refusal(3, "couldn't write the output: nowhere/a.icr: no such file or folder")
   })
 }
+
+test "compare reports on every file, and fails if one is damaged" with scenarios {
+  with_tool(() => {
+    pack_line("a.icr", "0,0,1000 10,0,")
+    agreement = "a.icr: the readers agree on 2 samples, 1 with no echo\n"
+    expect run_command("compare a.icr") == CommandResult { stdout: agreement }
+
+    write_file("cut.icr", "ICR1 and no more")
+    expect run_command("compare cut.icr a.icr") == CommandResult {
+      exit_code: 1,
+      stdout: "cut.icr: its size doesn't match its count of samples\n{agreement}",
+      stderr: "icecross: 1 of 2 files failed the comparison\n",
+    }
+  })
+}

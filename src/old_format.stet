@@ -15,12 +15,13 @@ pub port OldFormat {
   read(file: [u8]) readonly -> List<i32> fails Refused
 }
 
+pub fn raw_values(sample: Sample) -> [i32; values_per_sample] {
+  [sample.at.x, sample.at.y, sample.delay else no_echo]
+}
+
 pub fn flatten(samples: [Sample]) -> List<i32> {
   var values = List<i32>()
   values.reserve(samples.size * values_per_sample)
-  for sample in samples {
-    values.extend([sample.at.x, sample.at.y, sample.delay else no_echo])
-  }
-
+  for sample in samples { values.extend(raw_values(sample)) }
   values
 }
