@@ -1,0 +1,88 @@
+// Where two straight legs meet. It's all in whole numbers, so no meeting is lost to rounding.
+must not panic
+
+import ./survey { Coordinate, Point }
+
+// A leg includes `from` and leaves out `to`, so that a place where two legs of a line join belongs
+// to only one of them. If the two are equal, the leg is just that point.
+pub data Leg { from: Point, to: Point }
+
+// How far along a leg a place is.
+pub data Fraction { part: Int, whole: Int } where 0 <= part < whole
+
+pub data Meeting { along_first: Fraction, along_second: Fraction }
+
+const start = Fraction { part: 0, whole: 1 }
+
+type Distance = Int where -(1 << 28) < it < 1 << 28
+data Vector { x: Distance, y: Distance }
+
+fn vector(from: Point, to: Point) -> Vector {
+  Vector { x: Int(to.x) - from.x, y: Int(to.y) - from.y }
+}
+
+fn cross(a: Vector, b: Vector) -> Int { a.x * b.y - a.y * b.x }
+fn dot(a: Vector, b: Vector) -> Int { a.x * b.x + a.y * b.y }
+
+// Returns none unless 0 <= part / whole < 1.
+fn fraction(part: Int, whole: Int) -> Fraction? {
+  if 0 <= part < whole {
+    Fraction { part, whole }
+  } else if Int.min_value() < whole < part <= 0 {
+    Fraction { part: -part, whole: -whole }
+  } else {
+    none
+  }
+}
+
+fn Leg.locate(self, point: Point) -> Fraction? {
+  if point == @from { return start }
+  direction = vector(@from, @to)
+  to_point = vector(@from, point)
+  if cross(direction, to_point) != 0 { return none }
+  fraction(dot(direction, to_point), dot(direction, direction))
+}
+
+// Legs that run along each other meet wherever one of them starts on the other, so there can be two
+// meetings.
+pub fn meetings(first: Leg, second: Leg) -> List<Meeting> {
+  first_direction = vector(first.from, first.to)
+  second_direction = vector(second.from, second.to)
+  turn = cross(first_direction, second_direction)
+  if turn == 0 { return parallel_meetings(first, second) }
+
+  between_starts = vector(first.from, second.from)
+  along_first = fraction(cross(between_starts, second_direction), turn) else return []
+  along_second = fraction(cross(between_starts, first_direction), turn) else return []
+  [Meeting { along_first, along_second }]
+}
+
+fn parallel_meetings(first: Leg, second: Leg) -> List<Meeting> {
+  var found = List<Meeting>()
+  if second.locate(first.from) is some(along_second) {
+    found.push(Meeting { along_first: start, along_second })
+  }
+
+  if first.from != second.from and first.locate(second.from) is some(along_first) {
+    found.push(Meeting { along_first, along_second: start })
+  }
+
+  found
+}
+
+// Rounds to the nearest whole number. Halves go up, so that the direction of travel doesn't matter.
+pub fn interpolate(from: i32, to: i32, along: Fraction) -> i32 {
+  claim min(from, to) <= result <= max(from, to)
+  claim if along.part == 0 { result == from }
+
+  toward_higher = if from <= to { along.part } else { along.whole - along.part }
+  rise = (Int(to) - from).abs().mul_div(toward_higher, along.whole, :half_up) else never
+  i32(min(from, to) + rise)
+}
+
+pub fn Leg.point_at(self, along: Fraction) -> Point {
+  Point {
+    x: Coordinate(interpolate(@from.x, @to.x, along)),
+    y: Coordinate(interpolate(@from.y, @to.y, along)),
+  }
+}
