@@ -1,0 +1,114 @@
+// The path of one survey line, arranged so that its meetings with another are quick to find.
+import ./geometry { Fraction, Leg, interpolate }
+import ./survey { Delay, Point, Sample }
+
+pub type Track { samples: [Sample], whole: Stretch? }
+
+// A run of consecutive legs, with the rectangle that holds them. A leg is known by its first
+// sample.
+type Stretch { bounds: Bounds, parts: Parts }
+type Parts = legs(List<Size>) | halves(List<Stretch>)
+data Bounds { low: Point, high: Point }
+
+// What a line recorded at a place, which is at the sample or between it and the next.
+pub data Reading { sample: Size, delay: Delay? }
+
+const legs_per_stretch = 8
+
+pub fn Track.new(samples: [Sample]) -> Track {
+  // Where the radar stood still, only its last sample starts a leg, so that the place counts once.
+  var legs = List<Size>()
+  for index, sample in samples {
+    if samples.get(index + 1)?.at != sample.at { legs.push(index) }
+  }
+
+  Track { samples, whole: if legs.is_empty() { none } else { Stretch.new(samples, legs) } }
+}
+
+// The last sample has a leg too, which is a single point.
+fn leg_end(samples: [Sample], leg: Size) -> Sample { samples.get(leg + 1) else samples[leg] }
+
+fn path_of(samples: [Sample], leg: Size) -> Leg {
+  Leg { from: samples[leg].at, to: leg_end(samples, leg).at }
+}
+
+fn Stretch.new(samples: [Sample], legs: [Size]) -> Stretch {
+  require legs.size > 0
+
+  if legs.size > legs_per_stretch {
+    first = Stretch.new(samples, legs[..legs.size / 2])
+    second = Stretch.new(samples, legs[legs.size / 2..])
+    return Stretch { bounds: first.bounds.joined(second.bounds), parts: :halves([first, second]) }
+  }
+
+  var bounds = Bounds.of(samples[legs[0]].at)
+  for leg in legs { bounds = bounds.joined(Bounds.of(leg_end(samples, leg).at)) }
+  Stretch { bounds, parts: :legs(copy legs) }
+}
+
+fn Bounds.of(point: Point) -> Bounds { Bounds { low: point, high: point } }
+
+fn Bounds.joined(self, other: Bounds) -> Bounds {
+  Bounds {
+    low: Point { x: min(@low.x, other.low.x), y: min(@low.y, other.low.y) },
+    high: Point { x: max(@high.x, other.high.x), y: max(@high.y, other.high.y) },
+  }
+}
+
+fn Bounds.touches(self, other: Bounds) -> Bool {
+  @low.x <= other.high.x
+    and other.low.x <= @high.x
+    and @low.y <= other.high.y
+    and other.low.y <= @high.y
+}
+
+fn Bounds.span(self) -> Int { (Int(@high.x) - @low.x) + (Int(@high.y) - @low.y) }
+
+// Calls `visit` with every pair of legs that's close enough to meet.
+fn each_close_pair(first: Stretch, second: Stretch, visit: fn(Size, Size)) {
+  if not first.bounds.touches(second.bounds) { return }
+
+  // The larger stretch is split first, so that the two stay about the same size.
+  match (first.parts, second.parts) {
+    (:legs(first_legs), :legs(second_legs)) => for first_leg in first_legs {
+      for second_leg in second_legs { visit(first_leg, second_leg) }
+    }
+    (:halves(halves), :legs(_)) => for half in halves { each_close_pair(half, second, visit) }
+    (:halves(halves), _) if first.bounds.span() > second.bounds.span() => {
+      for half in halves { each_close_pair(half, second, visit) }
+    }
+    (_, :halves(halves)) => for half in halves { each_close_pair(first, half, visit) }
+  }
+}
+
+// Calls `visit` for each place where the two lines meet, with this line's reading first.
+pub fn Track.each_meeting(self, other: Track, visit: fn(Point, Reading, Reading)) {
+  first = @whole else return
+  second = other.whole else return
+  each_close_pair(first, second, (leg, other_leg) => {
+    path = path_of(@samples, leg)
+    for meeting in geometry.meetings(path, path_of(other.samples, other_leg)) {
+      here = @reading(leg, meeting.along_first)
+      there = other.reading(other_leg, meeting.along_second)
+      visit(path.point_at(meeting.along_first), here, there)
+    }
+  })
+}
+
+fn Track.reading(self, leg: Size, along: Fraction) -> Reading {
+  Reading { sample: leg, delay: delay_between(@samples[leg], leg_end(@samples, leg), along) }
+}
+
+fn delay_between(from: Sample, to: Sample, along: Fraction) -> Delay? {
+  // Right on a sample, the delay is that sample's. Between two, it takes an echo at both.
+  claim if along.part == 0 { result == from.delay }
+  claim if along.part > 0 { (result is none) == (from.delay is none or to.delay is none) }
+
+  // A delay is never made up: it lies between the two that were recorded.
+  claim if result is some(delay) and from.delay is some(first) and to.delay is some(second) {
+    min(first, second) <= delay <= max(first, second)
+  }
+
+  if along.part == 0 { return from.delay }
+  Delay(interpolate(try from.delay, try to.delay, along))
+}
