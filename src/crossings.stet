@@ -7,7 +7,7 @@ pub data Crossing { other: Size, at: Point, here: Reading, there: Reading }
 
 // Returns each line's crossings, in the order of its samples. So every crossing appears twice.
 // A line's crossings with itself are left out, since its offset cancels there.
-pub fn find(lines: [List<Sample>]) -> List<List<Crossing>> {
+pub fn find(lines: [[Sample]]) -> List<List<Crossing>> {
   tracks = lines.map(samples => Track.new(samples))
   var found = List.filled(lines.size, List<Crossing>())
   for first in 0..tracks.size {

@@ -93,7 +93,7 @@ fn random_walk(edit rng: random.Rng) -> List<Sample> {
 test "the search finds what a slow model does" (seed: u64) {
   var rng = random.new(seed)
   lines = List.filled_by(3, _ => random_walk(edit rng))
-  for line, crossings in find(lines) {
+  for line, crossings in find(lines.map(samples => samples[..])) {
     for other in 0..lines.size {
       found = crossings
         .filter(crossing => crossing.other == other)

@@ -1,0 +1,146 @@
+// Works out a set of lines' offsets, and writes the three reports on them as CSV.
+import csv
+import ./calibration { Line, Outcome }
+import ./crossings { Crossing }
+import ./raw_csv { delay_cell, point_cells }
+import ./survey { Sample }
+import ./thickness { Speed }
+import ./vote { Rules }
+
+pub data Source { name: Text, is_trusted: Bool, samples: List<Sample> }
+
+// The three lists are in the same order.
+pub type Analysis {
+  sources: List<Source>,
+  lines: List<Line>,
+  outcomes: List<Outcome>,
+  rules: Rules,
+}
+
+pub fn Analysis.new(take sources: List<Source>, rules: Rules) -> Analysis {
+  var lines = List<Line>()
+  for index, found in take crossings.find(sources.map(source => source.samples[..])) {
+    lines.push(Line { is_trusted: sources[index].is_trusted, crossings: found })
+  }
+
+  outcomes = calibration.calibrate(lines, rules)
+  Analysis { sources, lines, outcomes, rules }
+}
+
+// What a crossing says about the offset of the line that it's listed under.
+type Verdict = supports | contradicts | no_echo | unresolved
+
+fn judge(crossing: Crossing, own: Outcome, other: Outcome, rules: Rules) -> Verdict {
+  claim (result is :no_echo) == (crossing.here.delay is none or crossing.there.delay is none)
+  claim match (crossing.here.delay, own.offset(), crossing.there.delay, other.offset()) {
+    (some(here), some(offset), some(there), some(other_offset)) => if ((here - offset)
+          - (there - other_offset)).abs()
+        <= rules.tolerance {
+      result is :supports
+    } else {
+      result is :contradicts
+    }
+    else => result is :no_echo | :unresolved
+  }
+
+  if crossing.here.delay is none or crossing.there.delay is none { return :no_echo }
+  offset = own.offset() else return :unresolved
+  implied = calibration.implied_offset(crossing, other) else return :unresolved
+  if rules.agrees(implied, offset) { :supports } else { :contradicts }
+}
+
+fn Analysis.verdict(self, line: Size, crossing: Crossing) -> Verdict {
+  judge(crossing, @outcomes[line], @outcomes[crossing.other], @rules)
+}
+
+fn Analysis.count(self, line: Size, verdict: Verdict) -> Size {
+  @lines[line].crossings.count(crossing => @verdict(line, crossing) == verdict)
+}
+
+// The line is settled, but now that every line is, its offset lacks a majority.
+fn Analysis.is_disputed(self, line: Size) -> Bool {
+  against = @count(line, :contradicts)
+  against > 0 and against >= @count(line, :supports)
+}
+
+// Whether the crossing took part in the line's last vote. A line that stays unresolved has voted
+// again after each of its neighbors was settled.
+fn has_voted(crossing: Crossing, own: Outcome, other: Outcome) -> Bool {
+  implied = if own.round() is some(round) {
+    calibration.vote_in_round(crossing, other, round)
+  } else {
+    calibration.implied_offset(crossing, other)
+  }
+
+  implied is not none
+}
+
+fn name_cell(source: Source) -> Text {
+  var writer = csv.Writer.for_programs(',', line_ending: :lf)
+  writer.write_cell(source.name)
+  writer.take_text().trim_suffix("\n")
+}
+
+pub fn Analysis.write_lines<E>(self, add: fn([u8]) fails E) {
+  add("file,status,offset_ns,round,crossings,supporting,contradicting,note\n")
+  for line, source in @sources {
+    dispute = if @is_disputed(line) { "disputed" } else { "" }
+    (choice, note) = match @outcomes[line] {
+      :trusted => ("trusted,0,0", dispute)
+      :corrected(offset, round) => ("corrected,{offset},{round}", dispute)
+      :unresolved(doubt) => ("unresolved,,", doubt.name)
+    }
+
+    tally = "{@lines[line].crossings.size},{@count(line, :supports)},{@count(line, :contradicts)}"
+    add("{name_cell(source)},{choice},{tally},{note}\n")
+  }
+}
+
+pub fn Analysis.write_crossings<E>(self, add: fn([u8]) fails E) {
+  add("file,sample,other_file,other_sample,x_m,y_m,")
+  add("delay_ns,other_delay_ns,implied_offset_ns,verdict,voted\n")
+
+  names = @sources.map(source => name_cell(source))
+  for line, own in @outcomes {
+    for crossing in @lines[line].crossings {
+      other = @outcomes[crossing.other]
+      implied = calibration.implied_offset(crossing, other).map(offset => "{offset}") else ""
+      voted = if has_voted(crossing, own, other) { "yes" } else { "no" }
+      add("{names[line]},{crossing.here.sample + 1},")
+      add("{names[crossing.other]},{crossing.there.sample + 1},{point_cells(crossing.at)},")
+      add("{delay_cell(crossing.here.delay)},{delay_cell(crossing.there.delay)},")
+      add("{implied},{@verdict(line, crossing).name},{voted}\n")
+    }
+  }
+}
+
+pub fn Analysis.write_thicknesses<E>(self, speed: Speed, add: fn([u8]) fails E) {
+  add("file,sample,x_m,y_m,delay_ns,thickness_m,status\n")
+  for line, source in @sources {
+    name = name_cell(source)
+    for index, sample in source.samples {
+      add("{name},{index + 1},{point_cells(sample.at)},{delay_cell(sample.delay)},")
+      match thickness.of(sample.delay, @outcomes[line], speed) {
+        :measured(meters) => add("{meters},ok\n")
+        :no_echo => add(",no_echo\n")
+        :unresolved => add(",unresolved\n")
+        :negative => add(",negative\n")
+      }
+    }
+  }
+}
+
+pub fn Analysis.summary(self) -> Text {
+  trusted = @outcomes.count(outcome => outcome is :trusted)
+  corrected = @outcomes.count(outcome => outcome is :corrected(_, _))
+  unresolved = @outcomes.count(outcome => outcome is :unresolved(_))
+
+  var text = "{trusted} trusted, {corrected} corrected, {unresolved} unresolved\n"
+  for line, source in @sources {
+    if not @is_disputed(line) { continue }
+    votes = "{@count(line, :supports)} for and {@count(line, :contradicts)} against"
+    text.add("{source.name} is disputed: its crossings are {votes}\n")
+  }
+
+  text
+}
