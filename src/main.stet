@@ -5,13 +5,17 @@ import system
 import ./comparison
 import ./old_format { OldFormat }
 import ./raw_csv
+import ./reports { Analysis, Source }
 import ./survey { Sample }
+import ./thickness { Speed }
+import ./vote { Offset, Rules, Tolerance }
 
 // Reads ice radar surveys, and finds each line's timing offset from where lines cross.
 type Command =
   | pack(csv: cli.File, Pack)  // pack a CSV of x_m, y_m and delay_ns with the old C module
   | dump(file: cli.File)       // print a survey file's raw values as CSV
   | compare(files: Files)      // check that the old and new readers give the same raw values
+  | correct(Correct)           // choose each line's offset, and report thicknesses and crossings
 
 type Files = List<cli.File> where it.size > 0
 
@@ -19,8 +23,29 @@ data Pack {
   out: cli.File,  // the survey file to write
 }
 
+data Correct {
+  lines: List<LineArgument>,
+  offsets: List<Offset>,  // a known offset; repeat it for each, including 0
+  tolerance: Tolerance,   // how far two corrected delays may differ and still agree
+  speed: Speed = 168.5,   // of radio waves in the ice, in meters a microsecond
+  reports: cli.File,      // the folder for the reports
+} where not offsets.is_empty(), "--offset is needed"
+
+// --trusted covers every file after it. If it took one value, `--trusted good/*` would leave all
+// but the first of those files open to adjustment.
+type LineArgument =
+  | trusted         // the files after this are never adjusted
+  | others          // the files after this may have an offset
+  | file(cli.File)  // a survey file
+
 Command is cli.Cli
 Pack is cli.Cli { out as "--out FILE" }
+
+Correct is cli.Cli {
+  offsets as "--offset NS", tolerance as "--tolerance NS", reports as "--reports FOLDER"
+}
+
+LineArgument is cli.Cli { trusted as "--trusted", others as "--others", file as "FILE" }
 
 table Cause   | exit_code: u8 {
   bad_data    | 1
@@ -34,7 +59,9 @@ fn bad_data(file: cli.File, reason: Str) -> Failure {
   Failure { cause: :bad_data, message: "{file.text()}: {reason}" }
 }
 
-fn unreadable(e: io.Error) -> Failure { Failure { cause: :bad_request, message: "{e.unquoted()}" } }
+fn bad_request(message: Str) -> Failure { Failure { cause: :bad_request, message } }
+
+fn unreadable(e: io.Error) -> Failure { bad_request("{e.unquoted()}") }
 
 fn lost_output(e: io.Error) -> Failure {
   Failure { cause: :lost_output, message: "couldn't write the output: {e.unquoted()}" }
@@ -47,7 +74,7 @@ fn read_input(file: cli.File) -> List<u8> {
 fn refuse_to_overwrite(input: cli.File, output: Path) {
   is_same = io.is_same_file(input.path(), output) catch e { fail unreadable(e) }
   if is_same {
-    fail Failure { cause: :bad_request, message: "{input.text()}: the output would replace it" }
+    fail bad_request("{input.text()}: the output would replace it")
   }
 }
 
@@ -94,11 +121,74 @@ fn describe_agreement(samples: [Sample]) -> Text {
   "the readers agree on {samples.size.with_noun("sample", "samples")}, {missing} with no echo"
 }
 
+data Input { file: cli.File, is_trusted: Bool }
+
+// A file that's named twice, however it's spelled, is one line. It's trusted if either name was.
+fn distinct_inputs(arguments: [LineArgument]) -> List<Input> {
+  var by_identity = Map<(Int, Int), Input>(), trust: Bool? = none
+  for argument in arguments {
+    match argument {
+      :trusted => trust = true
+      :others => trust = false
+      :file(file) => {
+        is_trusted =
+          trust else fail bad_request("{file.text()}: put it after --trusted or --others")
+        found = io.stat(file.path()) catch e { fail unreadable(e) }
+        stat = found else fail unreadable(io.error(file.path(), :missing))
+        edit input =
+          by_identity.get_or_insert((stat.device, stat.inode), Input { file, is_trusted })
+        if is_trusted { input.is_trusted = true }
+      }
+    }
+  }
+
+  by_identity.values()
+}
+
+fn read_source(input: Input) -> Source {
+  bytes = read_input(input.file)
+  samples = comparison.read_with_both(bytes) catch problem {
+    fail bad_data(input.file, problem.message())
+  }
+
+  Source { name: input.file.text(), is_trusted: input.is_trusted, samples }
+}
+
+const report_names: List<Text> = ["lines.csv", "crossings.csv", "thickness.csv"]
+
+// The old reports are removed first and lines.csv is saved last, so the folder never mixes two
+// runs, and has all of the reports if it has that one.
+fn save_reports(analysis: Analysis, speed: Speed, path: Path) {
+  folder = io.Folder.open_or_create(path)
+  _lock = folder.lock()
+  for name in report_names { folder.remove(name) }
+
+  folder.save_with("thickness.csv", add => analysis.write_thicknesses(speed, add))
+  folder.save_with("crossings.csv", add => analysis.write_crossings(add))
+  folder.save_with("lines.csv", add => analysis.write_lines(add))
+}
+
+fn correct(options: Correct) {
+  inputs = distinct_inputs(options.lines)
+  if not inputs.any(input => input.is_trusted) { fail bad_request("--trusted needs a file") }
+
+  folder = options.reports.path()
+  for input in inputs {
+    for name in report_names { refuse_to_overwrite(input.file, "{folder}/{name}") }
+  }
+
+  rules = Rules { offsets: options.offsets, tolerance: options.tolerance }
+  analysis = Analysis.new(inputs.map(input => read_source(input)), rules)
+  save_reports(analysis, options.speed, folder) catch e { fail lost_output(e) }
+  io.write_stdout(analysis.summary()) catch e { fail lost_output(e) }
+}
+
 fn run(command: Command) {
   match command {
     :pack(input, options) => pack(input, options.out.path())
     :dump(file) => dump(file)
     :compare(files) => compare(files)
+    :correct(options) => correct(options)
   }
 }
 

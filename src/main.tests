@@ -1,5 +1,5 @@
 // These tests run the real main on a simulated machine, with the real C module.
-import server/scenarios { CommandResult, run_command, write_file }
+import server/scenarios { CommandResult, check_concurrent, read_file, run_command, write_file }
 
 fn with_tool(scene: fn()) { scenarios.run(main, autostart: false, scene) }
 
@@ -51,5 +51,116 @@ test "compare reports on every file, and fails if one is damaged" with scenarios
       stdout: "cut.icr: its size doesn't match its count of samples\n{agreement}",
       stderr: "icecross: 1 of 2 files failed the comparison\n",
     }
+  })
+}
+
+const rules = "--offset 0 --offset 500 --offset -300 --tolerance 50"
+
+// "late" crosses the trusted line, "early" crosses only "late", and "far" crosses nothing.
+fn pack_survey() {
+  pack_line("base", "0,0,1000 100,0,2000")
+  pack_line("late", "10,-10,1600 10,10,1600 10,30,2000 10,40,")
+  pack_line("early", "0,20,1000 20,20,1000")
+  pack_line("far", "900,900,1000")
+}
+
+const lines_header = "file,status,offset_ns,round,crossings,supporting,contradicting,note\n"
+
+test "correct writes its three reports" with scenarios {
+  with_tool(() => {
+    pack_survey()
+    expect run_command(
+      "correct {rules} --speed 200 --reports out --others far early --trusted base --others late"
+    ) == CommandResult { stdout: "1 trusted, 2 corrected, 1 unresolved\n" }
+
+    expect read_file("out/lines.csv") == """
+      {lines_header}far,unresolved,,,0,0,0,no_chain
+      early,corrected,-300,2,1,1,0,
+      base,trusted,0,0,1,1,0,
+      late,corrected,500,1,2,2,0,
+
+      """
+    expect read_file("out/crossings.csv") == """
+      file,sample,other_file,other_sample,x_m,y_m,delay_ns,other_delay_ns,implied_offset_ns,verdict,voted
+      early,1,late,2,10.0,20.0,1000,1800,-300,supports,yes
+      base,1,late,1,10.0,0.0,1100,1600,0,supports,no
+      late,1,base,1,10.0,0.0,1600,1100,500,supports,yes
+      late,2,early,1,10.0,20.0,1800,1000,500,supports,no
+
+      """
+    expect read_file("out/thickness.csv") == """
+      file,sample,x_m,y_m,delay_ns,thickness_m,status
+      far,1,900.0,900.0,1000,,unresolved
+      early,1,0.0,20.0,1000,130.00,ok
+      early,2,20.0,20.0,1000,130.00,ok
+      base,1,0.0,0.0,1000,100.00,ok
+      base,2,100.0,0.0,2000,200.00,ok
+      late,1,10.0,-10.0,1600,110.00,ok
+      late,2,10.0,10.0,1600,110.00,ok
+      late,3,10.0,30.0,2000,150.00,ok
+      late,4,10.0,40.0,,,no_echo
+
+      """
+  })
+}
+
+test "every file after --trusted is trusted, even if it's also among the others" with scenarios {
+  with_tool(() => {
+    pack_survey()
+    files =
+      each("--trusted base late --others ./late base", "--others base late --trusted ./late base")
+    expect run_command("correct {rules} --reports out {files}").exit_code == 0
+    expect read_file("out/lines.csv")
+      == "{lines_header}base,trusted,0,0,1,0,1,disputed\nlate,trusted,0,0,1,0,1,disputed\n"
+  })
+}
+
+test "correct writes nothing if an input is wrong" with scenarios {
+  with_tool(() => {
+    pack_survey()
+    pack_line("lines.csv", "0,0,1")
+    correct = "correct {rules} --reports ."
+    expect run_command("{correct} base") == refusal(2, "base: put it after --trusted or --others")
+    expect run_command("{correct} --others base") == refusal(2, "--trusted needs a file")
+    expect run_command("{correct} --trusted gone") == refusal(2, "gone: no such file or folder")
+    expect run_command("{correct} --trusted base --others rows.csv")
+      == refusal(1, "rows.csv: it isn't a survey file")
+    expect run_command("{correct} --trusted lines.csv")
+      == refusal(2, "lines.csv: the output would replace it")
+
+    expect run_command("{correct} --trusted base --speed 0.17").exit_code == 2
+    expect run_command("{correct} --trusted base --tolerance -1").exit_code == 2
+    expect run_command("correct --tolerance 1 --reports . --trusted base").exit_code == 2
+    expect read_file("thickness.csv") is none
+  })
+}
+
+const first_run = "correct {rules} --reports out --trusted base --others late"
+const second_run = "correct {rules} --reports out --trusted late --others base early"
+
+test "two runs into one folder act as if one ran after the other" with scenarios {
+  with_tool(() => {
+    pack_survey()
+    check_concurrent(first_run, second_run)
+  })
+}
+
+fn saved_reports() -> List<Text?> { report_names.map(name => read_file("out/{name}")) }
+
+test "whatever fails, the folder never mixes two runs' reports" with scenarios {
+  with_tool(() => {
+    pack_survey()
+    expect run_command(second_run).exit_code == 0
+    after = saved_reports()
+    expect run_command(first_run).exit_code == 0
+    before = saved_reports()
+
+    var exit_code = 0
+    simulate(() => { exit_code = run_command(second_run).exit_code })
+
+    now = saved_reports()
+    expect [before, after].any(run => [0, 1, 2].all(at => now[at] is none or now[at] == run[at]))
+    if now[0] is not none { expect now == before or now == after }
+    if exit_code == 0 { expect now == after }
   })
 }
