@@ -6,9 +6,9 @@ fn sample(x: Coordinate, y: Coordinate, delay: Delay?) -> Sample {
 }
 
 // The first line's delay at each place where it meets a line that runs north along x = 10.
-fn delays_at_ten(take samples: List<Sample>) -> List<Delay?> {
+fn delays_at_ten(take samples: List<Sample>, max_gap: MaxGap? = none) -> List<Delay?> {
   north: List<Sample> = [sample(10, -50, 7), sample(10, 50, 7)]
-  find([samples, north])[0].map(crossing => crossing.here.delay)
+  find([samples, north], max_gap)[0].map(crossing => crossing.here.delay)
 }
 
 test "both lines see a crossing, with each delay interpolated" {
@@ -32,6 +32,13 @@ test "no delay is interpolated from a missing echo, or across one" {
 test "a crossing right on a sample counts once, and needs only that echo" {
   expect delays_at_ten([sample(0, 0, none), sample(10, 0, 100), sample(20, 0, none)]) == [100]
   expect delays_at_ten([sample(0, 0, 90), sample(10, 0, 100)]) == [100]
+}
+
+test "no delay is interpolated over more than the longest gap" {
+  five_meters: List<Sample> = [sample(0, 0, 100), sample(40, 30, 500)]
+  expect delays_at_ten(five_meters, max_gap: each(5, Int.max_value())) == [200]
+  expect delays_at_ten(five_meters, max_gap: 4) == [none]
+  expect delays_at_ten([sample(10, 0, 100), sample(900, 0, 500)], max_gap: 4) == [100]
 }
 
 test "a radar that stands on a crossing counts once" {

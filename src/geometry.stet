@@ -80,6 +80,14 @@ pub fn interpolate(from: i32, to: i32, along: Fraction) -> i32 {
   i32(min(from, to) + rise)
 }
 
+pub fn Leg.is_longer_than(self, meters: Int) -> Bool {
+  require meters >= 0
+
+  // No leg is as long as 2^29 decimeters, and the square of more than that could overflow.
+  direction = vector(@from, @to)
+  meters < (1 << 29) / 10 and dot(direction, direction) > 100 * meters * meters
+}
+
 pub fn Leg.point_at(self, along: Fraction) -> Point {
   Point {
     x: Coordinate(interpolate(@from.x, @to.x, along)),

@@ -8,6 +8,7 @@ import ./raw_csv
 import ./reports { Analysis, Source }
 import ./survey { Sample }
 import ./thickness { Speed }
+import ./track { MaxGap }
 import ./vote { Offset, Rules, Tolerance }
 
 // Reads ice radar surveys, and finds each line's timing offset from where lines cross.
@@ -27,6 +28,7 @@ data Correct {
   lines: List<LineArgument>,
   offsets: List<Offset>,  // a known offset; repeat it for each, including 0
   tolerance: Tolerance,   // how far two corrected delays may differ and still agree
+  max_gap: MaxGap?,       // take no evidence from between samples that are further apart
   speed: Speed = 168.5,   // of radio waves in the ice, in meters a microsecond
   reports: cli.File,      // the folder for the reports
 } where not offsets.is_empty(), "--offset is needed"
@@ -42,7 +44,10 @@ Command is cli.Cli
 Pack is cli.Cli { out as "--out FILE" }
 
 Correct is cli.Cli {
-  offsets as "--offset NS", tolerance as "--tolerance NS", reports as "--reports FOLDER"
+  offsets as "--offset NS",
+  tolerance as "--tolerance NS",
+  max_gap as "--max-gap METERS",
+  reports as "--reports FOLDER"
 }
 
 LineArgument is cli.Cli { trusted as "--trusted", others as "--others", file as "FILE" }
@@ -178,7 +183,7 @@ fn correct(options: Correct) {
   }
 
   rules = Rules { offsets: options.offsets, tolerance: options.tolerance }
-  analysis = Analysis.new(inputs.map(input => read_source(input)), rules)
+  analysis = Analysis.new(inputs.map(input => read_source(input)), rules, options.max_gap)
   save_reports(analysis, options.speed, folder) catch e { fail lost_output(e) }
   io.write_stdout(analysis.summary()) catch e { fail lost_output(e) }
 }

@@ -104,6 +104,15 @@ test "correct writes its three reports" with scenarios {
   })
 }
 
+test "--max-gap breaks a chain that rests on a long gap" with scenarios {
+  with_tool(() => {
+    pack_survey()
+    correct = "correct {rules} --reports out --trusted base --others late early"
+    expect run_command("{correct} --max-gap 100").stdout == "1 trusted, 2 corrected, 0 unresolved\n"
+    expect run_command("{correct} --max-gap 99").stdout == "1 trusted, 0 corrected, 2 unresolved\n"
+  })
+}
+
 test "every file after --trusted is trusted, even if it's also among the others" with scenarios {
   with_tool(() => {
     pack_survey()

@@ -5,6 +5,7 @@ import ./crossings { Crossing }
 import ./raw_csv { delay_cell, point_cells }
 import ./survey { Sample }
 import ./thickness { Speed }
+import ./track { MaxGap }
 import ./vote { Rules }
 
 pub data Source { name: Text, is_trusted: Bool, samples: List<Sample> }
@@ -17,9 +18,9 @@ pub type Analysis {
   rules: Rules,
 }
 
-pub fn Analysis.new(take sources: List<Source>, rules: Rules) -> Analysis {
+pub fn Analysis.new(take sources: List<Source>, rules: Rules, max_gap: MaxGap? = none) -> Analysis {
   var lines = List<Line>()
-  for index, found in take crossings.find(sources.map(source => source.samples[..])) {
+  for index, found in take crossings.find(sources.map(source => source.samples[..]), max_gap) {
     lines.push(Line { is_trusted: sources[index].is_trusted, crossings: found })
   }
 

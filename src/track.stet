@@ -2,7 +2,10 @@
 import ./geometry { Fraction, Leg, interpolate }
 import ./survey { Delay, Point, Sample }
 
-pub type Track { samples: [Sample], whole: Stretch? }
+// The longest distance between two samples, in meters, over which a delay is interpolated.
+pub type MaxGap = Int where it >= 0, "can't be negative"
+
+pub type Track { samples: [Sample], max_gap: MaxGap?, whole: Stretch? }
 
 // A run of consecutive legs, with the rectangle that holds them. A leg is known by its first
 // sample.
@@ -15,14 +18,14 @@ pub data Reading { sample: Size, delay: Delay? }
 
 const legs_per_stretch = 8
 
-pub fn Track.new(samples: [Sample]) -> Track {
+pub fn Track.new(samples: [Sample], max_gap: MaxGap?) -> Track {
   // Where the radar stood still, only its last sample starts a leg, so that the place counts once.
   var legs = List<Size>()
   for index, sample in samples {
     if samples.get(index + 1)?.at != sample.at { legs.push(index) }
   }
 
-  Track { samples, whole: if legs.is_empty() { none } else { Stretch.new(samples, legs) } }
+  Track { samples, max_gap, whole: if legs.is_empty() { none } else { Stretch.new(samples, legs) } }
 }
 
 // The last sample has a leg too, which is a single point.
@@ -96,6 +99,10 @@ pub fn Track.each_meeting(self, other: Track, visit: fn(Point, Reading, Reading)
 }
 
 fn Track.reading(self, leg: Size, along: Fraction) -> Reading {
+  if along.part > 0 and @max_gap is some(meters) and path_of(@samples, leg).is_longer_than(meters) {
+    return Reading { sample: leg, delay: none }
+  }
+
   Reading { sample: leg, delay: delay_between(@samples[leg], leg_end(@samples, leg), along) }
 }
 
