@@ -5,6 +5,7 @@
 - **Do the trusted lines have no offset?** They're never adjusted, so we take their delays as true, and every offset is relative to them.
 - **How much agreement is enough?** We ask that more than half of a line's usable crossings support an offset, and that no other offset does as well. So a single crossing can settle a line.
 - **Should a choice be taken back when lines that are settled later contradict it?** We keep it, since it rests on lines that are nearer to a trusted one, and report the contradictions.
+- **Should crossings that are close together share one vote?** Each has its own, so a stretch that two lines share, or a camp where both wandered, can outvote their other crossings.
 
 ## Rules that must always hold
 1. A trusted line is never adjusted.
@@ -14,3 +15,18 @@
 5. A missing echo is never evidence for or against an offset.
 6. The new reader gives the same raw values as the old one, and refuses the same files.
 7. The order in which I name the files or the offsets doesn't change any choice.
+
+## Other rules
+- Lines that only touch count as crossing. Lines that run along each other cross at every sample of one that lies on the other.
+- A line's crossings with itself are left out, since its offset cancels there.
+- A crossing right on a sample needs only that sample's echo. Where the radar stood still, its last sample there speaks for the place.
+- A crossing's delays are rounded to the nanosecond, and its position to 0.1 m, with halves going up.
+- Samples are numbered from 1. A crossing names the sample that it's on, or the one before it.
+- A crossing in a gap that's longer than `--max-gap` is listed as `no_echo`. By default no gap is too long.
+- A delay that equals its offset is a thickness of 0. One below it has no thickness, but is still evidence.
+- A file that's named twice is one line, under its first name, and is trusted if either mention is. A copy is a separate line.
+- `correct` needs a trusted file, and writes nothing if any file is damaged or the readers differ.
+- `correct` replaces the reports in its folder. If it's cut short, the folder never mixes two runs, and has all three reports if it has lines.csv.
+- No output may replace an input.
+- `pack` refuses a value that the format can't hold exactly, and doesn't round it.
+- `--speed` has to be from 30 to 300, to catch a wrong unit.
