@@ -21,6 +21,8 @@ pub fn Rules.agrees(self, implied: Int, offset: Offset) -> Bool {
 }
 
 pub fn Rules.support(self, implied: [Int], offset: Offset) -> Size {
+  claim result == implied.count(each_one => (each_one - offset).abs() <= @tolerance)
+
   implied.count(each_one => @agrees(each_one, offset))
 }
 
