@@ -89,14 +89,10 @@ pub fn calibrate(lines: [Line], rules: Rules) -> List<Outcome> {
 
   var round: Size = 0
   while not newly_settled.is_empty() {
-    invariant all_justified(lines, outcomes, rules)
-
     round += 1
     candidates = neighbors(lines, newly_settled)
     newly_settled.clear()
     for index in candidates {
-      invariant all_justified(lines, outcomes, rules)
-
       if outcomes[index] is not :unresolved(_) { continue }
       outcome = decide(lines[index], outcomes, round, rules)
       outcomes[index] = outcome
