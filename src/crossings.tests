@@ -5,10 +5,13 @@ fn sample(x: Coordinate, y: Coordinate, delay: Delay?) -> Sample {
   Sample { at: Point { x, y }, delay }
 }
 
-// The first line's delay at each place where it meets a line that runs north along x = 10.
+// A line's delay at each place where it meets one that runs north along x = 10. Also checks that it
+// doesn't matter which of the two comes first.
 fn delays_at_ten(take samples: List<Sample>, max_gap: MaxGap? = none) -> List<Delay?> {
   north: List<Sample> = [sample(10, -50, 7), sample(10, 50, 7)]
-  find([samples, north], max_gap)[0].map(crossing => crossing.here.delay)
+  delays = find([samples, north], max_gap)[0].map(crossing => crossing.here.delay)
+  expect find([north, samples], max_gap)[1].map(crossing => crossing.here.delay) == delays
+  delays
 }
 
 test "both lines see a crossing, with each delay interpolated" {
@@ -65,19 +68,68 @@ fn is_strictly_inside(from: Point, to: Point, point: Point) -> Bool {
     and min(from.y, to.y) <= point.y <= max(from.y, to.y)
 }
 
+// An exact place, which is (x / scale, y / scale).
+data Place { x: Int, y: Int, scale: Int }
+
+fn place_of(point: Point) -> Place { Place { x: point.x, y: point.y, scale: 1 } }
+
+// Solves the equations of the straight line through a and b, and of the one through c and d.
+fn intersection(a: Point, b: Point, c: Point, d: Point) -> Place {
+  first = Int(a.x) * b.y - Int(a.y) * b.x
+  second = Int(c.x) * d.y - Int(c.y) * d.x
+  Place {
+    x: first * (c.x - d.x) - second * (a.x - b.x),
+    y: first * (c.y - d.y) - second * (a.y - b.y),
+    scale: Int(a.x - b.x) * (c.y - d.y) - Int(a.y - b.y) * (c.x - d.x),
+  }
+}
+
+fn nearest(top: Int, bottom: Int) -> Int { (2 * top + bottom).floor_div(2 * bottom) }
+
+// On a straight leg, the distances along the axes are in the same proportion as the true ones.
+fn blocks(point: Point, place: Place) -> Int {
+  (place.x - point.x * place.scale).abs() + (place.y - point.y * place.scale).abs()
+}
+
+fn model_reading(line: [Sample], index: Size, place: Place, max_gap: MaxGap?) -> Reading {
+  from = line[index]
+  if blocks(from.at, place) == 0 { return Reading { sample: index, delay: from.delay } }
+
+  to = line[index + 1]
+  no_echo = Reading { sample: index, delay: none }
+  (some(first), some(second)) = (from.delay, to.delay) else return no_echo
+  squared_gap = Int(to.at.x - from.at.x).pow(2) + Int(to.at.y - from.at.y).pow(2)
+  if max_gap is some(meters) and squared_gap > (10 * meters).pow(2) { return no_echo }
+
+  (behind, ahead) = (blocks(from.at, place), blocks(to.at, place))
+  Reading { sample: index, delay: Delay(nearest(first * ahead + second * behind, behind + ahead)) }
+}
+
 // A slow model. Two lines meet where they share a stop, where one stops between two of the other's
 // stops, and where they pass from one side of each other to the other.
-fn model_meetings(first: [Sample], second: [Sample]) -> List<(Size, Size)> {
-  var found = List<(Size, Size)>()
+fn model_crossings(first: [Sample], second: [Sample], other: Size, gap: MaxGap?) -> List<Crossing> {
+  var found = List<Crossing>()
   for i in 0..first.size {
     for j in 0..second.size {
       (a, b) = (first[i].at, first[min(i + 1, first.size - 1)].at)
       (c, d) = (second[j].at, second[min(j + 1, second.size - 1)].at)
       if (a == b and i + 1 < first.size) or (c == d and j + 1 < second.size) { continue }
 
-      passes = side(a, b, c) * side(a, b, d) < 0 and side(c, d, a) * side(c, d, b) < 0
-      for meets in [a == c, is_strictly_inside(a, b, c), is_strictly_inside(c, d, a), passes] {
-        if meets { found.push((i, j)) }
+      var places = List<Place>()
+      if a == c or is_strictly_inside(c, d, a) { places.push(place_of(a)) }
+      if is_strictly_inside(a, b, c) { places.push(place_of(c)) }
+      if side(a, b, c) * side(a, b, d) < 0 and side(c, d, a) * side(c, d, b) < 0 {
+        places.push(intersection(a, b, c, d))
+      }
+
+      for place in places {
+        (x, y) = (nearest(place.x, place.scale), nearest(place.y, place.scale))
+        found.push(Crossing {
+          other,
+          at: Point { x: Coordinate(x), y: Coordinate(y) },
+          here: model_reading(first, i, place, gap),
+          there: model_reading(second, j, place, gap),
+        })
       }
     }
   }
@@ -85,27 +137,49 @@ fn model_meetings(first: [Sample], second: [Sample]) -> List<(Size, Size)> {
   found
 }
 
-// The steps are short, so that lines often touch, overlap and stand still.
-fn random_walk(edit rng: random.Rng) -> List<Sample> {
+// Each step is one of a few, so that lines often touch, overlap and stand still.
+fn random_walk(edit rng: random.Rng, stride: Int) -> List<Sample> {
   var samples = List<Sample>(), x = 0, y = 0
   for _ in 0..rng.below(80) {
-    x += rng.below(5) - 2
-    y += rng.below(5) - 2
-    samples.push(sample(Coordinate(x), Coordinate(y), 1))
+    x += stride * (rng.below(5) - 2)
+    y += stride * (rng.below(5) - 2)
+    delay = match rng.below(6) {
+      0 => none
+      1 => some(Delay(0))
+      else => some(Delay(rng.below(16_777_215)))
+    }
+
+    samples.push(sample(Coordinate(x), Coordinate(y), delay))
   }
 
   samples
 }
 
-test "the search finds what a slow model does" (seed: u64) {
+fn line_and_samples(crossing: Crossing) -> (Size, Size, Size) {
+  (crossing.here.sample, crossing.other, crossing.there.sample)
+}
+
+// Two legs that run against each other meet twice, and those two may come in either order.
+fn in_full_order(crossings: [Crossing]) -> List<Crossing> {
+  crossings.sorted_by(crossing => (line_and_samples(crossing), crossing.at.x, crossing.at.y))
+}
+
+test "the search finds the places and delays that a slow model does" (seed: u64) {
   var rng = random.new(seed)
-  lines = List.filled_by(3, _ => random_walk(edit rng))
-  for line, crossings in find(lines.map(samples => samples[..])) {
-    for other in 0..lines.size {
-      found = crossings
-        .filter(crossing => crossing.other == other)
-        .map(crossing => (crossing.here.sample, crossing.there.sample))
-      expect found == if other == line { [] } else { model_meetings(lines[line], lines[other]) }
+
+  // With a stride of 5, a leg may be shorter than 1 m, longer, or exactly that long.
+  stride = if rng.below(3) == 0 { 1 } else { 5 }
+  max_gap = if rng.below(3) == 0 { none } else { some(MaxGap(rng.below(2))) }
+  lines = List.filled_by(3, _ => random_walk(edit rng, stride))
+  for line, crossings in find(lines.map(samples => samples[..]), max_gap) {
+    var expected = List<Crossing>()
+    for other, samples in lines {
+      if other != line {
+        expected.append(model_crossings(lines[line], samples, other, max_gap))
+      }
     }
+
+    expect in_full_order(crossings) == in_full_order(expected)
+    expect crossings.map(crossing => line_and_samples(crossing)).is_sorted()
   }
 }
