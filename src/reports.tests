@@ -1,3 +1,6 @@
+import random
+import ./survey { Coordinate, Delay, Point }
+
 // The rows are as in a raw CSV, with spaces between them.
 fn source(name: Str, is_trusted: Bool, rows: Str) -> Source {
   Source { name, is_trusted, samples: raw_csv.parse(raw_csv.header + rows.replace(" ", "\n")) }
@@ -23,6 +26,18 @@ fn lines_report(analysis: Analysis) -> List<Text> {
   rows_of(out)
 }
 
+fn crossings_report(analysis: Analysis) -> List<Text> {
+  var out = List<u8>()
+  analysis.write_crossings(bytes => out.extend(bytes))
+  rows_of(out)
+}
+
+fn thickness_report(analysis: Analysis) -> List<Text> {
+  var out = List<u8>()
+  analysis.write_thicknesses(168.5, bytes => out.extend(bytes))
+  rows_of(out)
+}
+
 fn rows_of(report: [u8]) -> List<Text> { report.utf8_lossy().lines().map(row => Text(row)) }
 
 test "the report on lines gives each choice, or why there's none" {
@@ -37,9 +52,7 @@ test "the report on lines gives each choice, or why there's none" {
 }
 
 test "the report on crossings lists each under both of its lines" {
-  var out = List<u8>()
-  example().write_crossings(bytes => out.extend(bytes))
-  expect rows_of(out)[1..] == [
+  expect crossings_report(example())[1..] == [
     "base,1,late,1,10.0,0.0,1100,1610,-10,supports,no",
     "base,1,odd,1,20.0,0.0,1200,1400,,unresolved,no",
     `base,1,"deaf, ""old""",1,30.0,0.0,1300,,,no_echo,no`,
@@ -50,9 +63,7 @@ test "the report on crossings lists each under both of its lines" {
 }
 
 test "a thickness is blank unless it's known" {
-  var out = List<u8>()
-  example().write_thicknesses(168.5, bytes => out.extend(bytes))
-  expect rows_of(out)[1..] == [
+  expect thickness_report(example())[1..] == [
     "base,1,0.0,0.0,1000,84.25,ok",
     "base,2,100.0,0.0,2000,168.50,ok",
     "late,1,10.0,-10.0,1610,93.52,ok",
@@ -73,4 +84,188 @@ test "trusted lines that disagree are disputed, and not adjusted" {
   expect lines_report(analysis)[1..]
     == ["a,trusted,0,0,1,0,1,disputed", "b,trusted,0,0,1,0,1,disputed"]
   expect analysis.summary().lines()[1] == "a is disputed: its crossings are 0 for and 1 against"
+}
+
+test "a line is disputed unless more crossings are for it than against" {
+  base = source("base", true, "0,0,1000 90,0,1000")
+  good = source("good", true, "10,0,1000")
+  bad = source("bad", true, "20,0,1500")
+
+  even = analyze([base, good, bad])
+  expect lines_report(even)[1] == "base,trusted,0,0,2,1,1,disputed"
+  expect even.summary().lines()[1] == "base is disputed: its crossings are 1 for and 1 against"
+
+  ahead = analyze([base, good, bad, source("also good", true, "30,0,1000")])
+  expect lines_report(ahead)[1] == "base,trusted,0,0,3,2,1,"
+}
+
+test "lines that are corrected in the same round have no vote on each other" {
+  analysis = analyze([
+    source("base", true, "0,0,1000 90,0,1000"),
+    source("up", false, "10,0,1000 30,20,1000"),
+    source("back", false, "30,0,1500 10,20,1500"),
+  ])
+
+  expect crossings_report(analysis)[3..] == [
+    "up,1,base,1,10.0,0.0,1000,1000,0,supports,yes",
+    "up,1,back,1,20.0,10.0,1000,1500,0,supports,no",
+    "back,1,base,1,30.0,0.0,1500,1000,500,supports,yes",
+    "back,1,up,1,20.0,10.0,1500,1000,500,supports,no",
+  ]
+}
+
+data Survey { sources: List<Source>, rules: Rules, max_gap: MaxGap? }
+
+fn Survey.analysis(self) -> Analysis { Analysis.new(@sources, @rules, @max_gap) }
+
+// A few stops on a grid of 6 by 6 meters, over a flat bed. Some echoes are missing or wrong.
+fn random_line(edit rng: random.Rng, offset: Int) -> List<Sample> {
+  List.filled_by(rng.below(5), _ => Sample {
+    at: Point { x: Coordinate(10 * rng.below(6)), y: Coordinate(10 * rng.below(6)) },
+    delay: match rng.below(10) {
+      0 => none
+      1 => some(Delay(100 * rng.below(20)))
+      else => some(Delay(1000 + offset + rng.below(20)))
+    },
+  })
+}
+
+// Two of the offsets are close enough to tie.
+fn random_survey(edit rng: random.Rng) -> Survey {
+  rules = Rules { offsets: [0, 500, -300, 560], tolerance: 40 }
+  sources = List.filled_by(7, index => {
+    is_trusted = index == 0 or rng.below(8) == 0
+    offset = if is_trusted { 0 } else { Int(rules.offsets[rng.below(4)]) }
+    Source { name: "line{index}", is_trusted, samples: random_line(edit rng, offset) }
+  })
+
+  Survey { sources, rules, max_gap: if rng.below(2) == 0 { none } else { MaxGap(rng.below(6)) } }
+}
+
+fn all_rows(analysis: Analysis) -> List<Text> {
+  summary = rows_of(analysis.summary())
+  lines_report(analysis) + crossings_report(analysis) + thickness_report(analysis) + summary
+}
+
+test "the order of the files and offsets changes only the order of the rows" (seed: u64) {
+  var rng = random.new(seed), drawn = random_survey(edit rng)
+  before = all_rows(drawn.analysis())
+
+  rng.shuffle(edit drawn.sources)
+  rng.shuffle(edit drawn.rules.offsets)
+  expect all_rows(drawn.analysis()).sorted() == before.sorted()
+}
+
+data LineRow {
+  file: Text,
+  status: Text,
+  offset_ns: Int?,
+  round: Int?,
+  crossings: Int,
+  supporting: Int,
+  contradicting: Int,
+  note: Text,
+}
+
+data CrossingRow {
+  file: Text,
+  other_file: Text,
+  delay_ns: Int?,
+  other_delay_ns: Int?,
+  implied_offset_ns: Int?,
+  verdict: Text,
+  voted: Bool,
+}
+
+data ThicknessRow { file: Text, delay_ns: Int?, thickness_m: thickness.Meters?, status: Text }
+
+LineRow is csv.Csv
+CrossingRow is csv.Csv
+ThicknessRow is csv.Csv
+
+fn audit_crossing(row: CrossingRow, own: LineRow, other: LineRow, tolerance: Int) {
+  (some(here), some(there)) = (row.delay_ns, row.other_delay_ns) else {
+    expect row.verdict == "no_echo" and row.implied_offset_ns is none and not row.voted
+    return
+  }
+
+  (some(other_offset), some(other_round)) = (other.offset_ns, other.round) else {
+    expect row.verdict == "unresolved" and row.implied_offset_ns is none and not row.voted
+    return
+  }
+
+  expect row.implied_offset_ns == here - there + other_offset
+  (some(offset), some(round)) = (own.offset_ns, own.round) else {
+    expect row.verdict == "unresolved" and row.voted
+    return
+  }
+
+  misfit = ((here - offset) - (there - other_offset)).abs()
+  expect row.verdict == if misfit <= tolerance { "supports" } else { "contradicts" }
+  expect row.voted == (other_round < round)
+}
+
+// Takes the line's vote again, from the rows that say they had a part in it.
+fn audit_line(line: LineRow, is_trusted: Bool, rows: [CrossingRow], rules: Rules) {
+  expect line.crossings == rows.size
+  expect line.supporting == rows.count(row => row.verdict == "supports")
+  expect line.contradicting == rows.count(row => row.verdict == "contradicts")
+
+  votes = rows.filter(row => row.voted).filter_map(row => row.implied_offset_ns)
+  tally = rules.offsets.map(offset => votes.count(one => (one - offset).abs() <= rules.tolerance))
+  most = tally.max() else 0
+  lacks_majority = line.contradicting > 0 and line.supporting <= line.contradicting
+  dispute = if lacks_majority { "disputed" } else { "" }
+  choice = "{line.status},{line.offset_ns.map(offset => "{offset}") else ""},{line.note}"
+  if is_trusted {
+    expect choice == "trusted,0,{dispute}"
+  } else if votes.is_empty() {
+    expect choice == "unresolved,,no_chain"
+  } else if 2 * most <= votes.size {
+    expect choice == "unresolved,,no_majority"
+  } else if tally.count(count => count == most) > 1 {
+    expect choice == "unresolved,,tied"
+  } else {
+    winner = tally.find(most) else panic("it's one of them")
+    expect choice == "corrected,{rules.offsets[winner]},{dispute}"
+  }
+}
+
+fn audit_thickness(row: ThicknessRow, line: LineRow) {
+  match (row.delay_ns, line.offset_ns) {
+    (none, _) => expect row.status == "no_echo" and row.thickness_m is none
+    (_, none) => expect row.status == "unresolved" and row.thickness_m is none
+    (some(delay), some(offset)) if delay < offset =>
+      expect row.status == "negative" and row.thickness_m is none
+    (some(delay), some(offset)) => {
+      // At 168.5 m/µs, each nanosecond is 8.425 cm of ice.
+      expect row.status == "ok"
+      expect row.thickness_m?.units == ((delay - offset) * 8425 + 500) / 1000
+    }
+  }
+}
+
+test "a reader can work out every choice, verdict and thickness from the reports" (seed: u64) {
+  var rng = random.new(seed)
+  drawn = random_survey(edit rng)
+  analysis = drawn.analysis()
+  lines = csv.decode<LineRow>(lines_report(analysis).join("\n"), ',')
+  crossing_rows = csv.decode<CrossingRow>(crossings_report(analysis).join("\n"), ',')
+  thickness_rows = csv.decode<ThicknessRow>(thickness_report(analysis).join("\n"), ',')
+
+  expect lines.map(line => line.file) == drawn.sources.map(input => input.name)
+  for index, line in lines {
+    input = drawn.sources[index]
+    rows = crossing_rows.filter(row => row.file == line.file)
+    audit_line(line, input.is_trusted, rows, drawn.rules)
+    for row in rows {
+      other = lines.first_where(one => one.file == row.other_file) else panic("no such line")
+      audit_crossing(row, line, other, drawn.rules.tolerance)
+    }
+
+    samples = thickness_rows.filter(row => row.file == line.file)
+    expect samples.map(row => row.delay_ns)
+      == input.samples.map(one => one.delay.map(ns => Int(ns)))
+    for row in samples { audit_thickness(row, line) }
+  }
 }
