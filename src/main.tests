@@ -107,7 +107,8 @@ test "correct writes its three reports" with scenarios {
 test "--max-gap breaks a chain that rests on a long gap" with scenarios {
   with_tool(() => {
     pack_survey()
-    correct = "correct {rules} --reports out --trusted base --others late early"
+    files = each("--trusted base --others late early", "--others early late --trusted base")
+    correct = "correct {rules} --reports out {files}"
     expect run_command("{correct} --max-gap 100").stdout == "1 trusted, 2 corrected, 0 unresolved\n"
     expect run_command("{correct} --max-gap 99").stdout == "1 trusted, 0 corrected, 2 unresolved\n"
   })
@@ -144,6 +145,18 @@ test "correct writes nothing if an input is wrong" with scenarios {
   })
 }
 
+test "no report replaces an input" with scenarios {
+  with_tool(() => {
+    pack_survey()
+    name = each("lines.csv", "crossings.csv", "thickness.csv")
+    pack_line(name, "0,0,1")
+    files = each("--trusted {name} --others base", "--trusted base --others {name}")
+    expect run_command("correct {rules} --reports . {files}")
+      == refusal(2, "{name}: the output would replace it")
+    expect run_command("dump {name}").stdout == "{raw_csv.header}0.0,0.0,1\n"
+  })
+}
+
 const first_run = "correct {rules} --reports out --trusted base --others late"
 const second_run = "correct {rules} --reports out --trusted late --others base early"
 
@@ -171,5 +184,38 @@ test "whatever fails, the folder never mixes two runs' reports" with scenarios {
     expect [before, after].any(run => [0, 1, 2].all(at => now[at] is none or now[at] == run[at]))
     if now[0] is not none { expect now == before or now == after }
     if exit_code == 0 { expect now == after }
+  })
+}
+
+// The old reader's values for "base", and for "late" if it took the missing echo for a zero.
+const base_values: List<i32> = [0, 0, 1000, 1000, 0, 2000]
+const misread_late: List<i32> = [100, -100, 1600, 100, 100, 1600, 100, 300, 2000, 100, 400, 0]
+
+const difference = "late: the readers differ at sample 4: the old one gives [100, 400, 0], and the new one [100, 400, -1]"
+
+test "correct leaves the folder as it was if the readers differ" with scenarios {
+  with_tool(() => {
+    pack_survey()
+    if each(false, true) { expect run_command(second_run).exit_code == 0 }
+    before = saved_reports()
+
+    OldFormat.read.answer_next(base_values)
+    OldFormat.read.answer_next(misread_late)
+    trust = each("--trusted", "--others")
+    expect run_command("correct {rules} --reports out --trusted base {trust} late")
+      == refusal(1, difference)
+    expect saved_reports() == before
+  })
+}
+
+test "compare fails if the readers differ" with scenarios {
+  with_tool(() => {
+    pack_survey()
+    OldFormat.read.answer_next(misread_late)
+    expect run_command("compare late") == CommandResult {
+      exit_code: 1,
+      stdout: "{difference}\n",
+      stderr: "icecross: 1 of 1 file failed the comparison\n",
+    }
   })
 }
