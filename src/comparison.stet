@@ -23,6 +23,17 @@ pub fn Problem.message(self) -> Text {
 
 // Returns the file's samples, if both readers give the same ones.
 pub fn read_with_both(file: [u8]) -> List<Sample> {
+  claim if succeeds {
+    survey.read(file) == result
+      and any OldFormat.read(asked) returned values { asked == file and are_same(result, values) }
+  }
+
+  // A file is refused only if a reader refuses it or they differ.
+  claim if survey.read(file) returns samples {
+    OldFormat.read called
+      and every OldFormat.read(_) returned values { succeeds == are_same(samples, values) }
+  }
+
   samples = survey.read(file) catch damage {
     _ = OldFormat.read(file) catch _ { fail Problem.both_refuse(damage) }
     fail Problem.only_new_refuses(damage)
@@ -39,11 +50,14 @@ spec fn is_same(sample: Sample, x: Int, y: Int, delay: Int) -> Bool {
     and if sample.delay is some(echo) { echo == delay } else { delay == -1 }
 }
 
+spec fn are_same(samples: [Sample], values: [i32]) -> Bool {
+  values.size == 3 * samples.size and every index, sample in samples {
+    is_same(sample, values[3 * index], values[3 * index + 1], values[3 * index + 2])
+  }
+}
+
 fn compare(samples: [Sample], values: [i32]) {
-  claim succeeds
-    == (values.size == 3 * samples.size and every index, sample in samples {
-      is_same(sample, values[3 * index], values[3 * index + 1], values[3 * index + 2])
-    })
+  claim succeeds == are_same(samples, values)
 
   value_count = samples.size * values_per_sample
   if values.size != value_count { fail Problem.counts_differ(values.size, value_count) }

@@ -151,6 +151,14 @@ fn distinct_inputs(arguments: [LineArgument]) -> List<Input> {
 }
 
 fn read_source(input: Input) -> Source {
+  claim if succeeds {
+    result.is_trusted == input.is_trusted and any read_input(_) returned contents {
+      any comparison.read_with_both(compared) returned agreed {
+        compared == contents and agreed == result.samples
+      }
+    }
+  }
+
   bytes = read_input(input.file)
   samples = comparison.read_with_both(bytes) catch problem {
     fail bad_data(input.file, problem.message())
@@ -174,6 +182,21 @@ fn save_reports(analysis: Analysis, speed: Speed, path: Path) {
 }
 
 fn correct(options: Correct) {
+  // Nothing is written until the readers have agreed on every line.
+  claim before Analysis.new(sources, _, _) {
+    every source in sources {
+      any comparison.read_with_both(_) returned agreed { agreed == source.samples }
+    }
+  }
+
+  claim before save_reports(saved, _, _) {
+    comparison.read_with_both never failed
+      and any Analysis.new returned made { identical(made, saved) }
+  }
+
+  claim before comparison.read_with_both(_) { save_reports never called }
+  claim never uses files except [files.read, save_reports]
+
   inputs = distinct_inputs(options.lines)
   if not inputs.any(input => input.is_trusted) { fail bad_request("--trusted needs a file") }
 
