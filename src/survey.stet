@@ -30,7 +30,28 @@ spec fn is_marked_missing(file: [u8], index: Int) -> Bool {
   every at in 7..10 { file.get(8 + 10 * index + at) == 0xff }
 }
 
+// The file has the right mark, size and checksum.
+spec fn is_sound(file: [u8]) -> Bool {
+  file.starts_with("ICR1")
+    and file.le32(4) is some(count)
+    and file.size == 12 + 10 * count
+    and file.le32(file.size - 4) == crc.crc32(0, file[..file.size - 4])
+}
+
+// The record is one little-endian number: 28 bits of x, 28 of y and 24 of the delay.
+spec fn encodes(record: [u8], sample: Sample) -> Bool {
+  x = if sample.at.x < 0 { sample.at.x + (1 << 28) } else { sample.at.x }
+  y = if sample.at.y < 0 { sample.at.y + (1 << 28) } else { sample.at.y }
+  little_endian(record) == x + y * (1 << 28) + (sample.delay else 0xff_ffff) * (1 << 56)
+}
+
 pub fn read(file: [u8]) -> List<Sample> {
+  claim never panics
+  claim succeeds == is_sound(file)
+  claim if succeeds {
+    every index, sample in result { encodes(file[8 + 10 * index..18 + 10 * index], sample) }
+  }
+
   // No sample is dropped, and an echo is missing exactly where the file says so.
   claim if succeeds {
     file.size == 12 + 10 * result.size
@@ -48,6 +69,7 @@ pub fn read(file: [u8]) -> List<Sample> {
 
 fn unpack(record: [u8]) -> Sample {
   require record.size == sample_size
+  claim encodes(record, result)
 
   // x and y share the fourth byte.
   x = three_bytes(record, 0) + Int(record[3] % 16) * (1 << 24)
