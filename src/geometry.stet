@@ -12,6 +12,16 @@ pub data Fraction { part: Int, whole: Int } where 0 <= part < whole
 
 pub data Meeting { along_first: Fraction, along_second: Fraction }
 
+// The exact value part of the way from one to another, times `along.whole`.
+spec fn scaled(from: Int, to: Int, along: Fraction) -> Int {
+  from * along.whole + (to - from) * along.part
+}
+
+// `value` is the whole number that's nearest to the exact one, with halves going up.
+pub spec fn is_interpolated(value: Int, from: Int, to: Int, along: Fraction) -> Bool {
+  -along.whole < 2 * (value * along.whole - scaled(from, to, along)) <= along.whole
+}
+
 const start = Fraction { part: 0, whole: 1 }
 
 type Distance = Int where -(1 << 28) < it < 1 << 28
@@ -36,6 +46,11 @@ fn fraction(part: Int, whole: Int) -> Fraction? {
 }
 
 fn Leg.locate(self, point: Point) -> Fraction? {
+  claim if result is some(along) {
+    scaled(@from.x, @to.x, along) == point.x * along.whole
+      and scaled(@from.y, @to.y, along) == point.y * along.whole
+  }
+
   if point == @from { return start }
   direction = vector(@from, @to)
   to_point = vector(@from, point)
@@ -43,9 +58,19 @@ fn Leg.locate(self, point: Point) -> Fraction? {
   fraction(dot(direction, to_point), dot(direction, direction))
 }
 
+// Both fractions lead to exactly the same place.
+pub spec fn is_shared(first: Leg, second: Leg, meeting: Meeting) -> Bool {
+  (a, b) = (meeting.along_first, meeting.along_second)
+  scaled(first.from.x, first.to.x, a) * b.whole == scaled(second.from.x, second.to.x, b) * a.whole
+    and scaled(first.from.y, first.to.y, a) * b.whole
+      == scaled(second.from.y, second.to.y, b) * a.whole
+}
+
 // Legs that run along each other meet wherever one of them starts on the other, so there can be two
 // meetings.
 pub fn meetings(first: Leg, second: Leg) -> List<Meeting> {
+  claim every meeting in result { is_shared(first, second, meeting) }
+
   first_direction = vector(first.from, first.to)
   second_direction = vector(second.from, second.to)
   turn = cross(first_direction, second_direction)
@@ -72,6 +97,7 @@ fn parallel_meetings(first: Leg, second: Leg) -> List<Meeting> {
 
 // Rounds to the nearest whole number. Halves go up, so that the direction of travel doesn't matter.
 pub fn interpolate(from: i32, to: i32, along: Fraction) -> i32 {
+  claim is_interpolated(result, from, to, along)
   claim min(from, to) <= result <= max(from, to)
   claim if along.part == 0 { result == from }
 
@@ -80,8 +106,14 @@ pub fn interpolate(from: i32, to: i32, along: Fraction) -> i32 {
   i32(min(from, to) + rise)
 }
 
+// In square decimeters.
+pub spec fn Leg.squared_length(self) -> Int {
+  (@to.x - @from.x) * (@to.x - @from.x) + (@to.y - @from.y) * (@to.y - @from.y)
+}
+
 pub fn Leg.is_longer_than(self, meters: Int) -> Bool {
   require meters >= 0
+  claim result == (@squared_length() > 100 * meters * meters)
 
   // No leg is as long as 2^29 decimeters, and the square of more than that could overflow.
   direction = vector(@from, @to)
@@ -93,4 +125,31 @@ pub fn Leg.point_at(self, along: Fraction) -> Point {
     x: Coordinate(interpolate(@from.x, @to.x, along)),
     y: Coordinate(interpolate(@from.y, @to.y, along)),
   }
+}
+
+pub spec fn are_parallel(first: Leg, second: Leg) -> Bool {
+  (first.to.x - first.from.x) * (second.to.y - second.from.y)
+    == (first.to.y - first.from.y) * (second.to.x - second.from.x)
+}
+
+// Legs that cross at an angle, however slight, are found to meet there, and only once.
+pub proof fn no_crossing_is_missed(first: Leg, second: Leg, place: Meeting) {
+  require is_shared(first, second, place), not are_parallel(first, second)
+  claim meetings(first, second).size == 1
+
+  // By Cramer's rule, the fractions that `meetings` works out equal those of the place.
+  (a, b) = (place.along_first, place.along_second)
+  (u, v) = (vector(first.from, first.to), vector(second.from, second.to))
+  w = vector(first.from, second.from)
+  prove (u.x * a.part - w.x * a.whole) * b.whole == v.x * b.part * a.whole
+  prove (u.y * a.part - w.y * a.whole) * b.whole == v.y * b.part * a.whole
+  prove (cross(u, v) * a.part - cross(w, v) * a.whole) * b.whole == 0
+  prove (cross(u, v) * b.part - cross(w, u) * b.whole) * a.whole == 0
+  is_fraction(cross(w, v), cross(u, v), a)
+  is_fraction(cross(w, u), cross(u, v), b)
+}
+
+proof fn is_fraction(part: Int, whole: Int, equal: Fraction) {
+  require whole != 0, whole * equal.part == part * equal.whole
+  claim 0 <= part < whole or whole < part <= 0
 }
