@@ -5,7 +5,7 @@ import ./survey { Delay, Point, Sample }
 // The longest distance between two samples, in meters, over which a delay is interpolated.
 pub type MaxGap = Int where it >= 0, "can't be negative"
 
-pub type Track { samples: [Sample], max_gap: MaxGap?, whole: Stretch? }
+pub type Track { pub readonly samples: [Sample], pub readonly max_gap: MaxGap?, whole: Stretch? }
 
 // A run of consecutive legs, with the rectangle that holds them. A leg is known by its first
 // sample.
@@ -16,9 +16,61 @@ data Bounds { low: Point, high: Point }
 // What a line recorded at a place, which is at the sample or between it and the next.
 pub data Reading { sample: Size, delay: Delay? }
 
+spec fn leg_at(samples: [Sample], index: Int) -> Leg? {
+  from = try samples.get(index)
+  Leg { from: from.at, to: (samples.get(index + 1) else from).at }
+}
+
+// Right on a sample, the delay is that sample's. Between two, it's interpolated if both have an
+// echo and the gap isn't too long, and otherwise there's none.
+spec fn is_reading(reading: Reading, samples: [Sample], max_gap: MaxGap?, along: Fraction) -> Bool {
+  from = samples.get(reading.sample) else return false
+  if along.part == 0 { return reading.delay == from.delay }
+
+  to = samples.get(reading.sample + 1) else from
+  is_too_long = max_gap is some(meters)
+    and Leg { from: from.at, to: to.at }.squared_length() > 100 * meters * meters
+  match (from.delay, to.delay) {
+    (some(first), some(second)) if not is_too_long =>
+      reading.delay is some(delay) and geometry.is_interpolated(delay, first, second, along)
+    else => reading.delay is none
+  }
+}
+
+// The two lines really do pass through one place, and these are their readings there.
+pub spec fn is_meeting(
+  ours: [Sample],
+  theirs: [Sample],
+  max_gap: MaxGap?,
+  here: Reading,
+  there: Reading,
+) -> Bool {
+  (some(first), some(second)) =
+    (leg_at(ours, here.sample), leg_at(theirs, there.sample)) else return false
+  any along_first: Fraction {
+    is_reading(here, ours, max_gap, along_first) and any along_second: Fraction {
+      is_reading(there, theirs, max_gap, along_second)
+        and geometry.is_shared(first, second, geometry.Meeting { along_first, along_second })
+    }
+  }
+}
+
+pub proof fn meeting_is_mutual(
+  ours: [Sample],
+  theirs: [Sample],
+  max_gap: MaxGap?,
+  here: Reading,
+  there: Reading,
+) {
+  require is_meeting(ours, theirs, max_gap, here, there)
+  claim is_meeting(theirs, ours, max_gap, there, here)
+}
+
 const legs_per_stretch = 8
 
 pub fn Track.new(samples: [Sample], max_gap: MaxGap?) -> Track {
+  claim result.samples == samples and result.max_gap == max_gap
+
   // Where the radar stood still, only its last sample starts a leg, so that the place counts once.
   var legs = List<Size>()
   for index, sample in samples {
@@ -67,20 +119,35 @@ fn Bounds.touches(self, other: Bounds) -> Bool {
 
 fn Bounds.span(self) -> Int { (Int(@high.x) - @low.x) + (Int(@high.y) - @low.y) }
 
-// Calls `visit` with every pair of legs that's close enough to meet.
-fn each_close_pair(first: Stretch, second: Stretch, visit: fn(Size, Size)) {
+// Two short runs of legs, one from each line, that are close enough to meet.
+data CloseRuns { first: [Size], second: [Size] }
+
+fn add_close_runs(first: Stretch, second: Stretch, edit found: List<CloseRuns>) {
+  from first, second
+
   if not first.bounds.touches(second.bounds) { return }
 
   // The larger stretch is split first, so that the two stay about the same size.
   match (first.parts, second.parts) {
-    (:legs(first_legs), :legs(second_legs)) => for first_leg in first_legs {
-      for second_leg in second_legs { visit(first_leg, second_leg) }
-    }
-    (:halves(halves), :legs(_)) => for half in halves { each_close_pair(half, second, visit) }
+    (:legs(first_legs), :legs(second_legs)) =>
+      found.push(CloseRuns { first: first_legs, second: second_legs })
+    (:halves(halves), :legs(_)) => for half in halves { add_close_runs(half, second, edit found) }
     (:halves(halves), _) if first.bounds.span() > second.bounds.span() => {
-      for half in halves { each_close_pair(half, second, visit) }
+      for half in halves { add_close_runs(half, second, edit found) }
     }
-    (_, :halves(halves)) => for half in halves { each_close_pair(first, half, visit) }
+    (_, :halves(halves)) => for half in halves { add_close_runs(first, half, edit found) }
+  }
+}
+
+// Calls `visit` with every pair of legs that's close enough to meet. The search is done first,
+// since a proof can't follow a closure into a recursion.
+fn each_close_pair(first: Stretch, second: Stretch, visit: fn(Size, Size)) {
+  var close = List<CloseRuns>()
+  add_close_runs(first, second, edit close)
+  for runs in close {
+    for first_leg in runs.first {
+      for second_leg in runs.second { visit(first_leg, second_leg) }
+    }
   }
 }
 
@@ -93,12 +160,18 @@ pub fn Track.each_meeting(self, other: Track, visit: fn(Point, Reading, Reading)
     for meeting in geometry.meetings(path, path_of(other.samples, other_leg)) {
       here = @reading(leg, meeting.along_first)
       there = other.reading(other_leg, meeting.along_second)
+      prove if @max_gap == other.max_gap {
+        is_meeting(@samples, other.samples, @max_gap, here, there)
+      }
+
       visit(path.point_at(meeting.along_first), here, there)
     }
   })
 }
 
 fn Track.reading(self, leg: Size, along: Fraction) -> Reading {
+  claim result.sample == leg and is_reading(result, @samples, @max_gap, along)
+
   if along.part > 0 and @max_gap is some(meters) and path_of(@samples, leg).is_longer_than(meters) {
     return Reading { sample: leg, delay: none }
   }
