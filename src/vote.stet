@@ -20,21 +20,44 @@ pub fn Rules.agrees(self, implied: Int, offset: Offset) -> Bool {
   -i128(@tolerance) <= i128(implied) - i128(offset) <= i128(@tolerance)
 }
 
+pub spec fn Rules.votes_for(self, implied: [Int], offset: Int) -> Int {
+  implied.count(each_one => (each_one - offset).abs() <= @tolerance)
+}
+
 pub fn Rules.support(self, implied: [Int], offset: Offset) -> Size {
-  claim result == implied.count(each_one => (each_one - offset).abs() <= @tolerance)
+  claim result == @votes_for(implied, offset)
 
   implied.count(each_one => @agrees(each_one, offset))
 }
 
+pub spec fn Rules.has_majority(self, implied: [Int], offset: Int) -> Bool {
+  2 * @votes_for(implied, offset) > implied.size
+}
+
 // More than half of the crossings support the offset, and every other offset has fewer.
-pub spec fn Rules.wins(self, implied: [Int], offset: Offset) -> Bool {
-  2 * @support(implied, offset) > implied.size and every other in @offsets {
-    other == offset or @support(implied, other) < @support(implied, offset)
+pub spec fn Rules.wins(self, implied: [Int], offset: Int) -> Bool {
+  @has_majority(implied, offset) and every other in @offsets {
+    other == offset or @votes_for(implied, other) < @votes_for(implied, offset)
+  }
+}
+
+pub spec fn Rules.has_winner(self, implied: [Int]) -> Bool {
+  any offset in @offsets { @wins(implied, offset) }
+}
+
+// No offset wins, and this is why.
+pub spec fn Rules.leaves_doubt(self, implied: [Int], doubt: Doubt) -> Bool {
+  is_backed = any offset in @offsets { @has_majority(implied, offset) }
+  not @has_winner(implied) and match doubt {
+    :no_chain => implied.size == 0
+    :no_majority => implied.size > 0 and not is_backed
+    :tied => is_backed
   }
 }
 
 pub fn Rules.choose(self, implied: [Int]) -> Choice {
   claim if result is :chosen(offset) { @offsets.has(offset) and @wins(implied, offset) }
+  claim if result is :undecided(doubt) { @leaves_doubt(implied, doubt) }
   claim every offset in @offsets {
     if @wins(implied, offset) { result == :chosen(offset) }
   }
