@@ -1,4 +1,6 @@
 // Spreads trust outward from the trusted lines, one round of votes at a time.
+part proofs/calibration
+
 import ./crossings { Crossing }
 import ./vote { Doubt, Offset, Rules }
 
@@ -71,40 +73,128 @@ spec fn is_justified(line: Line, outcome: Outcome, outcomes: [Outcome], rules: R
   }
 }
 
-spec fn all_justified(lines: [Line], outcomes: [Outcome], rules: Rules) -> Bool {
+pub spec fn all_justified(lines: [Line], outcomes: [Outcome], rules: Rules) -> Bool {
   outcomes.size == lines.size
     and every index, line in lines { is_justified(line, outcomes[index], outcomes, rules) }
+}
+
+// Each line's offset if it was settled before the round, and otherwise none.
+pub spec fn known_before(outcomes: [Outcome], round: Int) -> [Int?] {
+  outcomes.map(outcome => offset_before(outcome, round))
+}
+
+pub spec fn offset_before(outcome: Outcome, round: Int) -> Int? {
+  match outcome {
+    :trusted if 0 < round => 0
+    :corrected(offset, settled) if settled < round => offset
+    else => none
+  }
+}
+
+// A crossing votes if both lines have an echo there, and the other's offset is known.
+pub spec fn ballot(crossing: Crossing, known: [Int?]) -> Int? {
+  (some(here), some(there)) = (crossing.here.delay, crossing.there.delay) else return none
+  some(some(other_offset)) = known.get(crossing.other) else return none
+  here - (there - other_offset)
+}
+
+spec fn votes(line: Line, known: [Int?]) -> [Int] {
+  line.crossings.filter_map(crossing => ballot(crossing, known))
+}
+
+// A corrected line's offset won in its round, and none won sooner. For an unresolved line, none won
+// in any round up to `last_round`, and its doubt comes from that last vote.
+spec fn follows_votes(
+  line: Line,
+  outcome: Outcome,
+  outcomes: [Outcome],
+  rules: Rules,
+  last_round: Int,
+) -> Bool {
+  match outcome {
+    :trusted => line.is_trusted
+    :corrected(offset, round) => not line.is_trusted
+      and 0 < round <= last_round
+      and rules.offsets.has(offset)
+      and rules.wins(votes(line, known_before(outcomes, round)), offset)
+      and has_no_winner_before(line, outcomes, rules, round)
+    :unresolved(doubt) => not line.is_trusted
+      and rules.leaves_doubt(votes(line, known_before(outcomes, last_round)), doubt)
+      and has_no_winner_before(line, outcomes, rules, last_round)
+  }
+}
+
+spec fn has_no_winner_before(line: Line, outcomes: [Outcome], rules: Rules, round: Int) -> Bool {
+  every earlier in 0..round {
+    not rules.has_winner(votes(line, known_before(outcomes, earlier)))
+  }
+}
+
+pub spec fn all_follow_votes(
+  lines: [Line],
+  outcomes: [Outcome],
+  rules: Rules,
+  last_round: Int,
+) -> Bool {
+  outcomes.size == lines.size and every index, line in lines {
+    follows_votes(line, outcomes[index], outcomes, rules, last_round)
+  }
+}
+
+// This is later than any round that a Size can hold, so every settled line has a vote in it.
+pub const final_round = 1 << 57
+
+// If one line lists a crossing with another, that one lists a crossing with it.
+pub spec fn are_linked(lines: [Line]) -> Bool {
+  every index, line in lines {
+    every crossing in line.crossings {
+      crossing.other < lines.size
+        and any back in lines[crossing.other].crossings { back.other == index }
+    }
+  }
 }
 
 // Returns each line's outcome.
 pub fn calibrate(lines: [Line], rules: Rules) -> List<Outcome> {
   claim all_justified(lines, result, rules)
+  claim if are_linked(lines) { all_follow_votes(lines, result, rules, final_round) }
 
   var outcomes =
     lines.map(line => if line.is_trusted { Outcome.trusted } else { :unresolved(:no_chain) })
   var newly_settled = List<Size>()
   for index, line in lines {
+    invariant every done in 0..index {
+      if lines[done].is_trusted { newly_settled.has(done) }
+    }
+
     if line.is_trusted { newly_settled.push(index) }
   }
 
   var round: Size = 0
+  proof first_round(lines, outcomes, rules)
   while not newly_settled.is_empty() {
+    invariant all_justified(lines, outcomes, rules)
+    invariant lists_round(newly_settled, outcomes, round)
+    invariant if are_linked(lines) { all_follow_votes(lines, outcomes, rules, round) }
+
+    spec before = outcomes
     round += 1
     candidates = neighbors(lines, newly_settled)
-    newly_settled.clear()
-    for index in candidates {
-      if outcomes[index] is not :unresolved(_) { continue }
-      outcome = decide(lines[index], outcomes, round, rules)
-      outcomes[index] = outcome
-      if outcome is :corrected(_, _) { newly_settled.push(index) }
-    }
+    proof others_have_no_news(lines, outcomes, newly_settled, candidates, round)
+    newly_settled = hold_round(lines, edit outcomes, candidates, round, rules)
+    proof next_round(lines, before, outcomes, candidates, rules, round)
   }
 
+  proof last_round_is_final(lines, outcomes, rules, round)
   outcomes
 }
 
 // Only these lines have new evidence once the others are settled.
 fn neighbors(lines: [Line], settled: [Size]) -> List<Size> {
+  claim every index in settled {
+    index < lines.size and every crossing in lines[index].crossings { result.has(crossing.other) }
+  }
+
   var found = Set<Size>()
   for index in settled {
     for crossing in lines[index].crossings { found.add(crossing.other) }
@@ -113,11 +203,46 @@ fn neighbors(lines: [Line], settled: [Size]) -> List<Size> {
   found.keys()
 }
 
+// Each candidate that's still unresolved votes. Returns those that this settles.
+fn hold_round(
+  lines: [Line],
+  edit outcomes: [Outcome],
+  candidates: [Size],
+  round: Size,
+  rules: Rules,
+) -> List<Size> {
+  claim if all_justified(lines, old outcomes, rules) { all_justified(lines, outcomes, rules) }
+  claim have_voted(lines, old outcomes, outcomes, candidates, round, rules)
+  claim every index, outcome in outcomes {
+    outcome == (old outcomes)[index] or outcome is :unresolved(_) or result.has(index)
+  }
+
+  spec before = outcomes
+  var newly_settled = List<Size>()
+  for at, index in candidates {
+    invariant if all_justified(lines, before, rules) { all_justified(lines, outcomes, rules) }
+    invariant have_voted(lines, before, outcomes, candidates[..at], round, rules)
+    invariant known_before(outcomes, round) == known_before(before, round)
+    invariant every line, outcome in outcomes {
+      outcome == before[line] or outcome is :unresolved(_) or newly_settled.has(line)
+    }
+
+    if outcomes[index] is not :unresolved(_) { continue }
+    outcome = decide(lines[index], outcomes, round, rules)
+    outcomes[index] = outcome
+    if outcome is :corrected(_, _) { newly_settled.push(index) }
+  }
+
+  newly_settled
+}
+
 fn decide(line: Line, outcomes: [Outcome], round: Size, rules: Rules) -> Outcome {
   claim if not line.is_trusted { is_justified(line, result, outcomes, rules) }
+  claim is_result(result, votes(line, known_before(outcomes, round)), round, rules)
 
   implied =
     line.crossings.filter_map(crossing => vote_in_round(crossing, outcomes[crossing.other], round))
+  prove implied == votes(line, known_before(outcomes, round))
   match rules.choose(implied) {
     :chosen(offset) => :corrected(offset, round)
     :undecided(doubt) => :unresolved(doubt)
