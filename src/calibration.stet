@@ -293,3 +293,48 @@ proof fn none_settled_by(
     none_settled_by(lines, outcomes, rules, group, last_round - 1)
   }
 }
+
+// `moved` has the same lines, with the one at `index` now at `place[index]`. Each has the same
+// crossings, in any order.
+spec fn is_reordering(lines: [Line], moved: [Line], place: [Size]) -> Bool {
+  place.size == lines.size and every index, line in lines {
+    moved.get(place[index]) is some(twin)
+      and twin.is_trusted == line.is_trusted
+      and is_permutation(
+        twin.crossings,
+        line.crossings.map(crossing => renumbered(crossing, place)),
+      )
+  }
+}
+
+spec fn renumbered(crossing: Crossing, place: [Size]) -> Crossing {
+  Crossing { ..crossing, other: place.get(crossing.other) else crossing.other }
+}
+
+spec fn are_same_rules(first: Rules, second: Rules) -> Bool {
+  first.tolerance == second.tolerance
+    and (every offset in first.offsets { second.offsets.has(offset) })
+    and (every offset in second.offsets { first.offsets.has(offset) })
+}
+
+// The order of the lines, of their crossings and of the offsets changes no outcome.
+pub proof fn order_changes_nothing(
+  lines: [Line],
+  rules: Rules,
+  outcomes: [Outcome],
+  moved: [Line],
+  moved_rules: Rules,
+  moved_outcomes: [Outcome],
+  place: [Size],
+) {
+  require are_linked(lines), are_linked(moved)
+  require is_reordering(lines, moved, place), are_same_rules(rules, moved_rules)
+  require outcomes == calibrate(lines, rules), moved_outcomes == calibrate(moved, moved_rules)
+  claim every index, outcome in outcomes { moved_outcomes[place[index]] == outcome }
+
+  same_outcomes(
+    Run { lines, rules, outcomes },
+    Run { lines: moved, rules: moved_rules, outcomes: moved_outcomes },
+    place,
+  )
+}

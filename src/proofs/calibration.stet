@@ -124,3 +124,115 @@ proof fn last_round_is_final(lines: [Line], outcomes: [Outcome], rules: Rules, r
     known_before(outcomes, later) == known_before(outcomes, round)
   }
 }
+
+// The rest shows that two runs which both follow the votes agree, one round at a time.
+spec data Run { lines: [Line], rules: Rules, outcomes: [Outcome] }
+
+spec fn are_twins(first: Run, second: Run, place: [Size]) -> Bool {
+  are_linked(first.lines)
+    and is_reordering(first.lines, second.lines, place)
+    and are_same_rules(first.rules, second.rules)
+    and all_follow_votes(first.lines, first.outcomes, first.rules, final_round)
+    and all_follow_votes(second.lines, second.outcomes, second.rules, final_round)
+}
+
+spec fn agree_before(first: Run, second: Run, place: [Size], round: Int) -> Bool {
+  every index, outcome in first.outcomes {
+    place.get(index) is some(moved)
+      and second.outcomes.get(moved) is some(twin)
+      and offset_before(twin, round) == offset_before(outcome, round)
+  }
+}
+
+spec fn are_alike(rules: Rules, cast: [Int], twin_rules: Rules, twin_cast: [Int]) -> Bool {
+  (every offset in rules.offsets {
+    rules.wins(cast, offset) == twin_rules.wins(twin_cast, offset)
+  })
+    and rules.has_winner(cast) == twin_rules.has_winner(twin_cast)
+    and every doubt: Doubt {
+      rules.leaves_doubt(cast, doubt) == twin_rules.leaves_doubt(twin_cast, doubt)
+    }
+}
+
+proof fn same_tally(rules: Rules, cast: [Int], twin_rules: Rules, twin_cast: [Int]) {
+  require are_same_rules(rules, twin_rules), is_permutation(twin_cast, cast)
+  claim are_alike(rules, cast, twin_rules, twin_cast)
+
+  prove cast.size == twin_cast.size
+  prove every offset in rules.offsets {
+    rules.votes_for(cast, offset) == twin_rules.votes_for(twin_cast, offset)
+  }
+}
+
+proof fn moved_votes(line: Line, twin: Line, place: [Size], known: [Int?], twin_known: [Int?]) {
+  require is_permutation(
+    twin.crossings,
+    line.crossings.map(crossing => renumbered(crossing, place)),
+  )
+  require every crossing in line.crossings {
+    ballot(renumbered(crossing, place), twin_known) == ballot(crossing, known)
+  }
+
+  claim is_permutation(votes(twin, twin_known), votes(line, known))
+
+  moved = line.crossings.map(crossing => renumbered(crossing, place))
+  prove ballots(moved, twin_known) == ballots(line.crossings, known)
+  prove is_permutation(ballots(twin.crossings, twin_known), ballots(moved, twin_known))
+  votes_are_cast_ballots(line.crossings, known)
+  votes_are_cast_ballots(twin.crossings, twin_known)
+}
+
+spec fn ballots(listed: [Crossing], known: [Int?]) -> [Int?] {
+  listed.map(crossing => ballot(crossing, known))
+}
+
+// std has lemmas on reordering a `filter` or a `map`, but not a `filter_map`.
+proof fn votes_are_cast_ballots(listed: [Crossing], known: [Int?]) {
+  claim listed.filter_map(crossing => ballot(crossing, known))
+    == ballots(listed, known).filter(cast => cast is not none).map(cast => cast else 0)
+}
+
+proof fn alike_in_round(first: Run, second: Run, place: [Size], round: Int, index: Int) {
+  require are_twins(first, second, place),
+    agree_before(first, second, place, round),
+    0 <= index < first.lines.size
+  claim are_alike(
+    first.rules,
+    votes(first.lines[index], known_before(first.outcomes, round)),
+    second.rules,
+    votes(second.lines[place[index]], known_before(second.outcomes, round)),
+  )
+
+  (line, twin) = (first.lines[index], second.lines[place[index]])
+  (known, twin_known) = (known_before(first.outcomes, round), known_before(second.outcomes, round))
+  moved_votes(line, twin, place, known, twin_known)
+  same_tally(first.rules, votes(line, known), second.rules, votes(twin, twin_known))
+}
+
+proof fn agree_up_to(first: Run, second: Run, place: [Size], round: Int) {
+  require are_twins(first, second, place), 0 <= round <= final_round
+  claim agree_before(first, second, place, round)
+  decreases round
+
+  if round == 0 { return }
+  agree_up_to(first, second, place, round - 1)
+  prove every index, outcome in first.outcomes {
+    offset_before(second.outcomes[place[index]], round) == offset_before(outcome, round)
+  } by {
+    alike_in_round(first, second, place, round - 1, index)
+  }
+}
+
+proof fn same_outcomes(first: Run, second: Run, place: [Size]) {
+  require are_twins(first, second, place)
+  claim every index, outcome in first.outcomes { second.outcomes[place[index]] == outcome }
+
+  agree_up_to(first, second, place, final_round)
+  prove every index, outcome in first.outcomes { second.outcomes[place[index]] == outcome } by {
+    alike_in_round(first, second, place, final_round, index)
+    if outcome is :corrected(_, round) {
+      agree_up_to(first, second, place, round)
+      agree_up_to(first, second, place, round + 1)
+    }
+  }
+}
