@@ -17,13 +17,34 @@ pub type Analysis {
   outcomes: List<Outcome>,
   rules: Rules,
 }
+  claim @lines.size == @sources.size
+    and every index, line in @lines { line.is_trusted == @sources[index].is_trusted }
+  claim calibration.are_linked(@lines)
+  claim calibration.all_justified(@lines, @outcomes, @rules)
+  claim calibration.all_follow_votes(@lines, @outcomes, @rules, calibration.final_round)
 
 pub fn Analysis.new(take sources: List<Source>, rules: Rules, max_gap: MaxGap? = none) -> Analysis {
+  claim result.sources == old sources and result.rules == rules
+
+  // The only evidence is what two of the sources recorded where they meet.
+  claim every index, line in result.lines {
+    every crossing in line.crossings {
+      crossing.is_real(index, result.sources.map(source => source.samples[..]), max_gap)
+    }
+  }
+
+  all_found = crossings.find(sources.map(source => source.samples[..]), max_gap)
+  spec listed = all_found
   var lines = List<Line>()
-  for index, found in take crossings.find(sources.map(source => source.samples[..]), max_gap) {
+  for index, found in take all_found {
+    invariant lines.size == index and every done, line in lines {
+      line.is_trusted == sources[done].is_trusted and line.crossings == listed[done]
+    }
+
     lines.push(Line { is_trusted: sources[index].is_trusted, crossings: found })
   }
 
+  prove calibration.are_linked(lines)
   outcomes = calibration.calibrate(lines, rules)
   Analysis { sources, lines, outcomes, rules }
 }
