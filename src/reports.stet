@@ -52,17 +52,19 @@ pub fn Analysis.new(take sources: List<Source>, rules: Rules, max_gap: MaxGap? =
 // What a crossing says about the offset of the line that it's listed under.
 type Verdict = supports | contradicts | no_echo | unresolved
 
+// How far apart the two corrected delays are, if both lines have one there.
+spec fn misfit(crossing: Crossing, own: Outcome, other: Outcome) -> Int? {
+  (
+    (try crossing.here.delay - try own.offset()) - (try crossing.there.delay - try other.offset())
+  ).abs()
+}
+
 fn judge(crossing: Crossing, own: Outcome, other: Outcome, rules: Rules) -> Verdict {
   claim (result is :no_echo) == (crossing.here.delay is none or crossing.there.delay is none)
-  claim match (crossing.here.delay, own.offset(), crossing.there.delay, other.offset()) {
-    (some(here), some(offset), some(there), some(other_offset)) => if ((here - offset)
-          - (there - other_offset)).abs()
-        <= rules.tolerance {
-      result is :supports
-    } else {
-      result is :contradicts
-    }
-    else => result is :no_echo | :unresolved
+  claim match misfit(crossing, own, other) {
+    some(gap) if gap <= rules.tolerance => result is :supports
+    some(_) => result is :contradicts
+    none => result is :no_echo | :unresolved
   }
 
   if crossing.here.delay is none or crossing.there.delay is none { return :no_echo }
@@ -79,8 +81,19 @@ fn Analysis.count(self, line: Size, verdict: Verdict) -> Size {
   @lines[line].crossings.count(crossing => @verdict(line, crossing) == verdict)
 }
 
+spec fn Analysis.misfit_at(self, line: Size, crossing: Crossing) -> Int? {
+  misfit(crossing, try @outcomes.get(line), try @outcomes.get(crossing.other))
+}
+
 // The line is settled, but now that every line is, its offset lacks a majority.
 fn Analysis.is_disputed(self, line: Size) -> Bool {
+  spec listed = @lines[line].crossings
+  spec within =
+    listed.count(crossing => @misfit_at(line, crossing) is some(gap) and gap <= @rules.tolerance)
+  spec beyond =
+    listed.count(crossing => @misfit_at(line, crossing) is some(gap) and gap > @rules.tolerance)
+  claim result == (within + beyond > 0 and 2 * within <= within + beyond)
+
   against = @count(line, :contradicts)
   against > 0 and against >= @count(line, :supports)
 }
@@ -88,6 +101,17 @@ fn Analysis.is_disputed(self, line: Size) -> Bool {
 // Whether the crossing took part in the line's last vote. A line that stays unresolved has voted
 // again after each of its neighbors was settled.
 fn has_voted(crossing: Crossing, own: Outcome, other: Outcome) -> Bool {
+  spec last_vote = match own {
+    :trusted => 0
+    :corrected(_, round) => Int(round)
+    :unresolved(_) => calibration.final_round
+  }
+
+  claim result
+    == (crossing.here.delay is not none
+      and crossing.there.delay is not none
+      and calibration.offset_before(other, last_vote) is not none)
+
   implied = if own.round() is some(round) {
     calibration.vote_in_round(crossing, other, round)
   } else {
