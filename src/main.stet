@@ -182,6 +182,12 @@ fn save_reports(analysis: Analysis, speed: Speed, path: Path) {
 }
 
 fn correct(options: Correct) {
+  claim before Analysis.new(_, used, max_gap) {
+    used.offsets == options.offsets
+      and used.tolerance == options.tolerance
+      and max_gap == options.max_gap
+  }
+
   // Nothing is written until the readers have agreed on every line.
   claim before Analysis.new(sources, _, _) {
     every source in sources {

@@ -114,6 +114,40 @@ test "--max-gap breaks a chain that rests on a long gap" with scenarios {
   })
 }
 
+test "without --max-gap, no gap is too long" with scenarios {
+  with_tool(() => {
+    pack_line("base", "-13421772.8,-13421772.8,1000 13421772.7,13421772.7,1000")
+    pack_line("late", "0,0,1500")
+    expect run_command("correct {rules} --reports out --trusted base --others late").stdout
+      == "1 trusted, 1 corrected, 0 unresolved\n"
+  })
+}
+
+test "only a listed offset is chosen, and only within the tolerance" with scenarios {
+  with_tool(() => {
+    pack_line("base", "0,0,1000")
+    pack_line("near", "0,0,1050")
+    (options, row) = each(
+      ("--offset 0 --tolerance 50", "near,corrected,0,1,1,1,0,"),
+      ("--offset 0 --tolerance 49", "near,unresolved,,,1,0,0,no_majority"),
+      ("--offset 500 --tolerance 50", "near,unresolved,,,1,0,0,no_majority"),
+      ("--offset 0 --offset 100 --tolerance 50", "near,unresolved,,,1,0,0,tied"),
+    )
+
+    expect run_command("correct {options} --reports out --others near --trusted base").exit_code
+      == 0
+    expect read_file("out/lines.csv")?.lines().get(1) == row
+  })
+}
+
+test "a copy of a trusted file is a separate line" with scenarios {
+  with_tool(() => {
+    for name in ["base", "twin"] { pack_line(name, "0,0,1000") }
+    expect run_command("correct {rules} --reports out --trusted base --others twin").stdout
+      == "1 trusted, 1 corrected, 0 unresolved\n"
+  })
+}
+
 test "every file after --trusted is trusted, even if it's also among the others" with scenarios {
   with_tool(() => {
     pack_survey()
