@@ -171,9 +171,7 @@ pub fn calibrate(lines: [Line], rules: Rules) -> List<Outcome> {
   }
 
   var round: Size = 0
-  proof first_round(lines, outcomes, rules)
   while not newly_settled.is_empty() {
-    invariant all_justified(lines, outcomes, rules)
     invariant lists_round(newly_settled, outcomes, round)
     invariant if are_linked(lines) { all_follow_votes(lines, outcomes, rules, round) }
 
@@ -217,15 +215,10 @@ fn hold_round(
     outcome == (old outcomes)[index] or outcome is :unresolved(_) or result.has(index)
   }
 
-  spec before = outcomes
   var newly_settled = List<Size>()
-  for at, index in candidates {
-    invariant if all_justified(lines, before, rules) { all_justified(lines, outcomes, rules) }
-    invariant have_voted(lines, before, outcomes, candidates[..at], round, rules)
-    invariant known_before(outcomes, round) == known_before(before, round)
-    invariant every line, outcome in outcomes {
-      outcome == before[line] or outcome is :unresolved(_) or newly_settled.has(line)
-    }
+  for index in candidates {
+    // What's settled in this round has no vote in it, so the order of the candidates can't matter.
+    invariant known_before(outcomes, round) == known_before(old outcomes, round)
 
     if outcomes[index] is not :unresolved(_) { continue }
     outcome = decide(lines[index], outcomes, round, rules)

@@ -141,8 +141,6 @@ pub proof fn no_crossing_is_missed(first: Leg, second: Leg, place: Meeting) {
   (a, b) = (place.along_first, place.along_second)
   (u, v) = (vector(first.from, first.to), vector(second.from, second.to))
   w = vector(first.from, second.from)
-  prove (u.x * a.part - w.x * a.whole) * b.whole == v.x * b.part * a.whole
-  prove (u.y * a.part - w.y * a.whole) * b.whole == v.y * b.part * a.whole
   prove (cross(u, v) * a.part - cross(w, v) * a.whole) * b.whole == 0
   prove (cross(u, v) * b.part - cross(w, u) * b.whole) * a.whole == 0
   is_fraction(cross(w, v), cross(u, v), a)

@@ -160,6 +160,8 @@ pub fn Track.each_meeting(self, other: Track, visit: fn(Point, Reading, Reading)
     for meeting in geometry.meetings(path, path_of(other.samples, other_leg)) {
       here = @reading(leg, meeting.along_first)
       there = other.reading(other_leg, meeting.along_second)
+
+      // The claim on `crossings.find` rests on this.
       prove if @max_gap == other.max_gap {
         is_meeting(@samples, other.samples, @max_gap, here, there)
       }

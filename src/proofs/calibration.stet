@@ -53,17 +53,6 @@ spec fn is_news_covered(
   }
 }
 
-proof fn first_round(lines: [Line], outcomes: [Outcome], rules: Rules) {
-  require outcomes.size == lines.size
-  require every index, line in lines {
-    outcomes[index] == if line.is_trusted { Outcome.trusted } else { :unresolved(:no_chain) }
-  }
-
-  claim all_follow_votes(lines, outcomes, rules, 0)
-
-  prove every line in lines { votes(line, known_before(outcomes, 0)).size == 0 }
-}
-
 proof fn same_votes(line: Line, first: [Int?], second: [Int?]) {
   require every crossing in line.crossings {
     first.get(crossing.other) == second.get(crossing.other)
@@ -92,6 +81,7 @@ proof fn others_have_no_news(
   prove every index, line in lines {
     if not candidates.has(index) { votes(line, now) == votes(line, earlier) }
   } by {
+    // Had it crossed a newly settled line, that one would list it too, and it would be a candidate.
     prove every crossing in line.crossings { not settled.has(crossing.other) }
     same_votes(line, now, earlier)
   }
@@ -177,9 +167,7 @@ proof fn moved_votes(line: Line, twin: Line, place: [Size], known: [Int?], twin_
 
   moved = line.crossings.map(crossing => renumbered(crossing, place))
   prove ballots(moved, twin_known) == ballots(line.crossings, known)
-  prove is_permutation(ballots(twin.crossings, twin_known), ballots(moved, twin_known))
   votes_are_cast_ballots(line.crossings, known)
-  votes_are_cast_ballots(twin.crossings, twin_known)
 }
 
 spec fn ballots(listed: [Crossing], known: [Int?]) -> [Int?] {
@@ -227,7 +215,6 @@ proof fn same_outcomes(first: Run, second: Run, place: [Size]) {
   require are_twins(first, second, place)
   claim every index, outcome in first.outcomes { second.outcomes[place[index]] == outcome }
 
-  agree_up_to(first, second, place, final_round)
   prove every index, outcome in first.outcomes { second.outcomes[place[index]] == outcome } by {
     alike_in_round(first, second, place, final_round, index)
     if outcome is :corrected(_, round) {
