@@ -44,13 +44,29 @@ The thickness is (delay − offset) × speed / 2. `--speed` is 168.5 m/µs unles
 An archive of 4,000 lines and 20 million samples took 7 seconds and 0.9 GB. Time and memory also grow with the crossings, and two lines that wander around the same camp can have millions.
 
 ## What's proved
-- Given the lines and their crossings, a trusted line is never adjusted. Any other gets at most one offset, which is a known one, and agrees with a line that was settled earlier at a crossing where both have an echo. So lines with no such chain to a trusted one stay unresolved.
-- Given a line's votes, an offset is chosen exactly when it wins them as described above.
-- No delay is interpolated from a missing echo, and a crossing that lacks a delay has no vote.
+Unless it says otherwise, each proof is about the calls that return. None rules out running out of memory.
+
+**Reading**
+- The new reader never panics. It refuses a file exactly when its mark, size or checksum is wrong, and otherwise gives every sample, with the position and the delay or missing echo that its bits hold.
+- `correct` uses only samples for which both readers gave the same values, and writes no file if a comparison fails.
+
+**Crossings**
+- Each crossing that's found is a place that two different lines pass through, and is listed under both.
+- Each line's delay there is its sample's, or else is interpolated to the nearest nanosecond. It has none exactly when an echo that it needs is missing, or the gap is longer than `--max-gap`. A crossing that lacks a delay has no vote, and is neither for nor against an offset.
+- Two straight legs that cross at any angle are found to meet, once. That the search tries every such pair, and each only once, is only tested.
+
+**Offsets,** given the crossings that were found and which lines are trusted
+- A trusted line is never adjusted. Any other gets at most one offset, which is one that you listed.
+- That offset won the line's vote as described above, in the first round in which any did. A line stays unresolved only if none won in any round, and its reason is the right one for its votes at the end.
+- A line with no chain of echoes to a trusted one stays unresolved.
+- The order of the lines, of their crossings and of the offsets changes no line's offset, round or reason. That the same crossings are found in any order of the files is only tested.
+
+**Reports,** as far as the values. Writing those as CSV is only tested.
+- Whether a crossing supports or contradicts an offset, whether it voted, and whether a line is disputed are as described above.
 - A missing echo or an unresolved line gets no thickness, and nor does a delay that's less than its offset. Any other sample's is the formula's, to the nearest centimeter.
-- The new reader never panics, drops no sample, and finds an echo missing exactly where the file marks it so.
 
 ## What's only tested or checked
-- Finding the crossings, and gathering the votes in each round, are tested against slow models. So is that a line which can be resolved is, and that the order of the files and offsets changes no choice.
-- The C module, the positions and delays that the new reader gives, `--max-gap`, the command line and writing the reports are tested, including on a made-up archive with known offsets.
-- That the two readers agree is checked on every file that `compare` or `correct` reads.
+- The search for crossings is tested against a slow model, which also checks their positions, and lines that run along each other or stand still.
+- Drawn surveys are tested from their samples to the reports. Shuffling the files and offsets has to give the same rows, and every choice, verdict and thickness is worked out again from the CSV.
+- The C module, `pack`, `dump`, `compare`, the command line (including which files are trusted) and saving the reports are tested, and so is a made-up archive with known offsets.
+- Nothing is proved about the C reader. That the two readers agree is tested, and is checked on every file that `compare` or `correct` reads.
