@@ -61,7 +61,7 @@ Unless it says otherwise, each proof is about the calls that return. None rules 
 - A line with no chain of echoes to a trusted one stays unresolved.
 - The order of the lines, of their crossings and of the offsets changes no line's offset, round or reason. That the same crossings are found in any order of the files is only tested.
 
-**Reports,** as far as the values. Writing those as CSV is only tested.
+**Reports,** as far as the functions that work out these values. Calling them for each row, and writing the CSV, are only tested.
 - Whether a crossing supports or contradicts an offset, whether it voted, and whether a line is disputed are as described above.
 - A missing echo or an unresolved line gets no thickness, and nor does a delay that's less than its offset. Any other sample's is the formula's, to the nearest centimeter.
 
