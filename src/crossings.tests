@@ -1,4 +1,5 @@
 import random
+import tasks
 import ./survey { Coordinate, Delay }
 
 fn sample(x: Coordinate, y: Coordinate, delay: Delay?) -> Sample {
@@ -182,4 +183,21 @@ test "the search finds the places and delays that a slow model does" (seed: u64)
     expect in_full_order(crossings) == in_full_order(expected)
     expect crossings.map(crossing => line_and_samples(crossing)).is_sorted()
   }
+}
+
+// A parked radar, whose position flips between two fixes.
+fn flickering(x: Coordinate, count: Size) -> List<Sample> {
+  List.filled_by(count, index => {
+    step = 10 * (index % 2)
+    sample(Coordinate(x + step), Coordinate(step), 7)
+  })
+}
+
+test "lines that stay close without meeting take little memory" {
+  count = tasks.isolated(limits: tasks.Limits { memory: 1 << 20 }, () => {
+    (first, second) = (flickering(0, 3000), flickering(5, 3000))
+    find([first, second])[0].size
+  })
+
+  expect count == 0
 }
