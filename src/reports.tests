@@ -1,4 +1,5 @@
 import random
+import tasks
 import ./survey { Coordinate, Delay, Point }
 
 // The rows are as in a raw CSV, with spaces between them.
@@ -268,4 +269,28 @@ test "a reader can work out every choice, verdict and thickness from the reports
       == input.samples.map(one => one.delay.map(ns => Int(ns)))
     for row in samples { audit_thickness(row, line) }
   }
+}
+
+// Jumps up and down a diagonal lane, so that most of its legs are close to most of the next lane's.
+// It only crosses them where it strays.
+fn line_in_lane(edit rng: random.Rng, lane: Int) -> List<Sample> {
+  (length, strays_one_in) = (2 + rng.below(1000), 500 + rng.below(20_000))
+  List.filled_by(rng.below(1500), _ => {
+    along = 10 * rng.below(length)
+    across = if rng.below(strays_one_in) == 0 { rng.below(9) } else { 3 * lane + rng.below(3) }
+    Sample { at: Point { x: Coordinate(along + across), y: Coordinate(along) }, delay: 1000 }
+  })
+}
+
+test "an analysis takes memory in proportion to its samples and crossings" (seed: u64) {
+  var rng = random.new(seed)
+  sources = List.filled_by(3, lane => {
+    Source { name: "line{lane}", is_trusted: lane == 0, samples: line_in_lane(edit rng, lane) }
+  })
+
+  unlimited = analyze(sources)
+  samples = sources.sum(input => input.samples.size)
+  listed = unlimited.lines.sum(line => line.crossings.size)
+  limits = tasks.Limits { memory: 100_000 + 100 * samples + 300 * listed }
+  expect tasks.isolated(limits: limits, () => analyze(sources).summary()) == unlimited.summary()
 }
