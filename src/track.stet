@@ -119,43 +119,60 @@ fn Bounds.touches(self, other: Bounds) -> Bool {
 
 fn Bounds.span(self) -> Int { (Int(@high.x) - @low.x) + (Int(@high.y) - @low.y) }
 
-// Two short runs of legs, one from each line, that are close enough to meet.
-data CloseRuns { first: [Size], second: [Size] }
+// The legs that meet, as pairs with this line's leg first.
+fn Track.meeting_legs(self, other: Track) -> List<(Size, Size)> {
+  var found = List<(Size, Size)>()
+  if @whole is some(first) and other.whole is some(second) {
+    search(@samples, first, other.samples, second, edit found)
+  }
 
-fn add_close_runs(first: Stretch, second: Stretch, edit found: List<CloseRuns>) {
-  from first, second
+  found
+}
 
+// Keeps only the legs that do meet, since far more pairs may be close.
+fn search(
+  ours: [Sample],
+  first: Stretch,
+  theirs: [Sample],
+  second: Stretch,
+  edit found: List<(Size, Size)>,
+) {
   if not first.bounds.touches(second.bounds) { return }
 
   // The larger stretch is split first, so that the two stay about the same size.
   match (first.parts, second.parts) {
-    (:legs(first_legs), :legs(second_legs)) =>
-      found.push(CloseRuns { first: first_legs, second: second_legs })
-    (:halves(halves), :legs(_)) => for half in halves { add_close_runs(half, second, edit found) }
-    (:halves(halves), _) if first.bounds.span() > second.bounds.span() => {
-      for half in halves { add_close_runs(half, second, edit found) }
+    (:legs(our_legs), :legs(their_legs)) =>
+      try_pairs(ours, our_legs, theirs, their_legs, edit found)
+    (:halves(halves), :legs(_)) => for half in halves {
+      search(ours, half, theirs, second, edit found)
     }
-    (_, :halves(halves)) => for half in halves { add_close_runs(first, half, edit found) }
+    (:halves(halves), _) if first.bounds.span() > second.bounds.span() => {
+      for half in halves { search(ours, half, theirs, second, edit found) }
+    }
+    (_, :halves(halves)) => for half in halves { search(ours, first, theirs, half, edit found) }
   }
 }
 
-// Calls `visit` with every pair of legs that's close enough to meet. The search is done first,
-// since a proof can't follow a closure into a recursion.
-fn each_close_pair(first: Stretch, second: Stretch, visit: fn(Size, Size)) {
-  var close = List<CloseRuns>()
-  add_close_runs(first, second, edit close)
-  for runs in close {
-    for first_leg in runs.first {
-      for second_leg in runs.second { visit(first_leg, second_leg) }
+fn try_pairs(
+  ours: [Sample],
+  our_legs: [Size],
+  theirs: [Sample],
+  their_legs: [Size],
+  edit found: List<(Size, Size)>,
+) {
+  for leg in our_legs {
+    path = path_of(ours, leg)
+    for other_leg in their_legs {
+      if not geometry.meetings(path, path_of(theirs, other_leg)).is_empty() {
+        found.push((leg, other_leg))
+      }
     }
   }
 }
 
 // Calls `visit` for each place where the two lines meet, with this line's reading first.
 pub fn Track.each_meeting(self, other: Track, visit: fn(Point, Reading, Reading)) {
-  first = @whole else return
-  second = other.whole else return
-  each_close_pair(first, second, (leg, other_leg) => {
+  for (leg, other_leg) in @meeting_legs(other) {
     path = path_of(@samples, leg)
     for meeting in geometry.meetings(path, path_of(other.samples, other_leg)) {
       here = @reading(leg, meeting.along_first)
@@ -168,7 +185,7 @@ pub fn Track.each_meeting(self, other: Track, visit: fn(Point, Reading, Reading)
 
       visit(path.point_at(meeting.along_first), here, there)
     }
-  })
+  }
 }
 
 fn Track.reading(self, leg: Size, along: Fraction) -> Reading {
