@@ -151,3 +151,35 @@ proof fn is_fraction(part: Int, whole: Int, equal: Fraction) {
   require whole != 0, whole * equal.part == part * equal.whole
   claim 0 <= part < whole or whole < part <= 0
 }
+
+// Legs that meet overlap on both axes.
+pub proof fn shared_legs_overlap(first: Leg, second: Leg, place: Meeting) {
+  require is_shared(first, second, place)
+  claim overlap(first.from.x, first.to.x, second.from.x, second.to.x)
+  claim overlap(first.from.y, first.to.y, second.from.y, second.to.y)
+
+  (a, b) = (place.along_first, place.along_second)
+  shared_ranges_overlap(first.from.x, first.to.x, a, second.from.x, second.to.x, b)
+  shared_ranges_overlap(first.from.y, first.to.y, a, second.from.y, second.to.y, b)
+}
+
+pub spec fn overlap(from: Int, to: Int, other_from: Int, other_to: Int) -> Bool {
+  min(from, to) <= max(other_from, other_to) and min(other_from, other_to) <= max(from, to)
+}
+
+proof fn shared_ranges_overlap(
+  from: Int,
+  to: Int,
+  a: Fraction,
+  other_from: Int,
+  other_to: Int,
+  b: Fraction,
+) {
+  require scaled(from, to, a) * b.whole == scaled(other_from, other_to, b) * a.whole
+  claim overlap(from, to, other_from, other_to)
+
+  prove min(from, to) * a.whole <= scaled(from, to, a) <= max(from, to) * a.whole
+  prove min(other_from, other_to) * b.whole
+    <= scaled(other_from, other_to, b)
+    <= max(other_from, other_to) * b.whole
+}

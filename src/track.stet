@@ -1,4 +1,6 @@
 // The path of one survey line, arranged so that its meetings with another are quick to find.
+part proofs/track
+
 import ./geometry { Fraction, Leg, interpolate }
 import ./survey { Delay, Point, Sample }
 
@@ -6,6 +8,9 @@ import ./survey { Delay, Point, Sample }
 pub type MaxGap = Int where it >= 0, "can't be negative"
 
 pub type Track { pub readonly samples: [Sample], pub readonly max_gap: MaxGap?, whole: Stretch? }
+  claim every leg in 0..@samples.size {
+    if moves(@samples, leg) { @whole is some(all) and all.holds(@samples, leg) }
+  }
 
 // A run of consecutive legs, with the rectangle that holds them. A leg is known by its first
 // sample.
@@ -55,6 +60,15 @@ pub spec fn is_meeting(
   }
 }
 
+// The two legs cross or touch at an angle, however slight.
+pub spec fn legs_cross(ours: [Sample], leg: Int, theirs: [Sample], other_leg: Int) -> Bool {
+  opaque
+
+  (some(first), some(second)) = (leg_at(ours, leg), leg_at(theirs, other_leg)) else return false
+  not geometry.are_parallel(first, second)
+    and any place: geometry.Meeting { geometry.is_shared(first, second, place) }
+}
+
 pub proof fn meeting_is_mutual(
   ours: [Sample],
   theirs: [Sample],
@@ -74,6 +88,10 @@ pub fn Track.new(samples: [Sample], max_gap: MaxGap?) -> Track {
   // Where the radar stood still, only its last sample starts a leg, so that the place counts once.
   var legs = List<Size>()
   for index, sample in samples {
+    invariant every done in 0..index {
+      if moves(samples, done) { legs.has(done) }
+    }
+
     if samples.get(index + 1)?.at != sample.at { legs.push(index) }
   }
 
@@ -89,6 +107,7 @@ fn path_of(samples: [Sample], leg: Size) -> Leg {
 
 fn Stretch.new(samples: [Sample], legs: [Size]) -> Stretch {
   require legs.size > 0
+  claim every leg in legs { result.holds(samples, leg) }
 
   if legs.size > legs_per_stretch {
     first = Stretch.new(samples, legs[..legs.size / 2])
@@ -97,7 +116,13 @@ fn Stretch.new(samples: [Sample], legs: [Size]) -> Stretch {
   }
 
   var bounds = Bounds.of(samples[legs[0]].at)
-  for leg in legs { bounds = bounds.joined(Bounds.of(leg_end(samples, leg).at)) }
+  for index, leg in legs {
+    invariant every done in legs[..index] { bounds.holds(samples, done) }
+
+    path = path_of(samples, leg)
+    bounds = bounds.joined(Bounds.of(path.from)).joined(Bounds.of(path.to))
+  }
+
   Stretch { bounds, parts: :legs(copy legs) }
 }
 
@@ -121,6 +146,13 @@ fn Bounds.span(self) -> Int { (Int(@high.x) - @low.x) + (Int(@high.y) - @low.y) 
 
 // The legs that meet, as pairs with this line's leg first.
 fn Track.meeting_legs(self, other: Track) -> List<(Size, Size)> {
+  claim every leg: Size {
+    every other_leg: Size {
+      if legs_cross(@samples, leg, other.samples, other_leg) { result.has((leg, other_leg)) }
+    }
+  }
+
+  proof crossing_legs_move(@samples, other.samples)
   var found = List<(Size, Size)>()
   if @whole is some(first) and other.whole is some(second) {
     search(@samples, first, other.samples, second, edit found)
@@ -137,7 +169,13 @@ fn search(
   second: Stretch,
   edit found: List<(Size, Size)>,
 ) {
-  if not first.bounds.touches(second.bounds) { return }
+  claim every pair in old found { found.has(pair) }
+  claim lists_crossings(found, ours, first, theirs, second)
+
+  if not first.bounds.touches(second.bounds) {
+    proof apart_legs_never_cross(ours, first.bounds, theirs, second.bounds)
+    return
+  }
 
   // The larger stretch is split first, so that the two stay about the same size.
   match (first.parts, second.parts) {
@@ -160,14 +198,39 @@ fn try_pairs(
   their_legs: [Size],
   edit found: List<(Size, Size)>,
 ) {
-  for leg in our_legs {
-    path = path_of(ours, leg)
-    for other_leg in their_legs {
-      if not geometry.meetings(path, path_of(theirs, other_leg)).is_empty() {
-        found.push((leg, other_leg))
-      }
+  claim every pair in old found { found.has(pair) }
+  claim every leg in our_legs {
+    every other_leg in their_legs {
+      if legs_cross(ours, leg, theirs, other_leg) { found.has((leg, other_leg)) }
     }
   }
+
+  for leg in our_legs {
+    for other_leg in their_legs {
+      if not meetings_of(ours, leg, theirs, other_leg).is_empty() { found.push((leg, other_leg)) }
+    }
+  }
+}
+
+fn meetings_of(
+  ours: [Sample],
+  leg: Size,
+  theirs: [Sample],
+  other_leg: Size,
+) -> List<geometry.Meeting> {
+  claim if legs_cross(ours, leg, theirs, other_leg) { result.size == 1 }
+
+  (first, second) = (path_of(ours, leg), path_of(theirs, other_leg))
+  found = geometry.meetings(first, second)
+  prove every place: geometry.Meeting {
+    if geometry.is_shared(first, second, place) and not geometry.are_parallel(first, second) {
+      found.size == 1
+    }
+  } by {
+    geometry.no_crossing_is_missed(first, second, place)
+  }
+
+  found
 }
 
 // Calls `visit` for each place where the two lines meet, with this line's reading first.
