@@ -33,6 +33,18 @@ pub fn Analysis.new(take sources: List<Source>, rules: Rules, max_gap: MaxGap? =
     }
   }
 
+  // No crossing of two legs is left out.
+  claim every index, line in result.lines {
+    every later in index + 1..result.sources.size {
+      crossings.has_all_with(
+        line.crossings,
+        result.sources[index].samples,
+        later,
+        result.sources[later].samples,
+      )
+    }
+  }
+
   all_found = crossings.find(sources.map(source => source.samples[..]), max_gap)
   spec listed = all_found
   var lines = List<Line>()

@@ -145,7 +145,7 @@ fn Bounds.touches(self, other: Bounds) -> Bool {
 fn Bounds.span(self) -> Int { (Int(@high.x) - @low.x) + (Int(@high.y) - @low.y) }
 
 // The legs that meet, as pairs with this line's leg first.
-fn Track.meeting_legs(self, other: Track) -> List<(Size, Size)> {
+pub fn Track.meeting_legs(self, other: Track) -> List<(Size, Size)> {
   claim every leg: Size {
     every other_leg: Size {
       if legs_cross(@samples, leg, other.samples, other_leg) { result.has((leg, other_leg)) }
@@ -233,22 +233,28 @@ fn meetings_of(
   found
 }
 
-// Calls `visit` for each place where the two lines meet, with this line's reading first.
-pub fn Track.each_meeting(self, other: Track, visit: fn(Point, Reading, Reading)) {
-  for (leg, other_leg) in @meeting_legs(other) {
-    path = path_of(@samples, leg)
-    for meeting in geometry.meetings(path, path_of(other.samples, other_leg)) {
-      here = @reading(leg, meeting.along_first)
-      there = other.reading(other_leg, meeting.along_second)
-
-      // The claim on `crossings.find` rests on this.
-      prove if @max_gap == other.max_gap {
+// Each place where the two legs meet, with this line's reading and then the other's.
+pub fn Track.readings_at(
+  self,
+  leg: Size,
+  other: Track,
+  other_leg: Size,
+) -> List<(Point, Reading, Reading)> {
+  claim if legs_cross(@samples, leg, other.samples, other_leg) { result.size == 1 }
+  claim every (_, here, there) in result {
+    here.sample == leg
+      and there.sample == other_leg
+      and if @max_gap == other.max_gap {
         is_meeting(@samples, other.samples, @max_gap, here, there)
       }
-
-      visit(path.point_at(meeting.along_first), here, there)
-    }
   }
+
+  path = path_of(@samples, leg)
+  meetings_of(@samples, leg, other.samples, other_leg).map(meeting => {
+    here = @reading(leg, meeting.along_first)
+    there = other.reading(other_leg, meeting.along_second)
+    (path.point_at(meeting.along_first), here, there)
+  })
 }
 
 fn Track.reading(self, leg: Size, along: Fraction) -> Reading {
