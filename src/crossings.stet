@@ -18,7 +18,7 @@ fn Crossing.mirrored(self, line: Size) -> Crossing {
 // The crossing is with another line, and has just what the two recorded where they meet.
 pub spec fn Crossing.is_real(self, line: Int, lines: [[Sample]], max_gap: MaxGap?) -> Bool {
   (some(ours), some(theirs)) = (lines.get(line), lines.get(@other)) else return false
-  @other != line and track.is_meeting(ours, theirs, max_gap, @here, @there)
+  @other != line and track.is_meeting(ours, theirs, max_gap, @at, @here, @there)
 }
 
 spec fn are_real(found: [List<Crossing>], lines: [[Sample]], max_gap: MaxGap?) -> Bool {
@@ -119,7 +119,7 @@ fn add_crossings(edit found: [List<Crossing>], tracks: [Track], first: Size, sec
       invariant are_real(found, lines, max_gap) and are_mutual(found) and keeps_all(before, found)
       invariant if count > 0 { has_one_on(found[first], leg, second, other_leg) }
 
-      proof track.meeting_is_mutual(lines[first], lines[second], max_gap, here, there)
+      proof track.meeting_is_mutual(lines[first], lines[second], max_gap, at, here, there)
       list_under_both(edit found, first, Crossing { other: second, at, here, there })
     }
   }

@@ -120,7 +120,15 @@ pub fn Leg.is_longer_than(self, meters: Int) -> Bool {
   meters < (1 << 29) / 10 and dot(direction, direction) > 100 * meters * meters
 }
 
+// The point is the nearest one to the place that's so far along the leg.
+pub spec fn Leg.is_point_at(self, along: Fraction, point: Point) -> Bool {
+  is_interpolated(point.x, @from.x, @to.x, along)
+    and is_interpolated(point.y, @from.y, @to.y, along)
+}
+
 pub fn Leg.point_at(self, along: Fraction) -> Point {
+  claim @is_point_at(along, result)
+
   Point {
     x: Coordinate(interpolate(@from.x, @to.x, along)),
     y: Coordinate(interpolate(@from.y, @to.y, along)),
@@ -182,4 +190,32 @@ proof fn shared_ranges_overlap(
   prove min(other_from, other_to) * b.whole
     <= scaled(other_from, other_to, b)
     <= max(other_from, other_to) * b.whole
+}
+
+// A shared place rounds to the same point, whichever leg it's worked out from.
+pub proof fn same_point(first: Leg, second: Leg, place: Meeting, point: Point) {
+  require is_shared(first, second, place), first.is_point_at(place.along_first, point)
+  claim second.is_point_at(place.along_second, point)
+
+  (a, b) = (place.along_first, place.along_second)
+  same_rounding(
+    point.x,
+    scaled(first.from.x, first.to.x, a),
+    a.whole,
+    scaled(second.from.x, second.to.x, b),
+    b.whole,
+  )
+  same_rounding(
+    point.y,
+    scaled(first.from.y, first.to.y, a),
+    a.whole,
+    scaled(second.from.y, second.to.y, b),
+    b.whole,
+  )
+}
+
+proof fn same_rounding(value: Int, top: Int, bottom: Int, other_top: Int, other_bottom: Int) {
+  require bottom > 0, other_bottom > 0, top * other_bottom == other_top * bottom
+  require -bottom < 2 * (value * bottom - top) <= bottom
+  claim -other_bottom < 2 * (value * other_bottom - other_top) <= other_bottom
 }

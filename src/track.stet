@@ -42,11 +42,12 @@ spec fn is_reading(reading: Reading, samples: [Sample], max_gap: MaxGap?, along:
   }
 }
 
-// The two lines really do pass through one place, and these are their readings there.
+// The two lines really do pass through a place that rounds to `at`, and these are their readings.
 pub spec fn is_meeting(
   ours: [Sample],
   theirs: [Sample],
   max_gap: MaxGap?,
+  at: Point,
   here: Reading,
   there: Reading,
 ) -> Bool {
@@ -56,6 +57,8 @@ pub spec fn is_meeting(
     is_reading(here, ours, max_gap, along_first) and any along_second: Fraction {
       is_reading(there, theirs, max_gap, along_second)
         and geometry.is_shared(first, second, geometry.Meeting { along_first, along_second })
+        and first.is_point_at(along_first, at)
+        and second.is_point_at(along_second, at)
     }
   }
 }
@@ -73,11 +76,12 @@ pub proof fn meeting_is_mutual(
   ours: [Sample],
   theirs: [Sample],
   max_gap: MaxGap?,
+  at: Point,
   here: Reading,
   there: Reading,
 ) {
-  require is_meeting(ours, theirs, max_gap, here, there)
-  claim is_meeting(theirs, ours, max_gap, there, here)
+  require is_meeting(ours, theirs, max_gap, at, here, there)
+  claim is_meeting(theirs, ours, max_gap, at, there, here)
 }
 
 const legs_per_stretch = 8
@@ -241,11 +245,11 @@ pub fn Track.readings_at(
   other_leg: Size,
 ) -> List<(Point, Reading, Reading)> {
   claim if legs_cross(@samples, leg, other.samples, other_leg) { result.size == 1 }
-  claim every (_, here, there) in result {
+  claim every (at, here, there) in result {
     here.sample == leg
       and there.sample == other_leg
       and if @max_gap == other.max_gap {
-        is_meeting(@samples, other.samples, @max_gap, here, there)
+        is_meeting(@samples, other.samples, @max_gap, at, here, there)
       }
   }
 
@@ -253,7 +257,9 @@ pub fn Track.readings_at(
   meetings_of(@samples, leg, other.samples, other_leg).map(meeting => {
     here = @reading(leg, meeting.along_first)
     there = other.reading(other_leg, meeting.along_second)
-    (path.point_at(meeting.along_first), here, there)
+    at = path.point_at(meeting.along_first)
+    proof geometry.same_point(path, path_of(other.samples, other_leg), meeting, at)
+    (at, here, there)
   })
 }
 
