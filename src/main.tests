@@ -1,5 +1,7 @@
 // These tests run the real main on a simulated machine, with the real C module.
-import server/scenarios { CommandResult, check_concurrent, read_file, run_command, write_file }
+import server/scenarios {
+  CommandResult, check_concurrent, read_file, read_file_bytes, run_command, write_file,
+}
 
 fn with_tool(scene: fn()) { scenarios.run(main, autostart: false, scene) }
 
@@ -251,5 +253,17 @@ test "compare fails if the readers differ" with scenarios {
       stdout: "{difference}\n",
       stderr: "icecross: 1 of 1 file failed the comparison\n",
     }
+  })
+}
+
+test "a file's name can't forge a line of output, or control the terminal" with scenarios {
+  with_tool(() => {
+    pack_survey()
+    (name, shown) = each(("a\nb", `a\u{a}b`), ("a\u{1b}[8m", `a\u{1b}[8m`))
+    write_file(name, read_file_bytes("late") else panic("it was packed"))
+    expect run_command("compare '{name}'").stdout
+      == "{shown}: the readers agree on 4 samples, 1 with no echo\n"
+    expect run_command("correct {rules} --reports out --trusted '{name}' base").stdout.lines()[1]
+      == "{shown} is disputed: its crossings are 0 for and 1 against"
   })
 }
