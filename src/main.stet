@@ -112,7 +112,8 @@ fn compare(files: [cli.File]) {
       problem.message()
     }
 
-    io.write_stdout("{file.text()}: {verdict}\n") catch e { fail lost_output(e) }
+    name = system.unquoted_line(file.text())
+    io.write_stdout("{name}: {verdict}\n") catch e { fail lost_output(e) }
   }
 
   if problem_count > 0 {

@@ -259,7 +259,7 @@ test "compare fails if the readers differ" with scenarios {
 test "a file's name can't forge a line of output, or control the terminal" with scenarios {
   with_tool(() => {
     pack_survey()
-    (name, shown) = each(("a\nb", `a\u{a}b`), ("a\u{1b}[8m", `a\u{1b}[8m`))
+    (name, shown) = each(("a\nb", `a\x0ab`), ("a\u{1b}[8m", `a\x1b[8m`), ("Sør 2", "Sør 2"))
     write_file(name, read_file_bytes("late") else panic("it was packed"))
     expect run_command("compare '{name}'").stdout
       == "{shown}: the readers agree on 4 samples, 1 with no echo\n"

@@ -1,5 +1,6 @@
 // Works out a set of lines' offsets, and writes the three reports on them as CSV.
 import csv
+import system
 import ./calibration { Line, Outcome }
 import ./crossings { Crossing }
 import ./raw_csv { delay_cell, point_cells }
@@ -197,7 +198,7 @@ pub fn Analysis.summary(self) -> Text {
   for line, source in @sources {
     if not @is_disputed(line) { continue }
     votes = "{@count(line, :supports)} for and {@count(line, :contradicts)} against"
-    text.add("{source.name} is disputed: its crossings are {votes}\n")
+    text.add("{system.unquoted_line(source.name)} is disputed: its crossings are {votes}\n")
   }
 
   text
