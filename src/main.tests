@@ -1,4 +1,5 @@
 // These tests run the real main on a simulated machine, with the real C module.
+import file_details
 import server/scenarios {
   CommandResult, check_concurrent, read_file, read_file_bytes, run_command, write_file,
 }
@@ -265,5 +266,17 @@ test "a file's name can't forge a line of output, or control the terminal" with 
       == "{shown}: the readers agree on 4 samples, 1 with no echo\n"
     expect run_command("correct {rules} --reports out --trusted '{name}' base").stdout.lines()[1]
       == "{shown} is disputed: its crossings are 0 for and 1 against"
+  })
+}
+
+test "an output that's out of reach isn't blamed on the input" with scenarios {
+  with_tool(() => {
+    pack_survey()
+    io.make_folders("shut")
+    file_details.chmod("shut", 0)
+    expect run_command("pack rows.csv --out shut/a.icr")
+      == refusal(3, "couldn't write the output: shut/a.icr: access is denied")
+    expect run_command("correct {rules} --reports shut --trusted base").exit_code == 3
+    expect run_command("pack shut/a.csv --out a.icr") == refusal(2, "shut/a.csv: access is denied")
   })
 }
