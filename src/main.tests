@@ -280,3 +280,24 @@ test "an output that's out of reach isn't blamed on the input" with scenarios {
     expect run_command("pack shut/a.csv --out a.icr") == refusal(2, "shut/a.csv: access is denied")
   })
 }
+
+test "a path that can't be used exits with 2 as an input, and 3 as an output" with scenarios {
+  with_tool(() => {
+    pack_survey()
+    io.make_folders("shut")
+    file_details.chmod("shut", 0)
+    file_details.make_symlink("loop", "loop")
+
+    path = each("shut/a", "loop", "late/a", "a".repeat(300))
+    (command, exit_code) = each(
+      ("pack {path} --out new", 2),
+      ("dump {path}", 2),
+      ("compare {path}", 2),
+      ("correct {rules} --reports out --trusted {path}", 2),
+      ("pack rows.csv --out {path}", 3),
+      ("correct {rules} --reports {path} --trusted base", 3),
+    )
+
+    expect run_command(command).exit_code == exit_code
+  })
+}
