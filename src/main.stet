@@ -76,9 +76,15 @@ fn read_input(file: cli.File) -> List<u8> {
   io.read(file.path()) catch e { fail unreadable(e) }
 }
 
+fn stat_input(file: cli.File) -> system.Stat {
+  found = io.stat(file.path()) catch e { fail unreadable(e) }
+  found else fail unreadable(io.error(file.path(), :missing))
+}
+
 fn refuse_to_overwrite(input: cli.File, output: Path) {
-  is_same = io.is_same_file(input.path(), output) catch e { fail unreadable(e) }
-  if is_same {
+  source = stat_input(input)
+  target = io.stat(output) catch e { fail lost_output(e) }
+  if target is some(existing) and existing.is_same_file(source) {
     fail bad_request("{input.text()}: the output would replace it")
   }
 }
@@ -139,8 +145,7 @@ fn distinct_inputs(arguments: [LineArgument]) -> List<Input> {
       :file(file) => {
         is_trusted =
           trust else fail bad_request("{file.text()}: put it after --trusted or --others")
-        found = io.stat(file.path()) catch e { fail unreadable(e) }
-        stat = found else fail unreadable(io.error(file.path(), :missing))
+        stat = stat_input(file)
         edit input =
           by_identity.get_or_insert((stat.device, stat.inode), Input { file, is_trusted })
         if is_trusted { input.is_trusted = true }
