@@ -3,6 +3,7 @@ import file_details
 import server/scenarios {
   CommandResult, check_concurrent, read_file, read_file_bytes, run_command, write_file,
 }
+import unix { FileInfo }
 
 fn with_tool(scene: fn()) { scenarios.run(main, autostart: false, scene) }
 
@@ -299,5 +300,33 @@ test "a path that can't be used exits with 2 as an input, and 3 as an output" wi
     )
 
     expect run_command(command).exit_code == exit_code
+  })
+}
+
+test "a link to a file is the same line, and is no way to replace it" with scenarios {
+  with_tool(() => {
+    pack_survey()
+    if each(false, true) {
+      file_details.make_symlink("base", "alias")
+    } else {
+      file_details.make_hard_link("base", "alias")
+    }
+
+    expect run_command("correct {rules} --reports out --others alias --trusted base").stdout
+      == "1 trusted, 0 corrected, 0 unresolved\n"
+    expect run_command("pack base --out alias") == refusal(2, "base: the output would replace it")
+    expect run_command("pack alias --out base") == refusal(2, "alias: the output would replace it")
+  })
+}
+
+test "files on two disks are two lines, even with the same inode number" with scenarios {
+  with_tool(() => {
+    pack_survey()
+    base = file_details.metadata("base", follow: true) else panic("it was packed")
+    for device in [1, 2] {
+      FileInfo.stat.answer_next(:ok(unix.Metadata { ..base, device }))
+    }
+
+    expect run_command(first_run).stdout == "1 trusted, 1 corrected, 0 unresolved\n"
   })
 }
