@@ -158,11 +158,13 @@ fn distinct_inputs(arguments: [LineArgument]) -> List<Input> {
 
 fn read_source(input: Input) -> Source {
   claim if succeeds {
-    result.is_trusted == input.is_trusted and any read_input(_) returned contents {
-      any comparison.read_with_both(compared) returned agreed {
-        compared == contents and agreed == result.samples
+    result.is_trusted == input.is_trusted
+      and result.name == input.file.text()
+      and any read_input(file) returned contents {
+        identical(file, input.file) and any comparison.read_with_both(compared) returned agreed {
+          compared == contents and agreed == result.samples
+        }
       }
-    }
   }
 
   bytes = read_input(input.file)
