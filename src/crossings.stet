@@ -112,13 +112,12 @@ fn add_crossings(edit found: [List<Crossing>], tracks: [Track], first: Size, sec
   claim has_all_with(found[first], lines[first], second, lines[second])
 
   for (leg, other_leg) in tracks[first].meeting_legs(tracks[second]) {
-    invariant are_real(found, lines, max_gap) and are_mutual(found) and keeps_all(old found, found)
-
     spec before = found
     for count, (at, here, there) in tracks[first].readings_at(leg, tracks[second], other_leg) {
       invariant are_real(found, lines, max_gap) and are_mutual(found) and keeps_all(before, found)
       invariant if count > 0 { has_one_on(found[first], leg, second, other_leg) }
 
+      // The mirrored crossing is real too.
       proof track.meeting_is_mutual(lines[first], lines[second], max_gap, at, here, there)
       list_under_both(edit found, first, Crossing { other: second, at, here, there })
     }

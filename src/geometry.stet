@@ -186,6 +186,7 @@ proof fn shared_ranges_overlap(
   require scaled(from, to, a) * b.whole == scaled(other_from, other_to, b) * a.whole
   claim overlap(from, to, other_from, other_to)
 
+  // The shared value lies within each range.
   prove min(from, to) * a.whole <= scaled(from, to, a) <= max(from, to) * a.whole
   prove min(other_from, other_to) * b.whole
     <= scaled(other_from, other_to, b)

@@ -120,9 +120,7 @@ fn Stretch.new(samples: [Sample], legs: [Size]) -> Stretch {
   }
 
   var bounds = Bounds.of(samples[legs[0]].at)
-  for index, leg in legs {
-    invariant every done in legs[..index] { bounds.holds(samples, done) }
-
+  for leg in legs {
     path = path_of(samples, leg)
     bounds = bounds.joined(Bounds.of(path.from)).joined(Bounds.of(path.to))
   }
@@ -156,7 +154,6 @@ pub fn Track.meeting_legs(self, other: Track) -> List<(Size, Size)> {
     }
   }
 
-  proof crossing_legs_move(@samples, other.samples)
   var found = List<(Size, Size)>()
   if @whole is some(first) and other.whole is some(second) {
     search(@samples, first, other.samples, second, edit found)

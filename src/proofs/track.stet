@@ -39,14 +39,6 @@ spec fn lists_crossings(
   }
 }
 
-proof fn crossing_legs_move(ours: [Sample], theirs: [Sample]) {
-  claim every leg: Size {
-    every other_leg: Size {
-      if legs_cross(ours, leg, theirs, other_leg) { moves(ours, leg) and moves(theirs, other_leg) }
-    }
-  }
-}
-
 proof fn apart_legs_never_cross(ours: [Sample], first: Bounds, theirs: [Sample], second: Bounds) {
   require not first.touches(second)
   claim every leg: Size {
