@@ -5,7 +5,9 @@
 - **Do the trusted lines have no offset?** They're never adjusted, so we take their delays as true, and every offset is relative to them.
 - **How much agreement is enough?** We ask that more than half of a line's usable crossings support an offset, and that no other offset does as well. So a single crossing can settle a line.
 - **Should a choice be taken back when lines that are settled later contradict it?** We keep it, since it rests on lines that are nearer to a trusted one, and report the contradictions.
-- **Should crossings that are close together share one vote?** Each has its own, so a stretch that two lines share, or a camp where both wandered, can outvote their other crossings.
+- **Should crossings that are close together share one vote?** Each has its own, so a stretch that two lines share, or a camp where both wandered, can outvote their other crossings. Just 15 wandering samples on each line, with one line's echoes there off by a known offset, beat 20 good crossings by 44 to 20, and the line isn't marked as disputed. The alternative is one vote for each pair of lines within some distance, which would also save the memory that camps take. It needs that distance.
+- **Should every echo of a stop count?** Where the radar stood still on a crossing, only its last sample is used. So nine good echoes and then a missing one are no evidence, which can leave a line unresolved, and nine and then a wrong one vote wrongly. The alternative is the median of the stop's echoes.
+- **Should two files with the same samples be one line?** They're two, so a stray copy doubles a line's votes, and supports its original at every sample, which can hide that it's disputed. The alternative is to merge them, as for a file that's named twice, or to refuse them.
 
 ## Rules that must always hold
 1. A trusted line is never adjusted.
@@ -26,7 +28,9 @@
 - A delay that equals its offset is a thickness of 0. One below it has no thickness, but is still evidence.
 - A file that's named twice is one line, under its first name, and is trusted if either mention is. A copy is a separate line.
 - `correct` needs a trusted file, and writes nothing if any file is damaged or the readers differ.
-- `correct` replaces the reports in its folder. If it's cut short, the folder never mixes two runs, and has all three reports if it has lines.csv.
+- `correct` replaces the reports in its folder. It removes the old ones first, so their permissions aren't kept, and they're gone even if the disk then fills. If it's cut short, the folder never mixes two runs, and has all three reports if it has lines.csv.
+- `compare` goes on past a damaged file, but stops at one that it can't read.
+- Control characters in a file's name are escaped when it's printed. The reports keep them, and are always UTF-8, with a private-use character for each byte of a name that isn't.
 - No output may replace an input.
 - `pack` refuses a value that the format can't hold exactly, and doesn't round it.
 - `--speed` has to be from 30 to 300, to catch a wrong unit.

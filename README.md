@@ -27,7 +27,7 @@ The last prints:
 | `compare` | Reads each file with both readers, and reports any difference or damage. |
 | `correct` | Makes the same comparison, chooses the offsets and writes three reports. |
 
-One file is one line, and legacy/icr.h gives its layout. The exit code is 1 for a damaged file or a difference between the readers, 2 for a wrong command line or a file that can't be read, and 3 if output couldn't be written. Unresolved lines aren't an error.
+One file is one line, and legacy/icr.h gives its layout. The exit code is 1 for a damaged file or a difference between the readers, 2 for a wrong command line or a file that can't be read, and 3 if output couldn't be written, though `dump` ends quietly with 141 if its pipe is closed. Unresolved lines aren't an error.
 
 ## How an offset is chosen
 At a crossing, each line's delay is interpolated between its two samples there. If either has no echo, or they're more than `--max-gap` meters apart, the crossing is no evidence. Otherwise it supports an offset if the two corrected delays are within `--tolerance` nanoseconds.
@@ -41,7 +41,7 @@ The thickness is (delay − offset) × speed / 2. `--speed` is 168.5 m/µs unles
 - **crossings.csv** lists each crossing under both of its lines. `implied_offset_ns` would make this line agree exactly, so it can reveal an offset that you didn't list. The verdict is `supports`, `contradicts`, `no_echo` or `unresolved`. `voted` says whether the crossing had a say in this line's choice.
 - **thickness.csv** has every sample. The thickness is blank unless the status is `ok`. The others are `no_echo`, `unresolved` and `negative`, for a delay that's less than the offset.
 
-An archive of 4,000 lines and 20 million samples took 7 seconds and 0.9 GB. Time and memory also grow with the crossings, and two lines that wander around the same camp can have millions.
+An archive of 4,000 lines and 20 million samples took 7 seconds and 0.9 GB. Memory grows with the samples and the crossings. Where two radars were parked at one spot and their positions wandered, the time grows with the product of their samples there, and so may the crossings: 4,000 samples each gave 3.6 million, in 0.6 GB. Those can also outvote the rest of a line, so trim such stops first.
 
 ## What's proved
 Unless it says otherwise, each proof is about the calls that return. None rules out running out of memory.
@@ -51,9 +51,9 @@ Unless it says otherwise, each proof is about the calls that return. None rules 
 - `correct` uses only samples for which both readers gave the same values, and writes no file if a comparison fails.
 
 **Crossings**
-- Each crossing that's found is a place that two different lines pass through, and is listed under both.
+- Each crossing that's found is a place that two different lines pass through, with its position to the nearest 0.1 m, and is listed under both.
 - Each line's delay there is its sample's, or else is interpolated to the nearest nanosecond. It has none exactly when an echo that it needs is missing, or the gap is longer than `--max-gap`. A crossing that lacks a delay has no vote, and is neither for nor against an offset.
-- Two straight legs that cross at any angle are found to meet, once. That the search tries every such pair, and each only once, is only tested.
+- Wherever the straight legs of two lines cross at any angle, a crossing is found. A leg runs from one sample to just short of the next. That none is listed twice is only tested, and so is finding those at a line's last sample, or where lines run along each other.
 
 **Offsets,** given the crossings that were found and which lines are trusted
 - A trusted line is never adjusted. Any other gets at most one offset, which is one that you listed.
@@ -66,7 +66,7 @@ Unless it says otherwise, each proof is about the calls that return. None rules 
 - A missing echo or an unresolved line gets no thickness, and nor does a delay that's less than its offset. Any other sample's is the formula's, to the nearest centimeter.
 
 ## What's only tested or checked
-- The search for crossings is tested against a slow model, which also checks their positions, and lines that run along each other or stand still.
+- The search for crossings is tested against a slow model, which includes lines that run along each other or stand still. That memory grows only with the samples and crossings is tested on drawn lines.
 - Drawn surveys are tested from their samples to the reports. Shuffling the files and offsets has to give the same rows, and every choice, verdict and thickness is worked out again from the CSV.
 - The C module, `pack`, `dump`, `compare`, the command line (including which files are trusted) and saving the reports are tested, and so is a made-up archive with known offsets.
 - Nothing is proved about the C reader. That the two readers agree is tested, and is checked on every file that `compare` or `correct` reads.
