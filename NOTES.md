@@ -1,12 +1,7 @@
 # Notes
 
 ## Open questions
-- **What is the real file format?** SPEC.md gives none and has the builder write the C module, so the format is ours. If an archive already exists, both readers have to follow its layout instead.
-- **Do the trusted lines have no offset?** They're never adjusted, so we take their delays as true, and every offset is relative to them.
-- **How much agreement is enough?** We ask that more than half of a line's usable crossings support an offset, and that no other offset does as well. So a single crossing can settle a line.
-- **Should a choice be taken back when lines that are settled later contradict it?** We keep it, since it rests on lines that are nearer to a trusted one, and report the contradictions.
 - **Should crossings that are close together share one vote?** Each has its own, so a stretch that two lines share, or a camp where both wandered, can outvote their other crossings. Just 15 wandering samples on each line, with one line's echoes there off by a known offset, beat 20 good crossings by 44 to 20, and the line isn't marked as disputed. The alternative is one vote for each pair of lines within some distance, which would also save the memory that camps take. It needs that distance.
-- **Should every echo of a stop count?** Where the radar stood still on a crossing, only its last sample is used. So nine good echoes and then a missing one are no evidence, which can leave a line unresolved, and nine and then a wrong one vote wrongly. The alternative is the median of the stop's echoes.
 - **Should two files with the same samples be one line?** They're two, so a stray copy doubles a line's votes, and supports its original at every sample, which can hide that it's disputed. The alternative is to merge them, as for a file that's named twice, or to refuse them.
 
 ## Rules that must always hold
@@ -19,9 +14,11 @@
 7. The order in which I name the files or the offsets doesn't change any choice.
 
 ## Other rules
+- A trusted line's delays are taken as true, and every offset is relative to them.
+- A choice that lines which are settled later contradict is kept, and marked as disputed.
 - Lines that only touch count as crossing. Lines that run along each other cross at every sample of one that lies on the other.
 - A line's crossings with itself are left out, since its offset cancels there.
-- A crossing right on a sample needs only that sample's echo. Where the radar stood still, its last sample there speaks for the place.
+- A crossing right on a sample needs only that sample's echo.
 - A crossing's delays are rounded to the nanosecond, and its position to 0.1 m, with halves going up.
 - Samples are numbered from 1. A crossing names the sample that it's on, or the one before it.
 - A crossing in a gap that's longer than `--max-gap` is listed as `no_echo`. By default no gap is too long.

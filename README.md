@@ -32,6 +32,8 @@ One file is one line, and legacy/icr.h gives its layout. The exit code is 1 for 
 ## How an offset is chosen
 At a crossing, each line's delay is interpolated between its two samples there. If either has no echo, or they're more than `--max-gap` meters apart, the crossing is no evidence. Otherwise it supports an offset if the two corrected delays are within `--tolerance` nanoseconds.
 
+Where the radar stood still, only its last sample speaks for the spot. So nine good echoes and then a missing one are no evidence, which can leave a line unresolved, and nine and then a wrong one count as wrong.
+
 Trusted lines are settled in round 0. In each later round, a line's crossings with the lines that were settled before vote. An offset wins if more than half of them support it, and every other offset has fewer. Only the offsets that you list can win, so list 0 if a line may need no correction. Keep the tolerance under half of the distance between two offsets, or they may tie.
 
 The thickness is (delay − offset) × speed / 2. `--speed` is 168.5 m/µs unless you set it.
