@@ -21,6 +21,7 @@
 - A crossing right on a sample needs only that sample's echo.
 - A crossing's delays are rounded to the nanosecond, and its position to 0.1 m, with halves going up.
 - Samples are numbered from 1. A crossing names the sample that it's on, or the one before it.
+- Crossings on one leg are listed in the other line's order, so the `place` column may count down there.
 - A crossing in a gap that's longer than `--max-gap` is listed as `no_echo`. By default no gap is too long.
 - A delay that equals its offset is a thickness of 0. One below it has no thickness, but is still evidence.
 - A file that's named twice is one line, under its first name, and is trusted if either mention is. A copy is a separate line.

@@ -2,9 +2,10 @@
 part proofs/calibration
 
 import ./crossings { Crossing }
+import ./places { Place }
 import ./vote { Doubt, Offset, Rules }
 
-pub data Line { is_trusted: Bool, crossings: List<Crossing> }
+pub data Line { is_trusted: Bool, crossings: List<Crossing>, places: List<Place> }
 
 // A line that's trusted or corrected is called settled.
 pub type Outcome = trusted | corrected(offset: Offset, round: Size) | unresolved(Doubt)

@@ -12,7 +12,7 @@ fn tie(first: Size, first_delay: Delay?, second: Size, second_delay: Delay?) -> 
 }
 
 fn network(is_trusted: [Bool], ties: [Tie]) -> List<Line> {
-  var lines = is_trusted.map(trusted => Line { is_trusted: trusted, crossings: [] })
+  var lines = is_trusted.map(trusted => Line { is_trusted: trusted, crossings: [], places: [] })
   for link in ties {
     at = Point { x: 0, y: 0 }
     here = Reading { sample: 0, delay: link.first_delay }

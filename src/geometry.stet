@@ -135,6 +135,13 @@ pub fn Leg.point_at(self, along: Fraction) -> Point {
   }
 }
 
+// The distance along the two axes, in decimeters. Measured from a leg's start, it puts the points
+// on that leg in order, even though they're rounded.
+pub fn grid_distance(from: Point, to: Point) -> Int {
+  between = vector(from, to)
+  between.x.abs() + between.y.abs()
+}
+
 pub spec fn are_parallel(first: Leg, second: Leg) -> Bool {
   (first.to.x - first.from.x) * (second.to.y - second.from.y)
     == (first.to.y - first.from.y) * (second.to.x - second.from.x)

@@ -4,6 +4,7 @@ import io
 import system
 import ./comparison
 import ./old_format { OldFormat }
+import ./places { VoteDistance }
 import ./raw_csv
 import ./reports { Analysis, Source }
 import ./survey { Sample }
@@ -27,10 +28,11 @@ data Pack {
 data Correct {
   lines: List<LineArgument>,
   offsets: List<Offset>,  // a known offset; repeat it for each, including 0
-  tolerance: Tolerance,   // how far two corrected delays may differ and still agree
-  max_gap: MaxGap?,       // take no evidence from between samples that are further apart
-  speed: Speed = 168.5,   // of radio waves in the ice, in meters a microsecond
-  reports: cli.File,      // the folder for the reports
+  tolerance: Tolerance,  // how far two corrected delays may differ and still agree
+  max_gap: MaxGap?,  // take no evidence from between samples that are further apart
+  vote_distance: VoteDistance = places.default_distance,  // crossings this close share one vote
+  speed: Speed = 168.5,  // of radio waves in the ice, in meters a microsecond
+  reports: cli.File,  // the folder for the reports
 } where not offsets.is_empty(), "--offset is needed"
 
 // --trusted covers every file after it. If it took one value, `--trusted good/*` would leave all
@@ -47,6 +49,7 @@ Correct is cli.Cli {
   offsets as "--offset NS",
   tolerance as "--tolerance NS",
   max_gap as "--max-gap METERS",
+  vote_distance as "--vote-distance METERS",
   reports as "--reports FOLDER"
 }
 
@@ -190,14 +193,15 @@ fn save_reports(analysis: Analysis, speed: Speed, path: Path) {
 }
 
 fn correct(options: Correct) {
-  claim before Analysis.new(_, used, max_gap) {
+  claim before Analysis.new(_, used, max_gap, distance) {
     used.offsets == options.offsets
       and used.tolerance == options.tolerance
       and max_gap == options.max_gap
+      and distance == options.vote_distance
   }
 
   // Nothing is written until the readers have agreed on every line.
-  claim before Analysis.new(sources, _, _) {
+  claim before Analysis.new(sources, _, _, _) {
     every source in sources {
       any comparison.read_with_both(_) returned agreed { agreed == source.samples }
     }
@@ -220,7 +224,8 @@ fn correct(options: Correct) {
   }
 
   rules = Rules { offsets: options.offsets, tolerance: options.tolerance }
-  analysis = Analysis.new(inputs.map(input => read_source(input)), rules, options.max_gap)
+  sources = inputs.map(input => read_source(input))
+  analysis = Analysis.new(sources, rules, options.max_gap, options.vote_distance)
   save_reports(analysis, options.speed, folder) catch e { fail lost_output(e) }
   io.write_stdout(analysis.summary()) catch e { fail lost_output(e) }
 }

@@ -85,11 +85,11 @@ test "correct writes its three reports" with scenarios {
 
       """
     expect read_file("out/crossings.csv") == """
-      file,sample,other_file,other_sample,x_m,y_m,delay_ns,other_delay_ns,implied_offset_ns,verdict,voted
-      early,1,late,2,10.0,20.0,1000,1800,-300,supports,yes
-      base,1,late,1,10.0,0.0,1100,1600,0,supports,no
-      late,1,base,1,10.0,0.0,1600,1100,500,supports,yes
-      late,2,early,1,10.0,20.0,1800,1000,500,supports,no
+      file,sample,other_file,other_sample,x_m,y_m,delay_ns,other_delay_ns,implied_offset_ns,verdict,voted,place
+      early,1,late,2,10.0,20.0,1000,1800,-300,supports,yes,1
+      base,1,late,1,10.0,0.0,1100,1600,0,supports,no,1
+      late,1,base,1,10.0,0.0,1600,1100,500,supports,yes,1
+      late,2,early,1,10.0,20.0,1800,1000,500,supports,no,1
 
       """
     expect read_file("out/thickness.csv") == """
@@ -328,5 +328,57 @@ test "files on two disks are two lines, even with the same inode number" with sc
     }
 
     expect run_command(first_run).stdout == "1 trusted, 1 corrected, 0 unresolved\n"
+  })
+}
+
+// line.icr is 400 ns late, but agrees with base.icr at a camp where it crosses that four times.
+const camp = "1000,-5,10000 1000,5,10000 1010,5,10000 1010,-5,10000 1020,-5,10000 1020,5,10000 1030,5,10000 1030,-5,10000"
+
+const after_camp =
+  "2000,-5,10400 2000,5,10400 2600,5,10400 2600,-5,10400 3200,-5,10400 3200,5,10400"
+
+fn pack_camp() {
+  pack_line("base.icr", "0,0,10000 5000,0,10000")
+  pack_line("line.icr", "{camp} {after_camp}")
+}
+
+const correct_camp = "correct --tolerance 50 --reports r"
+const camp_files = "--trusted base.icr --others line.icr"
+
+fn report_rows(name: Str) -> List<Text> {
+  report = read_file("r/{name}") else panic("it was written")
+  report.lines()[1..].map(row => Text(row))
+}
+
+test "--vote-distance sets the places in crossings.csv, and can't be negative" with scenarios {
+  with_tool(() => {
+    pack_camp()
+    refused = run_command("{correct_camp} --offset 0 --vote-distance -1 {camp_files}")
+    expect refused.exit_code == 2 and refused.stdout == ""
+    expect refused.stderr.contains("vote-distance")
+
+    (option, numbers) = each(
+      ("", "1111234"),
+      ("--vote-distance 0", "1234567"),
+      ("--vote-distance 600", "1111222"),
+      ("--vote-distance 970", "1111111"),
+    )
+
+    expect run_command("{correct_camp} --offset 400 {option} {camp_files}").exit_code == 0
+    expect report_rows("crossings.csv")
+        .map(row => Text(row.last_bytes(2)))
+        .join("")
+        .replace(",", "")
+      == numbers.repeat(2)
+  })
+}
+
+test "without --vote-distance, a place reaches 500 m" with scenarios {
+  with_tool(() => {
+    pack_camp()
+    pack_line("line.icr", "0,0,10000 500,0,10000 1000.1,0,10000")
+    expect run_command("{correct_camp} --offset 0 {camp_files}").exit_code == 0
+    expect report_rows("crossings.csv").map(row => Text(row.last_bytes(2)))[3..]
+      == [",1", ",1", ",2"]
   })
 }

@@ -3,6 +3,7 @@ import csv
 import system
 import ./calibration { Line, Outcome }
 import ./crossings { Crossing }
+import ./places { VoteDistance }
 import ./raw_csv { delay_cell, point_cells }
 import ./survey { Sample }
 import ./thickness { Speed }
@@ -24,7 +25,12 @@ pub type Analysis {
   claim calibration.all_justified(@lines, @outcomes, @rules)
   claim calibration.all_follow_votes(@lines, @outcomes, @rules, calibration.final_round)
 
-pub fn Analysis.new(take sources: List<Source>, rules: Rules, max_gap: MaxGap? = none) -> Analysis {
+pub fn Analysis.new(
+  take sources: List<Source>,
+  rules: Rules,
+  max_gap: MaxGap? = none,
+  distance: VoteDistance = places.default_distance,
+) -> Analysis {
   claim result.sources == old sources and result.rules == rules
 
   // The only evidence is what two of the sources recorded where they meet.
@@ -54,7 +60,8 @@ pub fn Analysis.new(take sources: List<Source>, rules: Rules, max_gap: MaxGap? =
       line.is_trusted == sources[done].is_trusted and line.crossings == listed[done]
     }
 
-    lines.push(Line { is_trusted: sources[index].is_trusted, crossings: found })
+    grouped = places.group(sources[index].samples, found, distance)
+    lines.push(Line { is_trusted: sources[index].is_trusted, crossings: found, places: grouped })
   }
 
   prove calibration.are_linked(lines)
@@ -157,18 +164,19 @@ pub fn Analysis.write_lines<E>(self, add: fn([u8]) fails E) {
 
 pub fn Analysis.write_crossings<E>(self, add: fn([u8]) fails E) {
   add("file,sample,other_file,other_sample,x_m,y_m,")
-  add("delay_ns,other_delay_ns,implied_offset_ns,verdict,voted\n")
+  add("delay_ns,other_delay_ns,implied_offset_ns,verdict,voted,place\n")
 
   names = @sources.map(source => name_cell(source))
   for line, own in @outcomes {
-    for crossing in @lines[line].crossings {
+    place_numbers = places.numbers(@lines[line].places)
+    for index, crossing in @lines[line].crossings {
       other = @outcomes[crossing.other]
       implied = calibration.implied_offset(crossing, other).map(offset => "{offset}") else ""
       voted = if has_voted(crossing, own, other) { "yes" } else { "no" }
       add("{names[line]},{crossing.here.sample + 1},")
       add("{names[crossing.other]},{crossing.there.sample + 1},{point_cells(crossing.at)},")
       add("{delay_cell(crossing.here.delay)},{delay_cell(crossing.there.delay)},")
-      add("{implied},{@verdict(line, crossing).name},{voted}\n")
+      add("{implied},{@verdict(line, crossing).name},{voted},{place_numbers[index]}\n")
     }
   }
 }

@@ -54,12 +54,12 @@ test "the report on lines gives each choice, or why there's none" {
 
 test "the report on crossings lists each under both of its lines" {
   expect crossings_report(example())[1..] == [
-    "base,1,late,1,10.0,0.0,1100,1610,-10,supports,no",
-    "base,1,odd,1,20.0,0.0,1200,1400,,unresolved,no",
-    `base,1,"deaf, ""old""",1,30.0,0.0,1300,,,no_echo,no`,
-    "late,1,base,1,10.0,0.0,1610,1100,510,supports,yes",
-    "odd,1,base,1,20.0,0.0,1400,1200,200,unresolved,yes",
-    `"deaf, ""old""",1,base,1,30.0,0.0,,1300,,no_echo,no`,
+    "base,1,late,1,10.0,0.0,1100,1610,-10,supports,no,1",
+    "base,1,odd,1,20.0,0.0,1200,1400,,unresolved,no,1",
+    `base,1,"deaf, ""old""",1,30.0,0.0,1300,,,no_echo,no,1`,
+    "late,1,base,1,10.0,0.0,1610,1100,510,supports,yes,1",
+    "odd,1,base,1,20.0,0.0,1400,1200,200,unresolved,yes,1",
+    `"deaf, ""old""",1,base,1,30.0,0.0,,1300,,no_echo,no,1`,
   ]
 }
 
@@ -108,20 +108,20 @@ test "lines that are corrected in the same round have no vote on each other" {
   ])
 
   expect crossings_report(analysis)[3..] == [
-    "up,1,base,1,10.0,0.0,1000,1000,0,supports,yes",
-    "up,1,back,1,20.0,10.0,1000,1500,0,supports,no",
-    "back,1,base,1,30.0,0.0,1500,1000,500,supports,yes",
-    "back,1,up,1,20.0,10.0,1500,1000,500,supports,no",
+    "up,1,base,1,10.0,0.0,1000,1000,0,supports,yes,1",
+    "up,1,back,1,20.0,10.0,1000,1500,0,supports,no,1",
+    "back,1,base,1,30.0,0.0,1500,1000,500,supports,yes,1",
+    "back,1,up,1,20.0,10.0,1500,1000,500,supports,no,1",
   ]
 }
 
-data Survey { sources: List<Source>, rules: Rules, max_gap: MaxGap? }
+data Survey { sources: List<Source>, rules: Rules, max_gap: MaxGap?, distance: VoteDistance }
 
-fn Survey.analysis(self) -> Analysis { Analysis.new(@sources, @rules, @max_gap) }
+fn Survey.analysis(self) -> Analysis { Analysis.new(@sources, @rules, @max_gap, @distance) }
 
 // A few stops on a grid of 6 by 6 meters, over a flat bed. Some echoes are missing or wrong.
-fn random_line(edit rng: random.Rng, offset: Int) -> List<Sample> {
-  List.filled_by(rng.below(5), _ => Sample {
+fn random_line(edit rng: random.Rng, offset: Int, most_stops: Size) -> List<Sample> {
+  List.filled_by(rng.below(most_stops + 1), _ => Sample {
     at: Point { x: Coordinate(10 * rng.below(6)), y: Coordinate(10 * rng.below(6)) },
     delay: match rng.below(10) {
       0 => none
@@ -134,13 +134,15 @@ fn random_line(edit rng: random.Rng, offset: Int) -> List<Sample> {
 // Two of the offsets are close enough to tie.
 fn random_survey(edit rng: random.Rng) -> Survey {
   rules = Rules { offsets: [0, 500, -300, 560], tolerance: 40 }
+  most_stops: Size = if rng.below(3) == 0 { 9 } else { 4 }
   sources = List.filled_by(7, index => {
     is_trusted = index == 0 or rng.below(8) == 0
     offset = if is_trusted { 0 } else { Int(rules.offsets[rng.below(4)]) }
-    Source { name: "line{index}", is_trusted, samples: random_line(edit rng, offset) }
+    Source { name: "line{index}", is_trusted, samples: random_line(edit rng, offset, most_stops) }
   })
 
-  Survey { sources, rules, max_gap: if rng.below(2) == 0 { none } else { MaxGap(rng.below(6)) } }
+  max_gap = if rng.below(2) == 0 { none } else { some(MaxGap(rng.below(6))) }
+  Survey { sources, rules, max_gap, distance: VoteDistance(rng.below(4)) }
 }
 
 fn all_rows(analysis: Analysis) -> List<Text> {
@@ -168,14 +170,20 @@ data LineRow {
   note: Text,
 }
 
+type Position = Decimal(1)
+
 data CrossingRow {
   file: Text,
+  sample: Size,
   other_file: Text,
+  x_m: Position,
+  y_m: Position,
   delay_ns: Int?,
   other_delay_ns: Int?,
   implied_offset_ns: Int?,
   verdict: Text,
   voted: Bool,
+  place: Int,
 }
 
 data ThicknessRow { file: Text, delay_ns: Int?, thickness_m: thickness.Meters?, status: Text }
@@ -204,6 +212,26 @@ fn audit_crossing(row: CrossingRow, own: LineRow, other: LineRow, tolerance: Int
   misfit = ((here - offset) - (there - other_offset)).abs()
   expect row.verdict == if misfit <= tolerance { "supports" } else { "contradicts" }
   expect row.voted == (other_round < round)
+}
+
+// How far the row's position is in the direction of its leg.
+fn headway(row: CrossingRow, samples: [Sample]) -> Int {
+  (from, to) = (samples[row.sample - 1].at, samples[min(row.sample, samples.size - 1)].at)
+  row.x_m.units * (to.x - from.x) + row.y_m.units * (to.y - from.y)
+}
+
+// Walks the line's path once for each other line, and numbers the places again.
+fn audit_places(rows: [CrossingRow], samples: [Sample], meters: Int) {
+  for _, shared_rows in rows.group_by(row => row.other_file) {
+    walk = shared_rows.sorted_by(row => (row.sample, headway(row, samples)))
+    var place = 1, previous = walk[0]
+    for row in walk {
+      (east, north) = (row.x_m.units - previous.x_m.units, row.y_m.units - previous.y_m.units)
+      if east * east + north * north > 100 * meters * meters { place += 1 }
+      expect row.place == place
+      previous = row
+    }
+  }
 }
 
 // Takes the line's vote again, from the rows that say they had a part in it.
@@ -258,6 +286,7 @@ test "a reader can work out every choice, verdict and thickness from the reports
   for index, line in lines {
     input = drawn.sources[index]
     rows = crossing_rows.filter(row => row.file == line.file)
+    audit_places(rows, input.samples, drawn.distance)
     audit_line(line, input.is_trusted, rows, drawn.rules)
     for row in rows {
       other = lines.first_where(one => one.file == row.other_file) else panic("no such line")
