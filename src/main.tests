@@ -382,3 +382,32 @@ test "without --vote-distance, a place reaches 500 m" with scenarios {
       == [",1", ",1", ",2"]
   })
 }
+
+test "a camp doesn't outvote the rest of a line" with scenarios {
+  with_tool(() => {
+    pack_camp()
+    expect run_command("{correct_camp} --offset 0 --offset 400 {camp_files}")
+      == CommandResult { stdout: "1 trusted, 1 corrected, 0 unresolved\n" }
+    expect report_rows("lines.csv")
+      == ["base.icr,trusted,0,0,7,3,1,", "line.icr,corrected,400,1,7,3,1,"]
+  })
+}
+
+test "the distance decides how many votes the camp and the rest have" with scenarios {
+  with_tool(() => {
+    pack_camp()
+    (options, counts, row) = each(
+      ("--offset 400", "1 corrected, 0", "corrected,400,1,7,3,1,"),
+      (
+        "--offset 0 --offset 400 --vote-distance 600",
+        "0 corrected, 1",
+        "unresolved,,,7,0,0,no_majority",
+      ),
+      ("--offset 0 --vote-distance 970", "1 corrected, 0", "corrected,0,1,7,1,0,"),
+    )
+
+    expect run_command("{correct_camp} {options} {camp_files}")
+      == CommandResult { stdout: "1 trusted, {counts} unresolved\n" }
+    expect report_rows("lines.csv")[1] == "line.icr,{row}"
+  })
+}
