@@ -323,3 +323,41 @@ test "an analysis takes memory in proportion to its samples and crossings" (seed
   limits = tasks.Limits { memory: 100_000 + 100 * samples + 300 * listed }
   expect tasks.isolated(limits: limits, () => analyze(sources).summary()) == unlimited.summary()
 }
+
+// Crosses the x axis at a site every kilometer. At each it weaves across as often as `times` says,
+// and records that site's delay every time.
+fn weaving_line(delays: [Delay?], times: [Int]) -> List<Sample> {
+  var samples = List<Sample>(), y = -50
+  for site, delay in delays {
+    for step in 0..times[site] {
+      x = Coordinate(10_000 * site + 100 * step)
+      samples.push(Sample { at: Point { x, y: Coordinate(y) }, delay })
+      y = -y
+      samples.push(Sample { at: Point { x, y: Coordinate(y) }, delay })
+    }
+  }
+
+  samples
+}
+
+// All that's concluded about the line and a trusted one on the x axis.
+fn conclusions(take samples: List<Sample>, is_trusted: Bool) -> (Text, List<LineRow>) {
+  analysis = analyze([
+    source("base", true, "-10,0,1000 9000,0,1000"),
+    Source { name: "line", is_trusted, samples },
+  ])
+
+  rows = csv.decode<LineRow>(lines_report(analysis).join("\n"), ',')
+  (analysis.summary(), rows.map(row => LineRow { ..row, crossings: 0 }))
+}
+
+test "lingering anywhere changes no offset, count of votes or dispute" (seed: u64) {
+  var rng = random.new(seed)
+  picks: List<Delay?> = [1000, 1500, 1200, none]
+  delays = List.filled_by(1 + rng.below(8), _ => picks[rng.below(4)])
+  times = delays.map(_ => 1 + rng.below(20))
+  is_trusted = rng.below(4) == 0
+
+  expect conclusions(weaving_line(delays, times), is_trusted)
+    == conclusions(weaving_line(delays, delays.map(_ => 1)), is_trusted)
+}
