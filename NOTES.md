@@ -1,7 +1,6 @@
 # Notes
 
 ## Open questions
-- **Should crossings that are close together share one vote?** Each has its own, so a stretch that two lines share, or a camp where both wandered, can outvote their other crossings. Just 15 wandering samples on each line, with one line's echoes there off by a known offset, beat 20 good crossings by 44 to 20, and the line isn't marked as disputed. The alternative is one vote for each pair of lines within some distance, which would also save the memory that camps take. It needs that distance.
 - **Should two files with the same samples be one line?** They're two, so a stray copy doubles a line's votes, and supports its original at every sample, which can hide that it's disputed. The alternative is to merge them, as for a file that's named twice, or to refuse them.
 
 ## Rules that must always hold
@@ -12,6 +11,7 @@
 5. A missing echo is never evidence for or against an offset.
 6. The new reader gives the same raw values as the old one, and refuses the same files.
 7. The order in which I name the files or the offsets doesn't change any choice.
+8. However many crossings a place has, it has at most one vote.
 
 ## Other rules
 - A trusted line's delays are taken as true, and every offset is relative to them.

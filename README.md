@@ -34,18 +34,20 @@ At a crossing, each line's delay is interpolated between its two samples there. 
 
 Where the radar stood still, only its last sample speaks for the spot. So nine good echoes and then a missing one are no evidence, which can leave a line unresolved, and nine and then a wrong one count as wrong.
 
-Take a line's crossings with one other line, in order along its own path. Each that's at most `--vote-distance` meters from the one before it, in a straight line between the reported positions, is at the same *place*, with an echo or without. Any other starts a new place. The distance is 500 unless you set it.
+Take a line's crossings with one other line, in order along its own path. Each that's at most `--vote-distance` meters from the one before it, in a straight line between the reported positions, is at the same *place*, with an echo or without. Any other starts a new place. The distance is 500 unless you set it. So a camp is one place, and so is a stretch that two lines share, if its crossings are that close. Each line forms its own places.
 
-Trusted lines are settled in round 0. In each later round, a line's crossings with the lines that were settled before vote. An offset wins if more than half of them support it, and every other offset has fewer. Only the offsets that you list can win, so list 0 if a line may need no correction. Keep the tolerance under half of the distance between two offsets, or they may tie.
+A place has one vote if any of its crossings is evidence. It supports an offset if more than half of those do, and is otherwise against it.
+
+Trusted lines are settled in round 0. In each later round, a line's places with the lines that were settled before vote. An offset wins if more than half of those that vote support it, and every other offset has fewer. So one place can settle a line. Only the offsets that you list can win, so list 0 if a line may need no correction. Keep the tolerance under half of the distance between two offsets, or they may tie.
 
 The thickness is (delay − offset) × speed / 2. `--speed` is 168.5 m/µs unless you set it.
 
 ## The reports
-- **lines.csv** has each line's offset. Its note says why there's none: `no_chain` (no usable crossing with a settled line), `no_majority` or `tied`. `disputed` marks a settled line, even a trusted one, that in the end has at least as many crossings against it as for it.
-- **crossings.csv** lists each crossing under both of its lines. `implied_offset_ns` would make this line agree exactly, so it can reveal an offset that you didn't list. The verdict is `supports`, `contradicts`, `no_echo` or `unresolved`. `voted` says whether the crossing had a say in this line's choice. `place` is numbered from 1 along the line, afresh for each other line.
+- **lines.csv** has each line's offset. `crossings` counts crossings, and `supporting` and `contradicting` count places. Its note says why there's none: `no_chain` (no usable crossing with a settled line), `no_majority` or `tied`. `disputed` marks a settled line, even a trusted one, that in the end has at least as many places against it as for it.
+- **crossings.csv** lists each crossing under both of its lines. `implied_offset_ns` would make this line agree exactly, so it can reveal an offset that you didn't list. The verdict is the crossing's own, and is `supports`, `contradicts`, `no_echo` or `unresolved`. `voted` says whether the crossing had a say in this line's choice. `place` is numbered from 1 along the line, afresh for each other line.
 - **thickness.csv** has every sample. The thickness is blank unless the status is `ok`. The others are `no_echo`, `unresolved` and `negative`, for a delay that's less than the offset.
 
-An archive of 4,000 lines and 20 million samples took 7 seconds and 0.9 GB. Memory grows with the samples and the crossings. Where two radars were parked at one spot and their positions wandered, the time grows with the product of their samples there, and so may the crossings: 4,000 samples each gave 3.6 million, in 0.6 GB. Those can also outvote the rest of a line, so trim such stops first.
+An archive of 4,000 lines and 20 million samples took 7 seconds and 0.9 GB. Memory grows with the samples and the crossings. Where two radars were parked at one spot and their positions wandered, the time grows with the product of their samples there, and so may the crossings: 4,000 samples each gave 3.6 million, in 0.6 GB.
 
 ## What's proved
 Unless it says otherwise, each proof is about the calls that return. None rules out running out of memory.

@@ -6,6 +6,13 @@ import ./places { Place }
 import ./vote { Doubt, Offset, Rules }
 
 pub data Line { is_trusted: Bool, crossings: List<Crossing>, places: List<Place> }
+  where every place in places {
+    every member in place.members { member < crossings.size }
+  }
+
+pub spec fn Line.crossings_at(self, place: Place) -> [Crossing] {
+  place.members.filter_map(member => @crossings.get(member))
+}
 
 // A line that's trusted or corrected is called settled.
 pub type Outcome = trusted | corrected(offset: Offset, round: Size) | unresolved(Doubt)
@@ -92,15 +99,15 @@ pub spec fn offset_before(outcome: Outcome, round: Int) -> Int? {
   }
 }
 
-// A crossing votes if both lines have an echo there, and the other's offset is known.
+// A crossing is usable if both lines have an echo there, and the other's offset is known.
 pub spec fn ballot(crossing: Crossing, known: [Int?]) -> Int? {
   (some(here), some(there)) = (crossing.here.delay, crossing.there.delay) else return none
   some(some(other_offset)) = known.get(crossing.other) else return none
   here - (there - other_offset)
 }
 
-spec fn votes(line: Line, known: [Int?]) -> [Int] {
-  line.crossings.filter_map(crossing => ballot(crossing, known))
+spec fn votes(line: Line, known: [Int?]) -> [List<Int>] {
+  line.places.map(place => line.crossings_at(place).filter_map(crossing => ballot(crossing, known)))
 }
 
 // A corrected line's offset won in its round, and none won sooner. For an unresolved line, none won
@@ -234,8 +241,11 @@ fn decide(line: Line, outcomes: [Outcome], round: Size, rules: Rules) -> Outcome
   claim if not line.is_trusted { is_justified(line, result, outcomes, rules) }
   claim is_result(result, votes(line, known_before(outcomes, round)), round, rules)
 
-  implied =
-    line.crossings.filter_map(crossing => vote_in_round(crossing, outcomes[crossing.other], round))
+  implied = line.places.map(place => place.members.filter_map(member => {
+    crossing = line.crossings[member]
+    vote_in_round(crossing, outcomes[crossing.other], round)
+  }))
+
   prove implied == votes(line, known_before(outcomes, round))
   match rules.choose(implied) {
     :chosen(offset) => :corrected(offset, round)

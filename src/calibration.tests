@@ -4,21 +4,28 @@ import ./track { Reading }
 
 const rules = Rules { offsets: [0, 500, -300], tolerance: 50 }
 
-// Two lines that cross, and the delay that each recorded there.
-data Tie { first: Size, second: Size, first_delay: Delay?, second_delay: Delay? }
+// A place where two lines cross, and the delay that each recorded at each crossing there.
+data Tie { first: Size, second: Size, delays: List<(Delay?, Delay?)> }
 
 fn tie(first: Size, first_delay: Delay?, second: Size, second_delay: Delay?) -> Tie {
-  Tie { first, second, first_delay, second_delay }
+  Tie { first, second, delays: [(first_delay, second_delay)] }
+}
+
+fn add_place(edit line: Line, other: Size, delays: [(Delay?, Delay?)]) {
+  members = List.filled_by(delays.size, index => Size(line.crossings.size + index))
+  for (ours, theirs) in delays {
+    (here, there) = (Reading { sample: 0, delay: ours }, Reading { sample: 0, delay: theirs })
+    line.crossings.push(Crossing { other, at: Point { x: 0, y: 0 }, here, there })
+  }
+
+  line.places.push(Place { number: 1, members })
 }
 
 fn network(is_trusted: [Bool], ties: [Tie]) -> List<Line> {
   var lines = is_trusted.map(trusted => Line { is_trusted: trusted, crossings: [], places: [] })
   for link in ties {
-    at = Point { x: 0, y: 0 }
-    here = Reading { sample: 0, delay: link.first_delay }
-    there = Reading { sample: 0, delay: link.second_delay }
-    lines[link.first].crossings.push(Crossing { other: link.second, at, here, there })
-    lines[link.second].crossings.push(Crossing { other: link.first, at, here: there, there: here })
+    add_place(edit lines[link.first], link.second, link.delays)
+    add_place(edit lines[link.second], link.first, link.delays.map(((one, two)) => (two, one)))
   }
 
   lines
@@ -79,21 +86,29 @@ fn model_offsets(
     for line in 0..is_trusted.size {
       if before[line] is not none { continue }
 
-      var errors = List<Int>()
+      var voters = 0, votes = known.map(_ => 0)
       for link in ties {
-        (some(first), some(second)) = (link.first_delay, link.second_delay) else continue
-        if link.first == line and before[link.second] is some(shift) {
-          errors.push(first - second + shift)
+        var errors = List<Int>()
+        for pair in link.delays {
+          (some(first), some(second)) = pair else continue
+          if link.first == line and before[link.second] is some(shift) {
+            errors.push(first - second + shift)
+          }
+
+          if link.second == line and before[link.first] is some(shift) {
+            errors.push(second - first + shift)
+          }
         }
 
-        if link.second == line and before[link.first] is some(shift) {
-          errors.push(second - first + shift)
+        if not errors.is_empty() { voters += 1 }
+        for index, offset in known {
+          agreeing = errors.count(error => (error - offset).abs() <= tolerance)
+          if 2 * agreeing > errors.size { votes[index] += 1 }
         }
       }
 
-      votes = known.map(offset => errors.count(error => (error - offset).abs() <= tolerance))
       for index, count in votes {
-        if 2 * count > errors.size and votes.count(other => other >= count) == 1 {
+        if 2 * count > voters and votes.count(other => other >= count) == 1 {
           offsets[line] = known[index]
         }
       }
@@ -114,14 +129,20 @@ test "a slow model agrees, and the order of lines and offsets doesn't matter" (s
   for _ in 0..rng.below(25) {
     first = rng.below(count)
     second = (first + 1 + rng.below(count - 1)) % count
-    ties.push(tie(first, random_delay(edit rng), second, random_delay(edit rng)))
+    size = if rng.below(2) == 0 { 1 } else { 2 + rng.below(3) }
+    delays = List.filled_by(size, _ => (random_delay(edit rng), random_delay(edit rng)))
+    ties.push(Tie { first, second, delays })
   }
 
   outcomes = calibrate(network(is_trusted, ties), Rules { offsets: [0, 2, -3], tolerance: 1 })
   expect outcomes.map(outcome => outcome.offset()) == model_offsets(is_trusted, ties, [0, 2, -3], 1)
 
   flipped = ties.reversed().map(link => {
-    Tie { ..link, first: count - 1 - link.first, second: count - 1 - link.second }
+    Tie {
+      first: count - 1 - link.first,
+      second: count - 1 - link.second,
+      delays: link.delays.reversed(),
+    }
   })
 
   backward = network(is_trusted.reversed(), flipped)

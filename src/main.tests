@@ -266,7 +266,7 @@ test "a file's name can't forge a line of output, or control the terminal" with 
     expect run_command("compare '{name}'").stdout
       == "{shown}: the readers agree on 4 samples, 1 with no echo\n"
     expect run_command("correct {rules} --reports out --trusted '{name}' base").stdout.lines()[1]
-      == "{shown} is disputed: its crossings are 0 for and 1 against"
+      == "{shown} is disputed: its places are 0 for and 1 against"
   })
 }
 

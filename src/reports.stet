@@ -3,7 +3,7 @@ import csv
 import system
 import ./calibration { Line, Outcome }
 import ./crossings { Crossing }
-import ./places { VoteDistance }
+import ./places { Place, VoteDistance }
 import ./raw_csv { delay_cell, point_cells }
 import ./survey { Sample }
 import ./thickness { Speed }
@@ -97,22 +97,40 @@ fn Analysis.verdict(self, line: Size, crossing: Crossing) -> Verdict {
   judge(crossing, @outcomes[line], @outcomes[crossing.other], @rules)
 }
 
+// A place has no verdict unless one of its crossings supports or contradicts the offset.
+fn Analysis.place_verdict(self, line: Size, place: Place) -> Verdict? {
+  verdicts = place.members.map(member => @verdict(line, @lines[line].crossings[member]))
+  supporting = verdicts.count(verdict => verdict is :supports)
+  contradicting = verdicts.count(verdict => verdict is :contradicts)
+  if supporting + contradicting == 0 { return none }
+  if supporting > contradicting { :supports } else { :contradicts }
+}
+
+// How many of the line's places have this verdict.
 fn Analysis.count(self, line: Size, verdict: Verdict) -> Size {
-  @lines[line].crossings.count(crossing => @verdict(line, crossing) == verdict)
+  @lines[line].places.count(place => @place_verdict(line, place) == verdict)
 }
 
 spec fn Analysis.misfit_at(self, line: Size, crossing: Crossing) -> Int? {
   misfit(crossing, try @outcomes.get(line), try @outcomes.get(crossing.other))
 }
 
+// The misfit of each of the place's crossings that has one.
+spec fn Analysis.misfits(self, line: Size, place: Place) -> [Int] {
+  own = @lines.get(line) else return []
+  own.crossings_at(place).filter_map(crossing => @misfit_at(line, crossing))
+}
+
+spec fn is_mostly_within(gaps: [Int], tolerance: Int) -> Bool {
+  2 * gaps.count(gap => gap <= tolerance) > gaps.size
+}
+
 // The line is settled, but now that every line is, its offset lacks a majority.
 fn Analysis.is_disputed(self, line: Size) -> Bool {
-  spec listed = @lines[line].crossings
-  spec within =
-    listed.count(crossing => @misfit_at(line, crossing) is some(gap) and gap <= @rules.tolerance)
-  spec beyond =
-    listed.count(crossing => @misfit_at(line, crossing) is some(gap) and gap > @rules.tolerance)
-  claim result == (within + beyond > 0 and 2 * within <= within + beyond)
+  spec listed = @lines[line].places
+  spec voters = listed.count(place => @misfits(line, place).size > 0)
+  spec within = listed.count(place => is_mostly_within(@misfits(line, place), @rules.tolerance))
+  claim result == (voters > 0 and 2 * within <= voters)
 
   against = @count(line, :contradicts)
   against > 0 and against >= @count(line, :supports)
@@ -206,7 +224,7 @@ pub fn Analysis.summary(self) -> Text {
   for line, source in @sources {
     if not @is_disputed(line) { continue }
     votes = "{@count(line, :supports)} for and {@count(line, :contradicts)} against"
-    text.add("{system.unquoted_line(source.name)} is disputed: its crossings are {votes}\n")
+    text.add("{system.unquoted_line(source.name)} is disputed: its places are {votes}\n")
   }
 
   text

@@ -84,20 +84,33 @@ test "trusted lines that disagree are disputed, and not adjusted" {
 
   expect lines_report(analysis)[1..]
     == ["a,trusted,0,0,1,0,1,disputed", "b,trusted,0,0,1,0,1,disputed"]
-  expect analysis.summary().lines()[1] == "a is disputed: its crossings are 0 for and 1 against"
+  expect analysis.summary().lines()[1] == "a is disputed: its places are 0 for and 1 against"
 }
 
-test "a line is disputed unless more crossings are for it than against" {
+test "a line is disputed unless more places are for it than against" {
   base = source("base", true, "0,0,1000 90,0,1000")
   good = source("good", true, "10,0,1000")
   bad = source("bad", true, "20,0,1500")
 
   even = analyze([base, good, bad])
   expect lines_report(even)[1] == "base,trusted,0,0,2,1,1,disputed"
-  expect even.summary().lines()[1] == "base is disputed: its crossings are 1 for and 1 against"
+  expect even.summary().lines()[1] == "base is disputed: its places are 1 for and 1 against"
 
   ahead = analyze([base, good, bad, source("also good", true, "30,0,1000")])
   expect lines_report(ahead)[1] == "base,trusted,0,0,3,2,1,"
+}
+
+test "a crossing with no echo joins two places, and has no say in the one that they make" {
+  base = source("base", true, "-10,0,1000 900,0,1000")
+  line = source("line", false, "0,0,1500 400,0, 800,0,1500")
+  expect lines_report(analyze([base, line]))[2] == "line,corrected,500,1,3,1,0,"
+}
+
+test "each line forms its own places" {
+  base = source("base", true, "-10,0,1000 3000,0,1000")
+  line = source("line", true, "0,0,1000 0,5,1000 2000,5,1500 2000,-5,1500 9,-5,1000 9,0,1000")
+  expect lines_report(analyze([base, line]))[1..]
+    == ["base,trusted,0,0,3,1,1,disputed", "line,trusted,0,0,3,2,1,"]
 }
 
 test "lines that are corrected in the same round have no vote on each other" {
@@ -234,14 +247,27 @@ fn audit_places(rows: [CrossingRow], samples: [Sample], meters: Int) {
   }
 }
 
+fn by_place(rows: [CrossingRow]) -> List<List<CrossingRow>> {
+  rows.group_by(row => (row.other_file, row.place)).values()
+}
+
+// In how many of the groups more than half of the rows pass.
+fn majorities(groups: [List<CrossingRow>], passes: fn(CrossingRow) -> Bool) -> Size {
+  groups.count(rows => 2 * rows.count(passes) > rows.size)
+}
+
 // Takes the line's vote again, from the rows that say they had a part in it.
 fn audit_line(line: LineRow, is_trusted: Bool, rows: [CrossingRow], rules: Rules) {
   expect line.crossings == rows.size
-  expect line.supporting == rows.count(row => row.verdict == "supports")
-  expect line.contradicting == rows.count(row => row.verdict == "contradicts")
+  judged = by_place(rows.filter(row => row.verdict is "supports" | "contradicts"))
+  expect line.supporting == majorities(judged, row => row.verdict == "supports")
+  expect line.contradicting == judged.size - line.supporting
 
-  votes = rows.filter(row => row.voted).filter_map(row => row.implied_offset_ns)
-  tally = rules.offsets.map(offset => votes.count(one => (one - offset).abs() <= rules.tolerance))
+  votes = by_place(rows.filter(row => row.voted))
+  tally = rules.offsets.map(offset => majorities(votes, row => {
+    row.implied_offset_ns is some(implied) and (implied - offset).abs() <= rules.tolerance
+  }))
+
   most = tally.max() else 0
   lacks_majority = line.contradicting > 0 and line.supporting <= line.contradicting
   dispute = if lacks_majority { "disputed" } else { "" }

@@ -1,4 +1,5 @@
-// Chooses one line's offset from the offsets that its crossings imply. All are in nanoseconds.
+// Chooses one line's offset from the offsets that its crossings imply, with one vote for each
+// place. All are in nanoseconds.
 must not panic
 
 // How much later an instrument recorded each echo than a trusted one would have. No two delays can
@@ -20,53 +21,63 @@ pub fn Rules.agrees(self, implied: Int, offset: Offset) -> Bool {
   -i128(@tolerance) <= i128(implied) - i128(offset) <= i128(@tolerance)
 }
 
-pub spec fn Rules.votes_for(self, implied: [Int], offset: Int) -> Int {
-  implied.count(each_one => (each_one - offset).abs() <= @tolerance)
+// More than half of a place's usable crossings, which imply these offsets, agree with this one.
+pub spec fn Rules.is_supported(self, implied: [Int], offset: Int) -> Bool {
+  2 * implied.count(each_one => (each_one - offset).abs() <= @tolerance) > implied.size
 }
 
-pub fn Rules.support(self, implied: [Int], offset: Offset) -> Size {
-  claim result == @votes_for(implied, offset)
-
-  implied.count(each_one => @agrees(each_one, offset))
+// `places` has a list for each place, of the offsets that its usable crossings imply.
+pub spec fn Rules.votes_for(self, places: [List<Int>], offset: Int) -> Int {
+  places.count(implied => @is_supported(implied, offset))
 }
 
-pub spec fn Rules.has_majority(self, implied: [Int], offset: Int) -> Bool {
-  2 * @votes_for(implied, offset) > implied.size
+// A place has one vote if any of its crossings is usable.
+pub spec fn turnout(places: [List<Int>]) -> Int { places.count(implied => implied.size > 0) }
+
+pub fn Rules.support(self, places: [List<Int>], offset: Offset) -> Size {
+  claim result == @votes_for(places, offset)
+
+  places.count(implied => 2 * implied.count(each_one => @agrees(each_one, offset)) > implied.size)
 }
 
-// More than half of the crossings support the offset, and every other offset has fewer.
-pub spec fn Rules.wins(self, implied: [Int], offset: Int) -> Bool {
-  @has_majority(implied, offset) and every other in @offsets {
-    other == offset or @votes_for(implied, other) < @votes_for(implied, offset)
+pub spec fn Rules.has_majority(self, places: [List<Int>], offset: Int) -> Bool {
+  2 * @votes_for(places, offset) > turnout(places)
+}
+
+// More than half of the places that vote support the offset, and every other offset has fewer.
+pub spec fn Rules.wins(self, places: [List<Int>], offset: Int) -> Bool {
+  @has_majority(places, offset) and every other in @offsets {
+    other == offset or @votes_for(places, other) < @votes_for(places, offset)
   }
 }
 
-pub spec fn Rules.has_winner(self, implied: [Int]) -> Bool {
-  any offset in @offsets { @wins(implied, offset) }
+pub spec fn Rules.has_winner(self, places: [List<Int>]) -> Bool {
+  any offset in @offsets { @wins(places, offset) }
 }
 
 // No offset wins, and this is why.
-pub spec fn Rules.leaves_doubt(self, implied: [Int], doubt: Doubt) -> Bool {
-  is_backed = any offset in @offsets { @has_majority(implied, offset) }
-  not @has_winner(implied) and match doubt {
-    :no_chain => implied.size == 0
-    :no_majority => implied.size > 0 and not is_backed
+pub spec fn Rules.leaves_doubt(self, places: [List<Int>], doubt: Doubt) -> Bool {
+  is_backed = any offset in @offsets { @has_majority(places, offset) }
+  not @has_winner(places) and match doubt {
+    :no_chain => turnout(places) == 0
+    :no_majority => turnout(places) > 0 and not is_backed
     :tied => is_backed
   }
 }
 
-pub fn Rules.choose(self, implied: [Int]) -> Choice {
-  claim if result is :chosen(offset) { @offsets.has(offset) and @wins(implied, offset) }
-  claim if result is :undecided(doubt) { @leaves_doubt(implied, doubt) }
+pub fn Rules.choose(self, places: [List<Int>]) -> Choice {
+  claim if result is :chosen(offset) { @offsets.has(offset) and @wins(places, offset) }
+  claim if result is :undecided(doubt) { @leaves_doubt(places, doubt) }
   claim every offset in @offsets {
-    if @wins(implied, offset) { result == :chosen(offset) }
+    if @wins(places, offset) { result == :chosen(offset) }
   }
 
-  if implied.is_empty() { return :undecided(:no_chain) }
-  best = @offsets.max_by(offset => @support(implied, offset)) else return :undecided(:no_majority)
-  support = @support(implied, best)
-  if 2 * support <= implied.size { return :undecided(:no_majority) }
+  voters = places.count(implied => not implied.is_empty())
+  if voters == 0 { return :undecided(:no_chain) }
+  best = @offsets.max_by(offset => @support(places, offset)) else return :undecided(:no_majority)
+  support = @support(places, best)
+  if 2 * support <= voters { return :undecided(:no_majority) }
 
-  is_tied = @offsets.any(other => other != best and @support(implied, other) == support)
+  is_tied = @offsets.any(other => other != best and @support(places, other) == support)
   if is_tied { :undecided(:tied) } else { :chosen(best) }
 }

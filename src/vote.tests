@@ -1,29 +1,49 @@
 const rules = Rules { offsets: [0, 500, -300], tolerance: 50 }
 
 test "the tolerance includes its ends" {
-  expect rules.choose([each(450, 500, 550)]) == :chosen(500)
-  expect rules.choose([each(449, 551)]) == :undecided(:no_majority)
+  expect rules.choose([[each(450, 500, 550)]]) == :chosen(500)
+  expect rules.choose([[each(449, 551)]]) == :undecided(:no_majority)
 }
 
 test "a majority outvotes a stray crossing" {
-  expect rules.choose([-310, 500, -280]) == :chosen(-300)
+  expect rules.choose([[-310], [500], [-280]]) == :chosen(-300)
 }
 
 test "half isn't enough, even if the rest support nothing" {
-  expect rules.choose([0, 500]) == :undecided(:no_majority)
-  expect rules.choose([500, 9000]) == :undecided(:no_majority)
+  expect rules.choose([[0], [500]]) == :undecided(:no_majority)
+  expect rules.choose([[500], [9000]]) == :undecided(:no_majority)
 }
 
 test "offsets that the crossings can't tell apart are tied" {
   close = Rules { offsets: [0, 60], tolerance: 50 }
-  expect close.choose([10, 20]) == :undecided(:tied)
-  expect close.choose([10, 20, 70]) == :chosen(60)
+  expect close.choose([[10], [20]]) == :undecided(:tied)
+  expect close.choose([[10], [20], [70]]) == :chosen(60)
 }
 
 test "an offset that's listed twice isn't tied with itself" {
-  expect Rules { offsets: [500, 500], tolerance: 0 }.choose([500]) == :chosen(500)
+  expect Rules { offsets: [500, 500], tolerance: 0 }.choose([[500]]) == :chosen(500)
 }
 
 test "nothing is chosen with no evidence, even if there's only one offset" {
   expect Rules { offsets: [0], tolerance: 50 }.choose([]) == :undecided(:no_chain)
+}
+
+test "a place goes by more than half of its crossings, and is otherwise against" {
+  expect rules.choose([[500, 0, 500]]) == :chosen(500)
+  expect rules.choose([[500, 0]]) == :undecided(:no_majority)
+  expect rules.choose([[500], [500, 9000]]) == :undecided(:no_majority)
+}
+
+test "a place has one vote, however many crossings it has" {
+  expect rules.choose([List.filled(1000, 0), [500], [500]]) == :chosen(500)
+  expect rules.choose([List.filled(1000, 0), [500]]) == :undecided(:no_majority)
+}
+
+test "offsets are tied if as many places support each, whatever their crossings say" {
+  expect Rules { offsets: [0, 60], tolerance: 50 }.choose([[10, 20, 70]]) == :undecided(:tied)
+}
+
+test "a place with no usable crossing has no vote" {
+  expect rules.choose([[], []]) == :undecided(:no_chain)
+  expect rules.choose([[], [500], []]) == :chosen(500)
 }

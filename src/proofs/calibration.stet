@@ -2,7 +2,7 @@
 part of calibration
 
 // What a vote in this round comes to.
-spec fn is_result(outcome: Outcome, cast: [Int], round: Int, rules: Rules) -> Bool {
+spec fn is_result(outcome: Outcome, cast: [List<Int>], round: Int, rules: Rules) -> Bool {
   match outcome {
     :trusted => false
     :corrected(offset, settled) =>
@@ -134,7 +134,12 @@ spec fn agree_before(first: Run, second: Run, place: [Size], round: Int) -> Bool
   }
 }
 
-spec fn are_alike(rules: Rules, cast: [Int], twin_rules: Rules, twin_cast: [Int]) -> Bool {
+spec fn are_alike(
+  rules: Rules,
+  cast: [List<Int>],
+  twin_rules: Rules,
+  twin_cast: [List<Int>],
+) -> Bool {
   (every offset in rules.offsets {
     rules.wins(cast, offset) == twin_rules.wins(twin_cast, offset)
   })
@@ -144,7 +149,7 @@ spec fn are_alike(rules: Rules, cast: [Int], twin_rules: Rules, twin_cast: [Int]
     }
 }
 
-proof fn same_tally(rules: Rules, cast: [Int], twin_rules: Rules, twin_cast: [Int]) {
+proof fn same_tally(rules: Rules, cast: [List<Int>], twin_rules: Rules, twin_cast: [List<Int>]) {
   require are_same_rules(rules, twin_rules), is_permutation(twin_cast, cast)
   claim are_alike(rules, cast, twin_rules, twin_cast)
 
