@@ -411,3 +411,31 @@ test "the distance decides how many votes the camp and the rest have" with scena
     expect report_rows("lines.csv")[1] == "line.icr,{row}"
   })
 }
+
+test "a stray copy doesn't vouch for its original" with scenarios {
+  with_tool(() => {
+    pack_camp()
+    pack_line("copy.icr", "{camp} {after_camp}")
+    expect run_command("{correct_camp} --offset 0 --offset 400 {camp_files} copy.icr").stdout
+      == "1 trusted, 1 corrected, 0 unresolved\ncopy.icr is a copy of line.icr\n"
+    expect report_rows("lines.csv")
+      == ["base.icr,trusted,0,0,7,3,1,", "line.icr,corrected,400,1,7,3,1,"]
+  })
+}
+
+test "a line is trusted if its copy is, and the copy doesn't hide its dispute" with scenarios {
+  with_tool(() => {
+    pack_camp()
+    pack_line("copy.icr", "{camp} {after_camp}")
+    files = "--others line.icr --trusted base.icr copy.icr"
+    expect run_command("{correct_camp} --offset 0 --offset 400 {files}") == CommandResult {
+      stdout: """
+        2 trusted, 0 corrected, 0 unresolved
+        copy.icr is a copy of line.icr
+        line.icr is disputed: its places are 1 for and 3 against
+        base.icr is disputed: its places are 1 for and 3 against
+
+        """,
+    }
+  })
+}
