@@ -200,6 +200,13 @@ fn correct(options: Correct) {
       and distance == options.vote_distance
   }
 
+  // No recording is evidence twice.
+  claim before Analysis.new(sources, _, _, _) {
+    every later, source in sources {
+      every earlier in 0..later { sources[earlier].samples != source.samples }
+    }
+  }
+
   // Nothing is written until the readers have agreed on every line.
   claim before Analysis.new(sources, _, _, _) {
     every source in sources {

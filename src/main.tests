@@ -1,5 +1,6 @@
 // These tests run the real main on a simulated machine, with the real C module.
 import file_details
+import random
 import server/scenarios {
   CommandResult, check_concurrent, read_file, read_file_bytes, run_command, write_file,
 }
@@ -437,5 +438,51 @@ test "a line is trusted if its copy is, and the copy doesn't hide its dispute" w
 
         """,
     }
+  })
+}
+
+// Lines that all meet. The second to fifth differ from the first in just one way each.
+const near_twins: List<Text> = [
+  "0,0,1000 9,0,1000 9,9,0",
+  "9,9,0 9,0,1000 0,0,1000",
+  "0,0,1000 9,0,1000 9,9,",
+  "0,0,1000 9,0,1000 9,9.1,0",
+  "0,0,1000 9,0,1000 9,9,0 9,9,0",
+  "5,-5,1500 5,5,1500",
+]
+
+// A mention of one of `near_twins`, by one of three files that hold it.
+data Mention { line: Size, file: Text, is_trusted: Bool }
+
+fn correct_all(mentions: [Mention]) -> List<Text> {
+  files = mentions.map(one => "{if one.is_trusted { "--trusted" } else { "--others" }} {one.file}")
+  ended = run_command("correct {rules} --reports out {files.join(" ")}")
+  expect ended.exit_code == 0
+  ended.stdout.lines().map(line => Text(line))
+}
+
+test "naming a copy gives the same reports as naming the file again" (seed: u64) with scenarios {
+  var rng = random.new(seed)
+  mentions = List
+    .filled_by(1 + rng.below(8), index => {
+      line = rng.below(near_twins.size)
+      Mention { line, file: "{line}-{rng.below(3)}", is_trusted: index == 0 or rng.below(4) == 0 }
+    })
+    .reversed()
+
+  var first_names = Map<Size, Text>(), notices = List<Text>(), repeats = List<Mention>()
+  for mention in mentions {
+    first = copy first_names.get_or_insert(mention.line, mention.file)
+    if mention.file != first { notices.push_unique("{mention.file} is a copy of {first}") }
+    repeats.push(Mention { ..mention, file: first })
+  }
+
+  with_tool(() => {
+    for mention in mentions { pack_line(mention.file, near_twins[mention.line]) }
+    (printed, expected) = (correct_all(repeats), saved_reports())
+    expect read_file("out/lines.csv")?.lines().size == 1 + first_names.size
+
+    expect correct_all(mentions) == printed[..1] + notices + printed[1..]
+    expect saved_reports() == expected
   })
 }
