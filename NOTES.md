@@ -1,7 +1,7 @@
 # Notes
 
 ## Open questions
-- **Should two files with the same samples be one line?** They're two, so a stray copy doubles a line's votes, and supports its original at every sample, which can hide that it's disputed. The alternative is to merge them, as for a file that's named twice, or to refuse them.
+None.
 
 ## Rules that must always hold
 1. A trusted line is never adjusted.
@@ -12,6 +12,7 @@
 6. The new reader gives the same raw values as the old one, and refuses the same files.
 7. The order in which I name the files or the offsets doesn't change any choice.
 8. However many crossings a place has, it has at most one vote.
+9. Naming a copy of a file gives the same three reports as naming that file again.
 
 ## Other rules
 - A trusted line's delays are taken as true, and every offset is relative to them.
@@ -24,7 +25,8 @@
 - Crossings on one leg are listed in the other line's order, so the `place` column may count down there.
 - A crossing in a gap that's longer than `--max-gap` is listed as `no_echo`. By default no gap is too long.
 - A delay that equals its offset is a thickness of 0. One below it has no thickness, but is still evidence.
-- A file that's named twice is one line, under its first name, and is trusted if either mention is. A copy is a separate line.
+- A file that's named twice is one line, under its first name, and is trusted if either mention is. It isn't called a copy, even if one name is a link.
+- Files with no samples are copies of each other.
 - `correct` needs a trusted file, and writes nothing if any file is damaged or the readers differ.
 - `correct` replaces the reports in its folder. It removes the old ones first, so their permissions aren't kept, and they're gone even if the disk then fills. If it's cut short, the folder never mixes two runs, and has all three reports if it has lines.csv.
 - `compare` goes on past a damaged file, but stops at one that it can't read.

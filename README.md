@@ -27,7 +27,9 @@ The last prints:
 | `compare` | Reads each file with both readers, and reports any difference or damage. |
 | `correct` | Makes the same comparison, chooses the offsets and writes three reports. |
 
-One file is one line, and legacy/icr.h gives its layout. The exit code is 1 for a damaged file or a difference between the readers, 2 for a wrong command line or a file that can't be read, and 3 if output couldn't be written, though `dump` ends quietly with 141 if its pipe is closed. Unresolved lines aren't an error.
+One file is one line, and legacy/icr.h gives its layout. In `correct`, files with exactly the same samples in the same order are one line, which goes under the first name and is trusted if any of them is. Each later one is named as a copy in what's printed, between the counts and the disputes.
+
+The exit code is 1 for a damaged file or a difference between the readers, 2 for a wrong command line or a file that can't be read, and 3 if output couldn't be written, though `dump` ends quietly with 141 if its pipe is closed. Unresolved lines aren't an error.
 
 ## How an offset is chosen
 At a crossing, each line's delay is interpolated between its two samples there. If either has no echo, or they're more than `--max-gap` meters apart, the crossing is no evidence. Otherwise it supports an offset if the two corrected delays are within `--tolerance` nanoseconds.

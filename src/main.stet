@@ -2,11 +2,12 @@
 import cli
 import io
 import system
+import ./archive { Archive, Source }
 import ./comparison
 import ./old_format { OldFormat }
 import ./places { VoteDistance }
 import ./raw_csv
-import ./reports { Analysis, Source }
+import ./reports { Analysis }
 import ./survey { Sample }
 import ./thickness { Speed }
 import ./track { MaxGap }
@@ -231,10 +232,10 @@ fn correct(options: Correct) {
   }
 
   rules = Rules { offsets: options.offsets, tolerance: options.tolerance }
-  sources = inputs.map(input => read_source(input))
-  analysis = Analysis.new(sources, rules, options.max_gap, options.vote_distance)
+  Archive { lines, copies } = archive.merge_copies(inputs.map(input => read_source(input)))
+  analysis = Analysis.new(lines, rules, options.max_gap, options.vote_distance)
   save_reports(analysis, options.speed, folder) catch e { fail lost_output(e) }
-  io.write_stdout(analysis.summary()) catch e { fail lost_output(e) }
+  io.write_stdout(analysis.summary(copies)) catch e { fail lost_output(e) }
 }
 
 fn run(command: Command) {

@@ -145,11 +145,11 @@ test "only a listed offset is chosen, and only within the tolerance" with scenar
   })
 }
 
-test "a copy of a trusted file is a separate line" with scenarios {
+test "a copy of a trusted file is the same line" with scenarios {
   with_tool(() => {
     for name in ["base", "twin"] { pack_line(name, "0,0,1000") }
     expect run_command("correct {rules} --reports out --trusted base --others twin").stdout
-      == "1 trusted, 1 corrected, 0 unresolved\n"
+      == "1 trusted, 0 corrected, 0 unresolved\ntwin is a copy of base\n"
   })
 }
 
@@ -268,6 +268,10 @@ test "a file's name can't forge a line of output, or control the terminal" with 
       == "{shown}: the readers agree on 4 samples, 1 with no echo\n"
     expect run_command("correct {rules} --reports out --trusted '{name}' base").stdout.lines()[1]
       == "{shown} is disputed: its places are 0 for and 1 against"
+    expect run_command("correct {rules} --reports out --trusted '{name}' late").stdout.lines()[1]
+      == "late is a copy of {shown}"
+    expect run_command("correct {rules} --reports out --trusted late '{name}'").stdout.lines()[1]
+      == "{shown} is a copy of late"
   })
 }
 
@@ -484,5 +488,27 @@ test "naming a copy gives the same reports as naming the file again" (seed: u64)
 
     expect correct_all(mentions) == printed[..1] + notices + printed[1..]
     expect saved_reports() == expected
+  })
+}
+
+test "a copy is still compared, and is never replaced by a report" with scenarios {
+  with_tool(() => {
+    for name in ["base", "lines.csv"] { pack_line(name, "0,0,1") }
+    agreement = "the readers agree on 1 sample, 0 with no echo"
+    expect run_command("compare base lines.csv").stdout
+      == "base: {agreement}\nlines.csv: {agreement}\n"
+    expect run_command("correct {rules} --reports . --trusted base lines.csv")
+      == refusal(2, "lines.csv: the output would replace it")
+
+    for delay in [1, 2] { OldFormat.read.answer_next([0, 0, i32(delay)]) }
+    expect run_command("correct {rules} --reports out --trusted base lines.csv").exit_code == 1
+  })
+}
+
+test "files with no samples are copies of each other" with scenarios {
+  with_tool(() => {
+    for name in ["a", "b"] { pack_line(name, "") }
+    expect run_command("correct {rules} --reports out --others a --trusted b").stdout
+      == "1 trusted, 0 corrected, 0 unresolved\nb is a copy of a\n"
   })
 }

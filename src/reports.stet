@@ -1,16 +1,14 @@
 // Works out a set of lines' offsets, and writes the three reports on them as CSV.
 import csv
 import system
+import ./archive { Duplicate, Source }
 import ./calibration { Line, Outcome }
 import ./crossings { Crossing }
 import ./places { Place, VoteDistance }
 import ./raw_csv { delay_cell, point_cells }
-import ./survey { Sample }
 import ./thickness { Speed }
 import ./track { MaxGap }
 import ./vote { Rules }
-
-pub data Source { name: Text, is_trusted: Bool, samples: List<Sample> }
 
 // The three lists are in the same order.
 pub type Analysis {
@@ -215,12 +213,17 @@ pub fn Analysis.write_thicknesses<E>(self, speed: Speed, add: fn([u8]) fails E) 
   }
 }
 
-pub fn Analysis.summary(self) -> Text {
+pub fn Analysis.summary(self, copies: [Duplicate] = []) -> Text {
   trusted = @outcomes.count(outcome => outcome is :trusted)
   corrected = @outcomes.count(outcome => outcome is :corrected(_, _))
   unresolved = @outcomes.count(outcome => outcome is :unresolved(_))
 
   var text = "{trusted} trusted, {corrected} corrected, {unresolved} unresolved\n"
+  for file in copies {
+    (name, original) = (system.unquoted_line(file.name), system.unquoted_line(file.original))
+    text.add("{name} is a copy of {original}\n")
+  }
+
   for line, source in @sources {
     if not @is_disputed(line) { continue }
     votes = "{@count(line, :supports)} for and {@count(line, :contradicts)} against"

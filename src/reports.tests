@@ -1,6 +1,6 @@
 import random
 import tasks
-import ./survey { Coordinate, Delay, Point }
+import ./survey { Coordinate, Delay, Point, Sample }
 
 // The rows are as in a raw CSV, with spaces between them.
 fn source(name: Str, is_trusted: Bool, rows: Str) -> Source {
