@@ -10,9 +10,42 @@ pub data Duplicate { name: Text, original: Text }
 // Both lists are in the order in which the files were named.
 pub data Archive { lines: List<Source>, copies: List<Duplicate> }
 
+// The line has the name of the first file with its samples, and is trusted if any such file is.
+spec fn stands_for(line: Source, files: [Source]) -> Bool {
+  files.find_where(file => file.samples == line.samples) is some(first)
+    and files[first].name == line.name
+    and line.is_trusted == any file in files { file.samples == line.samples and file.is_trusted }
+}
+
 pub fn merge_copies(take files: List<Source>) -> Archive {
+  spec named = old files
+
+  // No two lines have the same samples.
+  claim every later, line in result.lines {
+    every earlier in 0..later { result.lines[earlier].samples != line.samples }
+  }
+
+  // Each file's samples are a line's, and each line is made from the files that have its samples.
+  claim every file in named {
+    any line in result.lines { line.samples == file.samples }
+  }
+
+  claim every line in result.lines { stands_for(line, named) }
+  claim result.lines.size + result.copies.size == named.size
+
   var lines = List<Source>(), copies = List<Duplicate>()
-  for file in take files {
+  for done, file in take files {
+    invariant every later, line in lines {
+      every earlier in 0..later { lines[earlier].samples != line.samples }
+    }
+
+    invariant every seen in named[..done] {
+      any line in lines { line.samples == seen.samples }
+    }
+
+    invariant every line in lines { stands_for(line, named[..done]) }
+    invariant lines.size + copies.size == done
+
     if lines.find_where(line => line.samples == file.samples) is some(index) {
       if file.is_trusted { lines[index].is_trusted = true }
       copies.push(Duplicate { name: file.name, original: lines[index].name })

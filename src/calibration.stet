@@ -106,8 +106,12 @@ pub spec fn ballot(crossing: Crossing, known: [Int?]) -> Int? {
   here - (there - other_offset)
 }
 
+spec fn usable(listed: [Crossing], known: [Int?]) -> [Int] {
+  listed.filter_map(crossing => ballot(crossing, known))
+}
+
 spec fn votes(line: Line, known: [Int?]) -> [List<Int>] {
-  line.places.map(place => line.crossings_at(place).filter_map(crossing => ballot(crossing, known)))
+  line.places.map(place => usable(line.crossings_at(place), known))
 }
 
 // A corrected line's offset won in its round, and none won sooner. For an unresolved line, none won
@@ -298,21 +302,30 @@ proof fn none_settled_by(
   }
 }
 
-// `moved` has the same lines, with the one at `index` now at `place[index]`. Each has the same
-// crossings, in any order.
-spec fn is_reordering(lines: [Line], moved: [Line], place: [Size]) -> Bool {
-  place.size == lines.size and every index, line in lines {
-    moved.get(place[index]) is some(twin)
+// `moved` has the same lines, with the one at `index` now at `position[index]`. Each has the same
+// places in any order, and each of those has the same crossings in any order.
+spec fn is_reordering(lines: [Line], moved: [Line], position: [Size]) -> Bool {
+  position.size == lines.size and every index, line in lines {
+    moved.get(position[index]) is some(twin)
       and twin.is_trusted == line.is_trusted
-      and is_permutation(
-        twin.crossings,
-        line.crossings.map(crossing => renumbered(crossing, place)),
-      )
+      and any matched: List<Place> { are_matched(line, twin, matched, position) }
   }
 }
 
-spec fn renumbered(crossing: Crossing, place: [Size]) -> Crossing {
-  Crossing { ..crossing, other: place.get(crossing.other) else crossing.other }
+// `matched` is the twin's places, in the order of the line's.
+spec fn are_matched(line: Line, twin: Line, matched: [Place], position: [Size]) -> Bool {
+  is_permutation(twin.places, matched)
+    and matched.size == line.places.size
+    and every index, place in line.places {
+      is_permutation(
+        twin.crossings_at(matched[index]),
+        line.crossings_at(place).map(crossing => renumbered(crossing, position)),
+      )
+    }
+}
+
+spec fn renumbered(crossing: Crossing, position: [Size]) -> Crossing {
+  Crossing { ..crossing, other: position.get(crossing.other) else crossing.other }
 }
 
 spec fn are_same_rules(first: Rules, second: Rules) -> Bool {
@@ -321,7 +334,7 @@ spec fn are_same_rules(first: Rules, second: Rules) -> Bool {
     and (every offset in second.offsets { first.offsets.has(offset) })
 }
 
-// The order of the lines, of their crossings and of the offsets changes no outcome.
+// The order of the lines, of their places and crossings, and of the offsets changes no outcome.
 pub proof fn order_changes_nothing(
   lines: [Line],
   rules: Rules,
@@ -329,16 +342,16 @@ pub proof fn order_changes_nothing(
   moved: [Line],
   moved_rules: Rules,
   moved_outcomes: [Outcome],
-  place: [Size],
+  position: [Size],
 ) {
   require are_linked(lines), are_linked(moved)
-  require is_reordering(lines, moved, place), are_same_rules(rules, moved_rules)
+  require is_reordering(lines, moved, position), are_same_rules(rules, moved_rules)
   require outcomes == calibrate(lines, rules), moved_outcomes == calibrate(moved, moved_rules)
-  claim every index, outcome in outcomes { moved_outcomes[place[index]] == outcome }
+  claim every index, outcome in outcomes { moved_outcomes[position[index]] == outcome }
 
   same_outcomes(
     Run { lines, rules, outcomes },
     Run { lines: moved, rules: moved_rules, outcomes: moved_outcomes },
-    place,
+    position,
   )
 }

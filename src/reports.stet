@@ -95,40 +95,53 @@ fn Analysis.verdict(self, line: Size, crossing: Crossing) -> Verdict {
   judge(crossing, @outcomes[line], @outcomes[crossing.other], @rules)
 }
 
-// A place has no verdict unless one of its crossings supports or contradicts the offset.
+spec fn Analysis.misfit_at(self, line: Size, crossing: Crossing) -> Int? {
+  misfit(crossing, try @outcomes.get(line), try @outcomes.get(crossing.other))
+}
+
+// Whether more than half of the place's usable crossings are within the tolerance, if it has any.
+spec fn Analysis.fits_at(self, line: Size, place: Place) -> Bool? {
+  listed = (try @lines.get(line)).crossings_at(place)
+  within =
+    listed.count(crossing => @misfit_at(line, crossing) is some(gap) and gap <= @rules.tolerance)
+  beyond =
+    listed.count(crossing => @misfit_at(line, crossing) is some(gap) and gap > @rules.tolerance)
+  if within + beyond > 0 { 2 * within > within + beyond } else { none }
+}
+
 fn Analysis.place_verdict(self, line: Size, place: Place) -> Verdict? {
-  verdicts = place.members.map(member => @verdict(line, @lines[line].crossings[member]))
+  claim result
+    == @fits_at(line, place).map(fits => if fits { Verdict.supports } else { :contradicts })
+
+  own = @lines[line]
+  verdicts = place.members.map(member => @verdict(line, own.crossings[member]))
+  prove own.crossings_at(place) == place.members.map(member => own.crossings[member])
   supporting = verdicts.count(verdict => verdict is :supports)
   contradicting = verdicts.count(verdict => verdict is :contradicts)
+  spec listed = own.crossings_at(place)
+  prove supporting
+    == listed.count(crossing => @misfit_at(line, crossing) is some(gap) and gap <= @rules.tolerance)
+  prove contradicting
+    == listed.count(crossing => @misfit_at(line, crossing) is some(gap) and gap > @rules.tolerance)
   if supporting + contradicting == 0 { return none }
   if supporting > contradicting { :supports } else { :contradicts }
 }
 
 // How many of the line's places have this verdict.
 fn Analysis.count(self, line: Size, verdict: Verdict) -> Size {
+  claim if verdict is :supports | :contradicts {
+    result == @lines[line].places.count(place => @fits_at(line, place) == (verdict is :supports))
+  }
+
   @lines[line].places.count(place => @place_verdict(line, place) == verdict)
-}
-
-spec fn Analysis.misfit_at(self, line: Size, crossing: Crossing) -> Int? {
-  misfit(crossing, try @outcomes.get(line), try @outcomes.get(crossing.other))
-}
-
-// The misfit of each of the place's crossings that has one.
-spec fn Analysis.misfits(self, line: Size, place: Place) -> [Int] {
-  own = @lines.get(line) else return []
-  own.crossings_at(place).filter_map(crossing => @misfit_at(line, crossing))
-}
-
-spec fn is_mostly_within(gaps: [Int], tolerance: Int) -> Bool {
-  2 * gaps.count(gap => gap <= tolerance) > gaps.size
 }
 
 // The line is settled, but now that every line is, its offset lacks a majority.
 fn Analysis.is_disputed(self, line: Size) -> Bool {
   spec listed = @lines[line].places
-  spec voters = listed.count(place => @misfits(line, place).size > 0)
-  spec within = listed.count(place => is_mostly_within(@misfits(line, place), @rules.tolerance))
-  claim result == (voters > 0 and 2 * within <= voters)
+  spec within = listed.count(place => @fits_at(line, place) == true)
+  spec beyond = listed.count(place => @fits_at(line, place) == false)
+  claim result == (within + beyond > 0 and 2 * within <= within + beyond)
 
   against = @count(line, :contradicts)
   against > 0 and against >= @count(line, :supports)

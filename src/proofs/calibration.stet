@@ -59,6 +59,14 @@ proof fn same_votes(line: Line, first: [Int?], second: [Int?]) {
   }
 
   claim votes(line, first) == votes(line, second)
+
+  prove every place in line.places {
+    usable(line.crossings_at(place), first) == usable(line.crossings_at(place), second)
+  } by {
+    prove every crossing in line.crossings_at(place) {
+      ballot(crossing, first) == ballot(crossing, second)
+    }
+  }
 }
 
 proof fn others_have_no_news(
@@ -118,17 +126,17 @@ proof fn last_round_is_final(lines: [Line], outcomes: [Outcome], rules: Rules, r
 // The rest shows that two runs which both follow the votes agree, one round at a time.
 spec data Run { lines: [Line], rules: Rules, outcomes: [Outcome] }
 
-spec fn are_twins(first: Run, second: Run, place: [Size]) -> Bool {
+spec fn are_twins(first: Run, second: Run, position: [Size]) -> Bool {
   are_linked(first.lines)
-    and is_reordering(first.lines, second.lines, place)
+    and is_reordering(first.lines, second.lines, position)
     and are_same_rules(first.rules, second.rules)
     and all_follow_votes(first.lines, first.outcomes, first.rules, final_round)
     and all_follow_votes(second.lines, second.outcomes, second.rules, final_round)
 }
 
-spec fn agree_before(first: Run, second: Run, place: [Size], round: Int) -> Bool {
+spec fn agree_before(first: Run, second: Run, position: [Size], round: Int) -> Bool {
   every index, outcome in first.outcomes {
-    place.get(index) is some(moved)
+    position.get(index) is some(moved)
       and second.outcomes.get(moved) is some(twin)
       and offset_before(twin, round) == offset_before(outcome, round)
   }
@@ -149,30 +157,51 @@ spec fn are_alike(
     }
 }
 
-proof fn same_tally(rules: Rules, cast: [List<Int>], twin_rules: Rules, twin_cast: [List<Int>]) {
-  require are_same_rules(rules, twin_rules), is_permutation(twin_cast, cast)
+// `matched` is `twin_cast` with its places in the order of `cast`.
+proof fn same_tally(
+  rules: Rules,
+  cast: [List<Int>],
+  twin_rules: Rules,
+  twin_cast: [List<Int>],
+  matched: [List<Int>],
+) {
+  require are_same_rules(rules, twin_rules), is_permutation(twin_cast, matched)
+  require matched.size == cast.size,
+    every index, implied in cast { is_permutation(matched[index], implied) }
   claim are_alike(rules, cast, twin_rules, twin_cast)
 
-  prove cast.size == twin_cast.size
+  prove every index, implied in cast { matched[index].size == implied.size }
+  prove vote.turnout(cast) == vote.turnout(matched)
+  prove vote.turnout(matched) == vote.turnout(twin_cast)
   prove every offset in rules.offsets {
     rules.votes_for(cast, offset) == twin_rules.votes_for(twin_cast, offset)
+  } by {
+    prove every index, implied in cast {
+      rules.is_supported(implied, offset) == twin_rules.is_supported(matched[index], offset)
+    }
+
+    prove rules.votes_for(cast, offset) == twin_rules.votes_for(matched, offset)
   }
 }
 
-proof fn moved_votes(line: Line, twin: Line, place: [Size], known: [Int?], twin_known: [Int?]) {
-  require is_permutation(
-    twin.crossings,
-    line.crossings.map(crossing => renumbered(crossing, place)),
-  )
-  require every crossing in line.crossings {
-    ballot(renumbered(crossing, place), twin_known) == ballot(crossing, known)
+proof fn moved_votes(
+  listed: [Crossing],
+  twin: [Crossing],
+  position: [Size],
+  known: [Int?],
+  twin_known: [Int?],
+) {
+  require is_permutation(twin, listed.map(crossing => renumbered(crossing, position)))
+  require every crossing in listed {
+    ballot(renumbered(crossing, position), twin_known) == ballot(crossing, known)
   }
 
-  claim is_permutation(votes(twin, twin_known), votes(line, known))
+  claim is_permutation(usable(twin, twin_known), usable(listed, known))
 
-  moved = line.crossings.map(crossing => renumbered(crossing, place))
-  prove ballots(moved, twin_known) == ballots(line.crossings, known)
-  votes_are_cast_ballots(line.crossings, known)
+  moved = listed.map(crossing => renumbered(crossing, position))
+  prove ballots(moved, twin_known) == ballots(listed, known)
+  votes_are_cast_ballots(listed, known)
+  votes_are_cast_ballots(twin, twin_known)
 }
 
 spec fn ballots(listed: [Crossing], known: [Int?]) -> [Int?] {
@@ -181,50 +210,65 @@ spec fn ballots(listed: [Crossing], known: [Int?]) -> [Int?] {
 
 // std has lemmas on reordering a `filter` or a `map`, but not a `filter_map`.
 proof fn votes_are_cast_ballots(listed: [Crossing], known: [Int?]) {
-  claim listed.filter_map(crossing => ballot(crossing, known))
+  claim usable(listed, known)
     == ballots(listed, known).filter(cast => cast is not none).map(cast => cast else 0)
 }
 
-proof fn alike_in_round(first: Run, second: Run, place: [Size], round: Int, index: Int) {
-  require are_twins(first, second, place),
-    agree_before(first, second, place, round),
+proof fn alike_in_round(first: Run, second: Run, position: [Size], round: Int, index: Int) {
+  require are_twins(first, second, position),
+    agree_before(first, second, position, round),
     0 <= index < first.lines.size
   claim are_alike(
     first.rules,
     votes(first.lines[index], known_before(first.outcomes, round)),
     second.rules,
-    votes(second.lines[place[index]], known_before(second.outcomes, round)),
+    votes(second.lines[position[index]], known_before(second.outcomes, round)),
   )
 
-  (line, twin) = (first.lines[index], second.lines[place[index]])
+  (line, twin) = (first.lines[index], second.lines[position[index]])
   (known, twin_known) = (known_before(first.outcomes, round), known_before(second.outcomes, round))
-  moved_votes(line, twin, place, known, twin_known)
-  same_tally(first.rules, votes(line, known), second.rules, votes(twin, twin_known))
-}
+  prove every crossing in line.crossings {
+    ballot(renumbered(crossing, position), twin_known) == ballot(crossing, known)
+  }
 
-proof fn agree_up_to(first: Run, second: Run, place: [Size], round: Int) {
-  require are_twins(first, second, place), 0 <= round <= final_round
-  claim agree_before(first, second, place, round)
-  decreases round
-
-  if round == 0 { return }
-  agree_up_to(first, second, place, round - 1)
-  prove every index, outcome in first.outcomes {
-    offset_before(second.outcomes[place[index]], round) == offset_before(outcome, round)
+  prove every matched: List<Place> {
+    if are_matched(line, twin, matched, position) {
+      are_alike(first.rules, votes(line, known), second.rules, votes(twin, twin_known))
+    }
   } by {
-    alike_in_round(first, second, place, round - 1, index)
+    cast = matched.map(place => usable(twin.crossings_at(place), twin_known))
+    prove every at, implied in votes(line, known) { is_permutation(cast[at], implied) } by {
+      listed = line.crossings_at(line.places[at])
+      moved_votes(listed, twin.crossings_at(matched[at]), position, known, twin_known)
+    }
+
+    same_tally(first.rules, votes(line, known), second.rules, votes(twin, twin_known), cast)
   }
 }
 
-proof fn same_outcomes(first: Run, second: Run, place: [Size]) {
-  require are_twins(first, second, place)
-  claim every index, outcome in first.outcomes { second.outcomes[place[index]] == outcome }
+proof fn agree_up_to(first: Run, second: Run, position: [Size], round: Int) {
+  require are_twins(first, second, position), 0 <= round <= final_round
+  claim agree_before(first, second, position, round)
+  decreases round
 
-  prove every index, outcome in first.outcomes { second.outcomes[place[index]] == outcome } by {
-    alike_in_round(first, second, place, final_round, index)
+  if round == 0 { return }
+  agree_up_to(first, second, position, round - 1)
+  prove every index, outcome in first.outcomes {
+    offset_before(second.outcomes[position[index]], round) == offset_before(outcome, round)
+  } by {
+    alike_in_round(first, second, position, round - 1, index)
+  }
+}
+
+proof fn same_outcomes(first: Run, second: Run, position: [Size]) {
+  require are_twins(first, second, position)
+  claim every index, outcome in first.outcomes { second.outcomes[position[index]] == outcome }
+
+  prove every index, outcome in first.outcomes { second.outcomes[position[index]] == outcome } by {
+    alike_in_round(first, second, position, final_round, index)
     if outcome is :corrected(_, round) {
-      agree_up_to(first, second, place, round)
-      agree_up_to(first, second, place, round + 1)
+      agree_up_to(first, second, position, round)
+      agree_up_to(first, second, position, round + 1)
     }
   }
 }
