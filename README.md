@@ -59,22 +59,30 @@ Unless it says otherwise, each proof is about the calls that return. None rules 
 - `correct` uses only samples for which both readers gave the same values, and writes no file if a comparison fails.
 
 **Crossings**
-- Each crossing that's found is a place that two different lines pass through, with its position to the nearest 0.1 m, and is listed under both.
+- Each crossing that's found is a point that two different lines pass through, with its position to the nearest 0.1 m, and is listed under both.
 - Each line's delay there is its sample's, or else is interpolated to the nearest nanosecond. It has none exactly when an echo that it needs is missing, or the gap is longer than `--max-gap`. A crossing that lacks a delay has no vote, and is neither for nor against an offset.
 - Wherever the straight legs of two lines cross at any angle, a crossing is found. A leg runs from one sample to just short of the next. That none is listed twice is only tested, and so is finding those at a line's last sample, or where lines run along each other.
 
-**Offsets,** given the crossings that were found and which lines are trusted
+**Places**
+- Each of a line's crossings is in exactly one of its places, and those are formed and numbered as described above, with the `--vote-distance` that you gave. Rounding the positions doesn't change their order along the path.
+- A place has at most one vote, however many crossings it has.
+
+**Copies**
+- No two of the lines that `correct` works on have the same samples.
+- Merging the files keeps each one's samples, under the name of the first that has them, and makes a line trusted exactly if one of its files is. That the reports equal those for naming the file again is only tested, and so are the printed lines.
+
+**Offsets,** given the crossings and places that were found, and which lines are trusted
 - A trusted line is never adjusted. Any other gets at most one offset, which is one that you listed.
 - That offset won the line's vote as described above, in the first round in which any did. A line stays unresolved only if none won in any round, and its reason is the right one for its votes at the end.
 - A line with no chain of echoes to a trusted one stays unresolved.
-- The order of the lines, of their crossings and of the offsets changes no line's offset, round or reason. That the same crossings are found in any order of the files is only tested.
+- The order of the lines, of their places and crossings, and of the offsets changes no line's offset, round or reason. That the same crossings and places are found in any order of the files is only tested.
 
-**Reports,** as far as the functions that work out these values. Calling them for each row, and writing the CSV, are only tested.
-- Whether a crossing supports or contradicts an offset, whether it voted, and whether a line is disputed are as described above.
+**Reports,** as far as the functions that work out these values. Calling them for each row, looking up the number of its place, and writing the CSV are only tested.
+- Whether a crossing supports or contradicts an offset, whether it voted, how many places are for and against, and whether a line is disputed are as described above.
 - A missing echo or an unresolved line gets no thickness, and nor does a delay that's less than its offset. Any other sample's is the formula's, to the nearest centimeter.
 
 ## What's only tested or checked
 - The search for crossings is tested against a slow model, which includes lines that run along each other or stand still. That memory grows only with the samples and crossings is tested on drawn lines.
-- Drawn surveys are tested from their samples to the reports. Shuffling the files and offsets has to give the same rows, and every choice, verdict and thickness is worked out again from the CSV.
+- Drawn surveys are tested from their samples to the reports. Shuffling the files and offsets has to give the same rows, and every place, choice, verdict and thickness is worked out again from the CSV. Crossing more often at one place, with the same echo, has to change no offset or vote.
 - The C module, `pack`, `dump`, `compare`, the command line (including which files are trusted) and saving the reports are tested, and so is a made-up archive with known offsets.
 - Nothing is proved about the C reader. That the two readers agree is tested, and is checked on every file that `compare` or `correct` reads.

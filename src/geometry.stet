@@ -142,6 +142,60 @@ pub fn grid_distance(from: Point, to: Point) -> Int {
   between.x.abs() + between.y.abs()
 }
 
+// Of two points on a leg, the later is further from its start, unless they round to the same one.
+pub proof fn grid_distance_grows(
+  leg: Leg,
+  first: Fraction,
+  second: Fraction,
+  early: Point,
+  late: Point,
+) {
+  require first.part * second.whole <= second.part * first.whole
+  require leg.is_point_at(first, early), leg.is_point_at(second, late)
+  claim early == late or grid_distance(leg.from, early) < grid_distance(leg.from, late)
+
+  rounding_keeps_order(leg.from.x, leg.to.x, first, second, early.x, late.x)
+  rounding_keeps_order(leg.from.y, leg.to.y, first, second, early.y, late.y)
+}
+
+proof fn rounding_keeps_order(
+  from: Int,
+  to: Int,
+  first: Fraction,
+  second: Fraction,
+  early: Int,
+  late: Int,
+) {
+  require first.part * second.whole <= second.part * first.whole
+  require is_interpolated(early, from, to, first), is_interpolated(late, from, to, second)
+  claim if from <= to { from <= early <= late } else { from >= early >= late }
+
+  (a, b) = (scaled(from, to, first), scaled(from, to, second))
+  prove b * first.whole - a * second.whole
+    == (to - from) * (second.part * first.whole - first.part * second.whole)
+  if from <= to {
+    rounds_no_higher(early, a, first.whole, late, b, second.whole)
+  } else {
+    rounds_no_higher(late, b, second.whole, early, a, first.whole)
+  }
+}
+
+proof fn rounds_no_higher(
+  low: Int,
+  top: Int,
+  bottom: Int,
+  high: Int,
+  high_top: Int,
+  high_bottom: Int,
+) {
+  require bottom > 0, high_bottom > 0, top * high_bottom <= high_top * bottom
+  require 2 * (low * bottom - top) <= bottom, -high_bottom < 2 * (high * high_bottom - high_top)
+  claim low <= high
+
+  prove (2 * low - 1) * bottom * high_bottom <= 2 * top * high_bottom
+  prove 2 * high_top * bottom < (2 * high + 1) * bottom * high_bottom
+}
+
 pub spec fn are_parallel(first: Leg, second: Leg) -> Bool {
   (first.to.x - first.from.x) * (second.to.y - second.from.y)
     == (first.to.y - first.from.y) * (second.to.x - second.from.x)

@@ -50,12 +50,19 @@ pub fn Analysis.new(
     }
   }
 
+  // Each line's places are formed from its own crossings, with this distance.
+  claim every index, line in result.lines {
+    places.are_places_of(line.places, result.sources[index].samples, line.crossings, distance)
+  }
+
   all_found = crossings.find(sources.map(source => source.samples[..]), max_gap)
   spec listed = all_found
   var lines = List<Line>()
   for index, found in take all_found {
     invariant lines.size == index and every done, line in lines {
-      line.is_trusted == sources[done].is_trusted and line.crossings == listed[done]
+      line.is_trusted == sources[done].is_trusted
+        and line.crossings == listed[done]
+        and places.are_places_of(line.places, sources[done].samples, line.crossings, distance)
     }
 
     grouped = places.group(sources[index].samples, found, distance)
