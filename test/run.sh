@@ -20,3 +20,21 @@ file,status,offset_ns,round,crossings,supporting,contradicting,note
 1974.icr,corrected,-250,2,2,1,0,
 1998.icr,corrected,400,1,6,4,1,
 END
+
+# Both radars wander at a camp, where the late line's picks are wrong, and cross 200,000 times. Then
+# the lines cross twice more, far apart.
+camp() {
+  awk -v seed="$1" 'BEGIN {
+    srand(seed)
+    print "x_m,y_m,delay_ns"
+    for (i = 0; i < 1000; i++) printf "%.1f,%.1f,1000\n", 30 * rand(), 30 * rand()
+  }'
+}
+{ camp 1; printf '40,0,1000\n5000,0,1000\n'; } > base.csv
+{ camp 2; printf '40,50,1000\n1000,50,1400\n1000,-50,1400\n2000,-50,1400\n2000,50,1400\n'; } > late.csv
+for name in base late; do "$PROGRAM" pack $name.csv --out $name.icr; done
+cp late.icr copy.icr
+"$PROGRAM" correct --offset 0 --offset 400 --tolerance 50 \
+  --reports reports --trusted base.icr --others late.icr copy.icr > printed
+printf '1 trusted, 1 corrected, 0 unresolved\ncopy.icr is a copy of late.icr\n' | diff - printed
+grep -Ex 'late.icr,corrected,400,1,[0-9]{6},2,1,' reports/lines.csv
