@@ -44,7 +44,6 @@ pub fn merge_copies(take files: List<Source>) -> Archive {
     }
 
     invariant every line in lines { stands_for(line, named[..done]) }
-    invariant lines.size + copies.size == done
 
     if lines.find_where(line => line.samples == file.samples) is some(index) {
       if file.is_trusted { lines[index].is_trusted = true }

@@ -184,6 +184,7 @@ pub fn calibrate(lines: [Line], rules: Rules) -> List<Outcome> {
 
   var round: Size = 0
   while not newly_settled.is_empty() {
+    // No line is ahead of this round, and all that were settled in it are listed.
     invariant lists_round(newly_settled, outcomes, round)
     invariant if are_linked(lines) { all_follow_votes(lines, outcomes, rules, round) }
 
@@ -249,6 +250,18 @@ fn decide(line: Line, outcomes: [Outcome], round: Size, rules: Rules) -> Outcome
     crossing = line.crossings[member]
     vote_in_round(crossing, outcomes[crossing.other], round)
   }))
+
+  // Each place casts what its usable crossings imply.
+  prove every index, place in line.places {
+    implied[index] == usable(line.crossings_at(place), known_before(outcomes, round))
+  } by {
+    prove line.crossings_at(place) == place.members.map(member => line.crossings[member])
+    prove every crossing in line.crossings {
+      if outcomes.get(crossing.other) is some(other) {
+        vote_in_round(crossing, other, round) == ballot(crossing, known_before(outcomes, round))
+      }
+    }
+  }
 
   prove implied == votes(line, known_before(outcomes, round))
   match rules.choose(implied) {

@@ -171,8 +171,6 @@ proof fn rounding_keeps_order(
   claim if from <= to { from <= early <= late } else { from >= early >= late }
 
   (a, b) = (scaled(from, to, first), scaled(from, to, second))
-  prove b * first.whole - a * second.whole
-    == (to - from) * (second.part * first.whole - first.part * second.whole)
   if from <= to {
     rounds_no_higher(early, a, first.whole, late, b, second.whole)
   } else {
@@ -191,9 +189,6 @@ proof fn rounds_no_higher(
   require bottom > 0, high_bottom > 0, top * high_bottom <= high_top * bottom
   require 2 * (low * bottom - top) <= bottom, -high_bottom < 2 * (high * high_bottom - high_top)
   claim low <= high
-
-  prove (2 * low - 1) * bottom * high_bottom <= 2 * top * high_bottom
-  prove 2 * high_top * bottom < (2 * high + 1) * bottom * high_bottom
 }
 
 pub spec fn are_parallel(first: Leg, second: Leg) -> Bool {
@@ -247,8 +242,10 @@ proof fn shared_ranges_overlap(
   require scaled(from, to, a) * b.whole == scaled(other_from, other_to, b) * a.whole
   claim overlap(from, to, other_from, other_to)
 
-  // The shared value lies within each range.
+  // The shared value lies within the first range.
   prove min(from, to) * a.whole <= scaled(from, to, a) <= max(from, to) * a.whole
+
+  // It lies within the second too.
   prove min(other_from, other_to) * b.whole
     <= scaled(other_from, other_to, b)
     <= max(other_from, other_to) * b.whole

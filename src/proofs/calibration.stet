@@ -201,7 +201,6 @@ proof fn moved_votes(
   moved = listed.map(crossing => renumbered(crossing, position))
   prove ballots(moved, twin_known) == ballots(listed, known)
   votes_are_cast_ballots(listed, known)
-  votes_are_cast_ballots(twin, twin_known)
 }
 
 spec fn ballots(listed: [Crossing], known: [Int?]) -> [Int?] {
@@ -227,9 +226,6 @@ proof fn alike_in_round(first: Run, second: Run, position: [Size], round: Int, i
 
   (line, twin) = (first.lines[index], second.lines[position[index]])
   (known, twin_known) = (known_before(first.outcomes, round), known_before(second.outcomes, round))
-  prove every crossing in line.crossings {
-    ballot(renumbered(crossing, position), twin_known) == ballot(crossing, known)
-  }
 
   prove every matched: List<Place> {
     if are_matched(line, twin, matched, position) {
