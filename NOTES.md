@@ -6,13 +6,15 @@ None.
 ## Rules that must always hold
 1. A trusted line is never adjusted.
 2. Every other line gets at most one offset, and it's one of the known ones.
-3. A line with no chain of crossings to a trusted one stays unresolved, and gets no thickness.
+3. A line with no chain of crossings to a trusted one stays unresolved, whatever its campaign chose, and gets no thickness.
 4. A missing echo never becomes a thickness, not even zero.
 5. A missing echo is never evidence for or against an offset.
 6. The new reader gives the same raw values as the old one, and refuses the same files.
 7. The order in which I name the files or the offsets doesn't change any choice.
 8. However many crossings a place has, it has at most one vote.
-9. Naming a copy of a file gives the same three reports as naming that file again.
+9. Naming a copy of a file gives the same four reports as naming that file again.
+10. All corrected members of a campaign have the same offset.
+11. A member has at most one vote in its campaign, and crossings between fellow members never count towards it.
 
 ## Other rules
 - A trusted line's delays are taken as true, and every offset is relative to them.
@@ -27,10 +29,15 @@ None.
 - A delay that equals its offset is a thickness of 0. One below it has no thickness, but is still evidence.
 - A file that's named twice is one line, under its first name, and is trusted if either mention is. It isn't called a copy, even if one name is a link.
 - Files with no samples are copies of each other.
+- A line that's trusted under any name may be named in several campaigns, and is a member of none.
+- Campaigns' names are compared exactly, so `Old` and `old` are two campaigns.
+- A median's halves go up even below zero, so that of -3 and -2 is -2.
+- An offset that's listed twice isn't tied with itself, for a line or a campaign.
+- A campaign isn't disputed just because another offset fits its final estimates too.
 - `correct` needs a trusted file, and writes nothing if any file is damaged or the readers differ.
-- `correct` replaces the reports in its folder. It removes the old ones first, so their permissions aren't kept, and they're gone even if the disk then fills. If it's cut short, the folder never mixes two runs, and has all three reports if it has lines.csv.
+- `correct` replaces the reports in its folder. It removes the old ones first, so their permissions aren't kept, and they're gone even if the disk then fills. If it's cut short, the folder never mixes two runs, and has all four reports if it has lines.csv.
 - `compare` goes on past a damaged file, but stops at one that it can't read.
-- Control characters in a file's name are escaped when it's printed. The reports keep them, and are always UTF-8, with a private-use character for each byte of a name that isn't.
+- Control characters in a file's or a campaign's name are escaped when it's printed. The reports keep them, and are always UTF-8, with a private-use character for each byte of a name that isn't.
 - No output may replace an input.
 - `pack` refuses a value that the format can't hold exactly, and doesn't round it.
 - `--speed` has to be from 30 to 300, to catch a wrong unit.
