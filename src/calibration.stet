@@ -343,6 +343,7 @@ spec fn renumbered(crossing: Crossing, position: [Size]) -> Crossing {
 
 spec fn are_same_rules(first: Rules, second: Rules) -> Bool {
   first.tolerance == second.tolerance
+    and first.min_votes == second.min_votes
     and (every offset in first.offsets { second.offsets.has(offset) })
     and (every offset in second.offsets { first.offsets.has(offset) })
 }

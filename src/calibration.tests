@@ -1,6 +1,7 @@
 import random
 import ./survey { Delay, Point }
 import ./track { Reading }
+import ./vote { MinVotes }
 
 const rules = Rules { offsets: [0, 500, -300], tolerance: 50 }
 
@@ -73,13 +74,15 @@ test "a line that's settled in the same round has no vote" {
     == [:trusted, :corrected(0, 1), :corrected(0, 1)]
 }
 
+test "a line with too few votes waits for more" {
+  ties = [tie(0, 9, 1, 9), tie(0, 9, 1, 9), tie(0, 9, 2, 9), tie(1, 9, 2, 9), tie(2, 9, 3, 9)]
+  expect calibrate(network([true, false, false, false], ties), Rules { ..rules, min_votes: 2 })
+    == [:trusted, :corrected(0, 1), :corrected(0, 2), :unresolved(:too_few)]
+}
+
 // A slow model, in which every line votes in every round on the offsets from the round before.
-fn model_offsets(
-  is_trusted: [Bool],
-  ties: [Tie],
-  known: [Offset],
-  tolerance: Int,
-) -> List<Offset?> {
+fn model_offsets(is_trusted: [Bool], ties: [Tie], given: Rules) -> List<Offset?> {
+  (known, tolerance) = (given.offsets, given.tolerance)
   var offsets = is_trusted.map(trusted => if trusted { some(Offset(0)) } else { none })
   for _ in is_trusted {
     before = copy offsets
@@ -107,6 +110,7 @@ fn model_offsets(
         }
       }
 
+      if voters < given.min_votes { continue }
       for index, count in votes {
         if 2 * count > voters and votes.count(other => other >= count) == 1 {
           offsets[line] = known[index]
@@ -134,8 +138,10 @@ test "a slow model agrees, and the order of lines and offsets doesn't matter" (s
     ties.push(Tie { first, second, delays })
   }
 
-  outcomes = calibrate(network(is_trusted, ties), Rules { offsets: [0, 2, -3], tolerance: 1 })
-  expect outcomes.map(outcome => outcome.offset()) == model_offsets(is_trusted, ties, [0, 2, -3], 1)
+  min_votes = MinVotes(if rng.below(3) == 0 { 2 + rng.below(2) } else { 1 })
+  drawn = Rules { offsets: [0, 2, -3], tolerance: 1, min_votes }
+  outcomes = calibrate(network(is_trusted, ties), drawn)
+  expect outcomes.map(outcome => outcome.offset()) == model_offsets(is_trusted, ties, drawn)
 
   flipped = ties.reversed().map(link => {
     Tie {
@@ -146,5 +152,5 @@ test "a slow model agrees, and the order of lines and offsets doesn't matter" (s
   })
 
   backward = network(is_trusted.reversed(), flipped)
-  expect calibrate(backward, Rules { offsets: [-3, 2, 0], tolerance: 1 }).reversed() == outcomes
+  expect calibrate(backward, Rules { ..drawn, offsets: [-3, 2, 0] }).reversed() == outcomes
 }

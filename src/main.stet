@@ -11,7 +11,7 @@ import ./reports { Analysis }
 import ./survey { Sample }
 import ./thickness { Speed }
 import ./track { MaxGap }
-import ./vote { Offset, Rules, Tolerance }
+import ./vote { MinVotes, Offset, Rules, Tolerance }
 
 // Reads ice radar surveys, and finds each line's timing offset from where lines cross.
 type Command =
@@ -32,6 +32,7 @@ data Correct {
   tolerance: Tolerance,  // how far two corrected delays may differ and still agree
   max_gap: MaxGap?,  // take no evidence from between samples that are further apart
   vote_distance: VoteDistance = places.default_distance,  // crossings this close share one vote
+  min_votes: MinVotes = 1,  // choose no offset on fewer votes than this
   speed: Speed = 168.5,  // of radio waves in the ice, in meters a microsecond
   reports: cli.File,  // the folder for the reports
 } where not offsets.is_empty(), "--offset is needed"
@@ -51,6 +52,7 @@ Correct is cli.Cli {
   tolerance as "--tolerance NS",
   max_gap as "--max-gap METERS",
   vote_distance as "--vote-distance METERS",
+  min_votes as "--min-votes N",
   reports as "--reports FOLDER"
 }
 
@@ -197,6 +199,7 @@ fn correct(options: Correct) {
   claim before Analysis.new(_, used, max_gap, distance) {
     used.offsets == options.offsets
       and used.tolerance == options.tolerance
+      and used.min_votes == options.min_votes
       and max_gap == options.max_gap
       and distance == options.vote_distance
   }
@@ -231,7 +234,12 @@ fn correct(options: Correct) {
     for name in report_names { refuse_to_overwrite(input.file, "{folder}/{name}") }
   }
 
-  rules = Rules { offsets: options.offsets, tolerance: options.tolerance }
+  rules = Rules {
+    offsets: options.offsets,
+    tolerance: options.tolerance,
+    min_votes: options.min_votes,
+  }
+
   Archive { lines, copies } = archive.merge_copies(inputs.map(input => read_source(input)))
   analysis = Analysis.new(lines, rules, options.max_gap, options.vote_distance)
   save_reports(analysis, options.speed, folder) catch e { fail lost_output(e) }

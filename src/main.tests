@@ -417,6 +417,20 @@ test "the distance decides how many votes the camp and the rest have" with scena
   })
 }
 
+test "--min-votes counts a line's places, and can't be less than 1" with scenarios {
+  with_tool(() => {
+    pack_camp()
+    correct = "{correct_camp} --offset 400 {camp_files} --min-votes"
+    refused = run_command("{correct} {each(0, -1)}")
+    expect refused.exit_code == 2 and refused.stderr.contains("min-votes")
+    expect read_file("r/lines.csv") is none
+
+    (least, row) = each((4, "corrected,400,1,7,3,1,"), (5, "unresolved,,,7,0,0,too_few"))
+    expect run_command("{correct} {least}").exit_code == 0
+    expect report_rows("lines.csv")[1] == "line.icr,{row}"
+  })
+}
+
 test "a stray copy doesn't vouch for its original" with scenarios {
   with_tool(() => {
     pack_camp()

@@ -146,7 +146,8 @@ fn random_line(edit rng: random.Rng, offset: Int, most_stops: Size) -> List<Samp
 
 // Two of the offsets are close enough to tie.
 fn random_survey(edit rng: random.Rng) -> Survey {
-  rules = Rules { offsets: [0, 500, -300, 560], tolerance: 40 }
+  min_votes = vote.MinVotes(if rng.below(3) == 0 { 2 + rng.below(3) } else { 1 })
+  rules = Rules { offsets: [0, 500, -300, 560], tolerance: 40, min_votes }
   most_stops: Size = if rng.below(3) == 0 { 9 } else { 4 }
   sources = List.filled_by(7, index => {
     is_trusted = index == 0 or rng.below(8) == 0
@@ -276,6 +277,8 @@ fn audit_line(line: LineRow, is_trusted: Bool, rows: [CrossingRow], rules: Rules
     expect choice == "trusted,0,{dispute}"
   } else if votes.is_empty() {
     expect choice == "unresolved,,no_chain"
+  } else if votes.size < rules.min_votes {
+    expect choice == "unresolved,,too_few"
   } else if 2 * most <= votes.size {
     expect choice == "unresolved,,no_majority"
   } else if tally.count(count => count == most) > 1 {

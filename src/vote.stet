@@ -8,10 +8,13 @@ pub type Offset = Int where -16_777_214 <= it <= 16_777_214, "has to be from -16
 
 pub type Tolerance = Int where 0 <= it, "can't be negative"
 
-pub data Rules { offsets: List<Offset>, tolerance: Tolerance }
+// Nothing is decided on fewer votes than this.
+pub type MinVotes = Int where 1 <= it, "has to be at least 1"
+
+pub data Rules { offsets: List<Offset>, tolerance: Tolerance, min_votes: MinVotes = 1 }
 
 // Why a line has no offset.
-pub type Doubt = no_chain | no_majority | tied
+pub type Doubt = no_chain | too_few | no_majority | tied
 
 pub type Choice = chosen(Offset) | undecided(Doubt)
 
@@ -44,9 +47,9 @@ pub spec fn Rules.has_majority(self, places: [List<Int>], offset: Int) -> Bool {
   2 * @votes_for(places, offset) > turnout(places)
 }
 
-// More than half of the places that vote support the offset, and every other offset has fewer.
+// Enough places vote, more than half of them support the offset, and every other offset has fewer.
 pub spec fn Rules.wins(self, places: [List<Int>], offset: Int) -> Bool {
-  @has_majority(places, offset) and every other in @offsets {
+  turnout(places) >= @min_votes and @has_majority(places, offset) and every other in @offsets {
     other == offset or @votes_for(places, other) < @votes_for(places, offset)
   }
 }
@@ -60,8 +63,9 @@ pub spec fn Rules.leaves_doubt(self, places: [List<Int>], doubt: Doubt) -> Bool 
   is_backed = any offset in @offsets { @has_majority(places, offset) }
   not @has_winner(places) and match doubt {
     :no_chain => turnout(places) == 0
-    :no_majority => turnout(places) > 0 and not is_backed
-    :tied => is_backed
+    :too_few => 0 < turnout(places) < @min_votes
+    :no_majority => turnout(places) >= @min_votes and not is_backed
+    :tied => turnout(places) >= @min_votes and is_backed
   }
 }
 
@@ -74,6 +78,7 @@ pub fn Rules.choose(self, places: [List<Int>]) -> Choice {
 
   voters = places.count(implied => not implied.is_empty())
   if voters == 0 { return :undecided(:no_chain) }
+  if voters < @min_votes { return :undecided(:too_few) }
   best = @offsets.max_by(offset => @support(places, offset)) else return :undecided(:no_majority)
   support = @support(places, best)
   if 2 * support <= voters { return :undecided(:no_majority) }

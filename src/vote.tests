@@ -47,3 +47,10 @@ test "a place with no usable crossing has no vote" {
   expect rules.choose([[], []]) == :undecided(:no_chain)
   expect rules.choose([[], [500], []]) == :chosen(500)
 }
+
+test "too few voting places decide nothing, whatever they say" {
+  wary = Rules { ..rules, min_votes: 3 }
+  expect wary.choose([[500, 500, 500], [], [each(500, 0)]]) == :undecided(:too_few)
+  expect wary.choose([[500], [0], [500]]) == :chosen(500)
+  expect wary.choose([[], []]) == :undecided(:no_chain)
+}
