@@ -14,11 +14,11 @@ Reads ice radar surveys, and finds each line's unrecorded timing offset from whe
 
 The last prints:
 
-    file,status,offset_ns,round,crossings,supporting,contradicting,note
-    tmp/2019.icr,trusted,0,0,4,3,1,
-    tmp/1967.icr,unresolved,,,0,0,0,no_chain
-    tmp/1974.icr,corrected,-250,2,2,1,0,
-    tmp/1998.icr,corrected,400,1,6,4,1,
+    file,status,offset_ns,round,crossings,supporting,contradicting,note,estimate_ns
+    tmp/2019.icr,trusted,0,0,4,3,1,,-10
+    tmp/1967.icr,unresolved,,,0,0,0,no_chain,
+    tmp/1974.icr,corrected,-250,2,2,1,0,,-260
+    tmp/1998.icr,corrected,400,1,6,4,1,,410
 
 | Command | What it does |
 |-|-|
@@ -42,10 +42,12 @@ A place has one vote if any of its crossings is evidence. It supports an offset 
 
 Trusted lines are settled in round 0. In each later round, a line's places with the lines that were settled before vote. An offset wins if more than half of those that vote support it, and every other offset has fewer. So one place can settle a line, unless you set `--min-votes N`: a line with fewer than N voting places isn't decided in that round. Only the offsets that you list can win, so list 0 if a line may need no correction. Keep the tolerance under half of the distance between two offsets, or they may tie.
 
+A place's *value* is the median of the offsets that its usable crossings imply. A line's *estimate* is the median of the values of its places with settled lines. The median of an even count is the mean of the middle two, with a half going up.
+
 The thickness is (delay − offset) × speed / 2. `--speed` is 168.5 m/µs unless you set it.
 
 ## The reports
-- **lines.csv** has each line's offset. Its note says why there's none: `no_chain` (no usable crossing with a settled line), `too_few`, `no_majority` or `tied`. `disputed` marks a settled line, even a trusted one, that in the end has at least as many places against it as for it. `crossings` counts crossings, and `supporting` and `contradicting` count places.
+- **lines.csv** has each line's offset. Its note says why there's none: `no_chain` (no usable crossing with a settled line), `too_few`, `no_majority` or `tied`. `disputed` marks a settled line, even a trusted one, that in the end has at least as many places against it as for it. `crossings` counts crossings, and `supporting` and `contradicting` count places. `estimate_ns` is the line's estimate after the last round, if it has one.
 - **crossings.csv** lists each crossing under both of its lines. `implied_offset_ns` would make this line agree exactly, so it can reveal an offset that you didn't list. The verdict is the crossing's own, and is `supports`, `contradicts`, `no_echo` or `unresolved`. `voted` says whether the crossing had a say in this line's choice. `place` is numbered from 1 along the line, afresh for each other line.
 - **thickness.csv** has every sample. The thickness is blank unless the status is `ok`. The others are `no_echo`, `unresolved` and `negative`, for a delay that's less than the offset.
 

@@ -2,6 +2,7 @@
 part proofs/calibration
 
 import ./crossings { Crossing }
+import ./median
 import ./places { Place }
 import ./vote { Doubt, Offset, Rules }
 
@@ -47,7 +48,7 @@ pub fn implied_offset(crossing: Crossing, other: Outcome) -> Int? {
 
 // Only lines from earlier rounds have a vote, so the order of the lines within a round can't
 // matter, and two lines can't vouch for each other.
-pub fn vote_in_round(crossing: Crossing, other: Outcome, round: Size) -> Int? {
+pub fn vote_in_round(crossing: Crossing, other: Outcome, round: Int) -> Int? {
   if try other.round() < round { implied_offset(crossing, other) } else { none }
 }
 
@@ -112,6 +113,22 @@ spec fn usable(listed: [Crossing], known: [Int?]) -> [Int] {
 
 spec fn votes(line: Line, known: [Int?]) -> [List<Int>] {
   line.places.map(place => usable(line.crossings_at(place), known))
+}
+
+// The median of the places' values, each of which is the median of what its crossings imply.
+pub spec fn estimate_from(line: Line, known: [Int?]) -> Int? {
+  median.median_of(votes(line, known).filter_map(implied => median.median_of(implied)))
+}
+
+// What the lines that were settled before the round make of this one's offset.
+pub fn estimate(lines: [Line], index: Size, outcomes: [Outcome], round: Int) -> Int? {
+  claim result == estimate_from(lines[index], known_before(outcomes, round))
+
+  line = lines[index]
+  median.of(line.places.filter_map(place => median.of(place.members.filter_map(member => {
+    crossing = line.crossings[member]
+    vote_in_round(crossing, outcomes[crossing.other], round)
+  }))))
 }
 
 // A corrected line's offset won in its round, and none won sooner. For an unresolved line, none won

@@ -69,7 +69,8 @@ fn pack_survey() {
   pack_line("far", "900,900,1000")
 }
 
-const lines_header = "file,status,offset_ns,round,crossings,supporting,contradicting,note\n"
+const lines_header =
+  "file,status,offset_ns,round,crossings,supporting,contradicting,note,estimate_ns\n"
 
 test "correct writes its three reports" with scenarios {
   with_tool(() => {
@@ -79,10 +80,10 @@ test "correct writes its three reports" with scenarios {
     ) == CommandResult { stdout: "1 trusted, 2 corrected, 1 unresolved\n" }
 
     expect read_file("out/lines.csv") == """
-      {lines_header}far,unresolved,,,0,0,0,no_chain
-      early,corrected,-300,2,1,1,0,
-      base,trusted,0,0,1,1,0,
-      late,corrected,500,1,2,2,0,
+      {lines_header}far,unresolved,,,0,0,0,no_chain,
+      early,corrected,-300,2,1,1,0,,-300
+      base,trusted,0,0,1,1,0,,0
+      late,corrected,500,1,2,2,0,,500
 
       """
     expect read_file("out/crossings.csv") == """
@@ -141,7 +142,7 @@ test "only a listed offset is chosen, and only within the tolerance" with scenar
 
     expect run_command("correct {options} --reports out --others near --trusted base").exit_code
       == 0
-    expect read_file("out/lines.csv")?.lines().get(1) == row
+    expect read_file("out/lines.csv")?.lines().get(1) == "{row},50"
   })
 }
 
@@ -160,7 +161,7 @@ test "every file after --trusted is trusted, even if it's also among the others"
       each("--trusted base late --others ./late base", "--others base late --trusted ./late base")
     expect run_command("correct {rules} --reports out {files}").exit_code == 0
     expect read_file("out/lines.csv")
-      == "{lines_header}base,trusted,0,0,1,0,1,disputed\nlate,trusted,0,0,1,0,1,disputed\n"
+      == "{lines_header}base,trusted,0,0,1,0,1,disputed,-500\nlate,trusted,0,0,1,0,1,disputed,500\n"
   })
 }
 
@@ -394,7 +395,7 @@ test "a camp doesn't outvote the rest of a line" with scenarios {
     expect run_command("{correct_camp} --offset 0 --offset 400 {camp_files}")
       == CommandResult { stdout: "1 trusted, 1 corrected, 0 unresolved\n" }
     expect report_rows("lines.csv")
-      == ["base.icr,trusted,0,0,7,3,1,", "line.icr,corrected,400,1,7,3,1,"]
+      == ["base.icr,trusted,0,0,7,3,1,,0", "line.icr,corrected,400,1,7,3,1,,400"]
   })
 }
 
@@ -402,13 +403,13 @@ test "the distance decides how many votes the camp and the rest have" with scena
   with_tool(() => {
     pack_camp()
     (options, counts, row) = each(
-      ("--offset 400", "1 corrected, 0", "corrected,400,1,7,3,1,"),
+      ("--offset 400", "1 corrected, 0", "corrected,400,1,7,3,1,,400"),
       (
         "--offset 0 --offset 400 --vote-distance 600",
         "0 corrected, 1",
-        "unresolved,,,7,0,0,no_majority",
+        "unresolved,,,7,0,0,no_majority,200",
       ),
-      ("--offset 0 --vote-distance 970", "1 corrected, 0", "corrected,0,1,7,1,0,"),
+      ("--offset 0 --vote-distance 970", "1 corrected, 0", "corrected,0,1,7,1,0,,0"),
     )
 
     expect run_command("{correct_camp} {options} {camp_files}")
@@ -427,7 +428,7 @@ test "--min-votes counts a line's places, and can't be less than 1" with scenari
 
     (least, row) = each((4, "corrected,400,1,7,3,1,"), (5, "unresolved,,,7,0,0,too_few"))
     expect run_command("{correct} {least}").exit_code == 0
-    expect report_rows("lines.csv")[1] == "line.icr,{row}"
+    expect report_rows("lines.csv")[1] == "line.icr,{row},400"
   })
 }
 
@@ -438,7 +439,7 @@ test "a stray copy doesn't vouch for its original" with scenarios {
     expect run_command("{correct_camp} --offset 0 --offset 400 {camp_files} copy.icr").stdout
       == "1 trusted, 1 corrected, 0 unresolved\ncopy.icr is a copy of line.icr\n"
     expect report_rows("lines.csv")
-      == ["base.icr,trusted,0,0,7,3,1,", "line.icr,corrected,400,1,7,3,1,"]
+      == ["base.icr,trusted,0,0,7,3,1,,0", "line.icr,corrected,400,1,7,3,1,,400"]
   })
 }
 

@@ -177,6 +177,12 @@ fn has_voted(crossing: Crossing, own: Outcome, other: Outcome) -> Bool {
   implied is not none
 }
 
+fn Analysis.final_estimate(self, line: Size) -> Int? {
+  calibration.estimate(@lines, line, @outcomes, calibration.final_round)
+}
+
+fn number_cell(number: Int?) -> Text { number.map(value => "{value}") else "" }
+
 fn name_cell(source: Source) -> Text {
   var writer = csv.Writer.for_programs(',', line_ending: :lf)
   writer.write_cell(source.name)
@@ -184,7 +190,7 @@ fn name_cell(source: Source) -> Text {
 }
 
 pub fn Analysis.write_lines<E>(self, add: fn([u8]) fails E) {
-  add("file,status,offset_ns,round,crossings,supporting,contradicting,note\n")
+  add("file,status,offset_ns,round,crossings,supporting,contradicting,note,estimate_ns\n")
   for line, source in @sources {
     dispute = if @is_disputed(line) { "disputed" } else { "" }
     (choice, note) = match @outcomes[line] {
@@ -194,7 +200,7 @@ pub fn Analysis.write_lines<E>(self, add: fn([u8]) fails E) {
     }
 
     tally = "{@lines[line].crossings.size},{@count(line, :supports)},{@count(line, :contradicts)}"
-    add("{name_cell(source)},{choice},{tally},{note}\n")
+    add("{name_cell(source)},{choice},{tally},{note},{number_cell(@final_estimate(line))}\n")
   }
 }
 
@@ -207,7 +213,7 @@ pub fn Analysis.write_crossings<E>(self, add: fn([u8]) fails E) {
     place_numbers = places.numbers(@lines[line].places)
     for index, crossing in @lines[line].crossings {
       other = @outcomes[crossing.other]
-      implied = calibration.implied_offset(crossing, other).map(offset => "{offset}") else ""
+      implied = number_cell(calibration.implied_offset(crossing, other))
       voted = if has_voted(crossing, own, other) { "yes" } else { "no" }
       add("{names[line]},{crossing.here.sample + 1},")
       add("{names[crossing.other]},{crossing.there.sample + 1},{point_cells(crossing.at)},")

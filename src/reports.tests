@@ -43,11 +43,11 @@ fn rows_of(report: [u8]) -> List<Text> { report.utf8_lossy().lines().map(row => 
 
 test "the report on lines gives each choice, or why there's none" {
   expect lines_report(example()) == [
-    "file,status,offset_ns,round,crossings,supporting,contradicting,note",
-    "base,trusted,0,0,3,1,0,",
-    "late,corrected,500,1,1,1,0,",
-    "odd,unresolved,,,1,0,0,no_majority",
-    `"deaf, ""old""",unresolved,,,1,0,0,no_chain`,
+    "file,status,offset_ns,round,crossings,supporting,contradicting,note,estimate_ns",
+    "base,trusted,0,0,3,1,0,,-10",
+    "late,corrected,500,1,1,1,0,,510",
+    "odd,unresolved,,,1,0,0,no_majority,200",
+    `"deaf, ""old""",unresolved,,,1,0,0,no_chain,`,
   ]
   expect example().summary() == "1 trusted, 1 corrected, 2 unresolved\n"
 }
@@ -83,7 +83,7 @@ test "trusted lines that disagree are disputed, and not adjusted" {
     analyze([source("a", true, "0,0,1000 9,0,1000"), source("b", true, "5,-5,1500 5,5,1500")])
 
   expect lines_report(analysis)[1..]
-    == ["a,trusted,0,0,1,0,1,disputed", "b,trusted,0,0,1,0,1,disputed"]
+    == ["a,trusted,0,0,1,0,1,disputed,-500", "b,trusted,0,0,1,0,1,disputed,500"]
   expect analysis.summary().lines()[1] == "a is disputed: its places are 0 for and 1 against"
 }
 
@@ -93,24 +93,24 @@ test "a line is disputed unless more places are for it than against" {
   bad = source("bad", true, "20,0,1500")
 
   even = analyze([base, good, bad])
-  expect lines_report(even)[1] == "base,trusted,0,0,2,1,1,disputed"
+  expect lines_report(even)[1] == "base,trusted,0,0,2,1,1,disputed,-250"
   expect even.summary().lines()[1] == "base is disputed: its places are 1 for and 1 against"
 
   ahead = analyze([base, good, bad, source("also good", true, "30,0,1000")])
-  expect lines_report(ahead)[1] == "base,trusted,0,0,3,2,1,"
+  expect lines_report(ahead)[1] == "base,trusted,0,0,3,2,1,,0"
 }
 
 test "a crossing with no echo joins two places, and has no say in the one that they make" {
   base = source("base", true, "-10,0,1000 900,0,1000")
   line = source("line", false, "0,0,1500 400,0, 800,0,1500")
-  expect lines_report(analyze([base, line]))[2] == "line,corrected,500,1,3,1,0,"
+  expect lines_report(analyze([base, line]))[2] == "line,corrected,500,1,3,1,0,,500"
 }
 
 test "each line forms its own places" {
   base = source("base", true, "-10,0,1000 3000,0,1000")
   line = source("line", true, "0,0,1000 0,5,1000 2000,5,1500 2000,-5,1500 9,-5,1000 9,0,1000")
   expect lines_report(analyze([base, line]))[1..]
-    == ["base,trusted,0,0,3,1,1,disputed", "line,trusted,0,0,3,2,1,"]
+    == ["base,trusted,0,0,3,1,1,disputed,-250", "line,trusted,0,0,3,2,1,,0"]
 }
 
 test "lines that are corrected in the same round have no vote on each other" {
@@ -182,6 +182,7 @@ data LineRow {
   supporting: Int,
   contradicting: Int,
   note: Text,
+  estimate_ns: Int?,
 }
 
 type Position = Decimal(1)
@@ -257,6 +258,23 @@ fn majorities(groups: [List<CrossingRow>], passes: fn(CrossingRow) -> Bool) -> S
   groups.count(rows => 2 * rows.count(passes) > rows.size)
 }
 
+// Drops the least and the greatest until one or two are left.
+fn middle_values(values: [Int]) -> List<Int> {
+  var left = values.sorted()
+  while left.size > 2 { left = copy left[1..left.size - 1] }
+  left
+}
+
+fn plain_median(values: [Int]) -> Int? {
+  left = middle_values(values)
+  (try left.first() + try left.last() + 1).floor_div(2)
+}
+
+fn estimate_of(rows: [CrossingRow]) -> Int? {
+  implied = by_place(rows).map(place => place.filter_map(row => row.implied_offset_ns))
+  plain_median(implied.filter_map(values => plain_median(values)))
+}
+
 // Takes the line's vote again, from the rows that say they had a part in it.
 fn audit_line(line: LineRow, is_trusted: Bool, rows: [CrossingRow], rules: Rules) {
   expect line.crossings == rows.size
@@ -317,6 +335,7 @@ test "a reader can work out every choice, verdict and thickness from the reports
     rows = crossing_rows.filter(row => row.file == line.file)
     audit_places(rows, input.samples, drawn.distance)
     audit_line(line, input.is_trusted, rows, drawn.rules)
+    expect line.estimate_ns == estimate_of(rows)
     for row in rows {
       other = lines.first_where(one => one.file == row.other_file) else panic("no such line")
       audit_crossing(row, line, other, drawn.rules.tolerance)
@@ -380,7 +399,7 @@ fn conclusions(take samples: List<Sample>, is_trusted: Bool) -> (Text, List<Line
   (analysis.summary(), rows.map(row => LineRow { ..row, crossings: 0 }))
 }
 
-test "lingering anywhere changes no offset, count of votes or dispute" (seed: u64) {
+test "lingering anywhere changes no offset, estimate, count of votes or dispute" (seed: u64) {
   var rng = random.new(seed)
   picks: List<Delay?> = [1000, 1500, 1200, none]
   delays = List.filled_by(1 + rng.below(8), _ => picks[rng.below(4)])
