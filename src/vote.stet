@@ -1,6 +1,8 @@
 // Chooses one line's offset from the offsets that its crossings imply, with one vote for each
-// place. All are in nanoseconds.
+// place, or a campaign's from its members' estimates. All are in nanoseconds.
 must not panic
+
+import ./median
 
 // How much later an instrument recorded each echo than a trusted one would have. No two delays can
 // differ by more than this range.
@@ -13,8 +15,8 @@ pub type MinVotes = Int where 1 <= it, "has to be at least 1"
 
 pub data Rules { offsets: List<Offset>, tolerance: Tolerance, min_votes: MinVotes = 1 }
 
-// Why a line has no offset.
-pub type Doubt = no_chain | too_few | no_majority | tied
+// Why a line or a campaign has no offset.
+pub type Doubt = no_chain | too_few | no_majority | no_fit | tied
 
 pub type Choice = chosen(Offset) | undecided(Doubt)
 
@@ -65,6 +67,7 @@ pub spec fn Rules.leaves_doubt(self, places: [List<Int>], doubt: Doubt) -> Bool 
     :no_chain => turnout(places) == 0
     :too_few => 0 < turnout(places) < @min_votes
     :no_majority => turnout(places) >= @min_votes and not is_backed
+    :no_fit => false
     :tied => turnout(places) >= @min_votes and is_backed
   }
 }
@@ -85,4 +88,55 @@ pub fn Rules.choose(self, places: [List<Int>]) -> Choice {
 
   is_tied = @offsets.any(other => other != best and @support(places, other) == support)
   if is_tied { :undecided(:tied) } else { :chosen(best) }
+}
+
+// The offset is within the tolerance of the middle vote, or of both middle ones.
+pub spec fn Rules.is_fit(self, votes: [Int], offset: Int) -> Bool {
+  median.middle_of(votes) is some((low, high))
+    and (low - offset).abs() <= @tolerance
+    and (high - offset).abs() <= @tolerance
+}
+
+// A campaign has enough votes, and this is the only listed offset that fits them.
+pub spec fn Rules.is_only_fit(self, votes: [Int], offset: Int) -> Bool {
+  votes.size >= @min_votes
+    and @is_fit(votes, offset)
+    and every other in @offsets { other == offset or not @is_fit(votes, other) }
+}
+
+pub spec fn Rules.has_only_fit(self, votes: [Int]) -> Bool {
+  any offset in @offsets { @is_only_fit(votes, offset) }
+}
+
+// The campaign takes no offset, and this is why.
+pub spec fn Rules.leaves_campaign_doubt(self, votes: [Int], doubt: Doubt) -> Bool {
+  has_fit = any offset in @offsets { @is_fit(votes, offset) }
+  not @has_only_fit(votes) and match doubt {
+    :no_chain => votes.size == 0
+    :too_few => 0 < votes.size < @min_votes
+    :no_majority => false
+    :no_fit => votes.size >= @min_votes and not has_fit
+    :tied => votes.size >= @min_votes and has_fit
+  }
+}
+
+// The listed offsets that fit a campaign's votes.
+pub fn Rules.fitting(self, votes: [Int]) -> List<Offset> {
+  claim every offset: Offset {
+    result.has(offset) == (@offsets.has(offset) and @is_fit(votes, offset))
+  }
+
+  (low, high) = median.middle(votes) else return []
+  @offsets.filter(offset => @agrees(low, offset) and @agrees(high, offset))
+}
+
+pub fn Rules.choose_by_middle(self, votes: [Int]) -> Choice {
+  claim if result is :chosen(offset) { @offsets.has(offset) and @is_only_fit(votes, offset) }
+  claim if result is :undecided(doubt) { @leaves_campaign_doubt(votes, doubt) }
+
+  if votes.is_empty() { return :undecided(:no_chain) }
+  if votes.size < @min_votes { return :undecided(:too_few) }
+  fits = @fitting(votes)
+  first = fits.first() else return :undecided(:no_fit)
+  if fits.all(other => other == first) { :chosen(first) } else { :undecided(:tied) }
 }

@@ -54,3 +54,25 @@ test "too few voting places decide nothing, whatever they say" {
   expect wary.choose([[500], [0], [500]]) == :chosen(500)
   expect wary.choose([[], []]) == :undecided(:no_chain)
 }
+
+test "a campaign goes by its middle vote, though no others agree" {
+  expect rules.choose_by_middle([9000, each(450, 550), 0]) == :chosen(500)
+  expect rules.choose_by_middle([9000, each(449, 551), 0]) == :undecided(:no_fit)
+}
+
+test "an offset has to fit both middle votes, and not just their mean" {
+  expect rules.choose_by_middle([450, 0, 9000, 550]) == :chosen(500)
+  expect rules.choose_by_middle(each([449, 500], [500, 551], [0, 1000])) == :undecided(:no_fit)
+}
+
+test "a campaign is tied if two different offsets fit, even if one is nearer" {
+  expect Rules { offsets: [0, 50], tolerance: 50 }.choose_by_middle([0]) == :undecided(:tied)
+  expect Rules { offsets: [50, 50], tolerance: 50 }.choose_by_middle([0]) == :chosen(50)
+}
+
+test "a campaign needs enough votes" {
+  wary = Rules { ..rules, min_votes: 2 }
+  expect wary.choose_by_middle([]) == :undecided(:no_chain)
+  expect wary.choose_by_middle([each(500, 200)]) == :undecided(:too_few)
+  expect wary.choose_by_middle([500, 500]) == :chosen(500)
+}
