@@ -1,18 +1,28 @@
 // Spreads trust outward from the trusted lines, one round of votes at a time.
 part proofs/calibration
 
+import ./campaigns { Decision, Poll }
 import ./crossings { Crossing }
 import ./median
 import ./places { Place }
 import ./vote { Doubt, Offset, Rules }
 
-pub data Line { is_trusted: Bool, crossings: List<Crossing>, places: List<Place> }
-  where every place in places {
+pub data Line {
+  is_trusted: Bool,
+  crossings: List<Crossing>,
+  places: List<Place>,
+  campaign: Size? = none,  // the one that it's a member of
+}
+  where (campaign is none or not is_trusted) and every place in places {
     every member in place.members { member < crossings.size }
   }
 
 pub spec fn Line.crossings_at(self, place: Place) -> [Crossing] {
   place.members.filter_map(member => @crossings.get(member))
+}
+
+fn Line.is_fellow(self, other: Line) -> Bool {
+  @campaign is not none and @campaign == other.campaign
 }
 
 // A line that's trusted or corrected is called settled.
@@ -120,13 +130,14 @@ pub spec fn estimate_from(line: Line, known: [Int?]) -> Int? {
   median.median_of(votes(line, known).filter_map(implied => median.median_of(implied)))
 }
 
-// What the lines that were settled before the round make of this one's offset.
+// What the lines outside its campaign that were settled before the round make of this one's offset.
 pub fn estimate(lines: [Line], index: Size, outcomes: [Outcome], round: Int) -> Int? {
   claim result == estimate_from(lines[index], known_before(outcomes, round))
 
   line = lines[index]
   median.of(line.places.filter_map(place => median.of(place.members.filter_map(member => {
     crossing = line.crossings[member]
+    if line.is_fellow(lines[crossing.other]) { return none }
     vote_in_round(crossing, outcomes[crossing.other], round)
   }))))
 }
@@ -183,10 +194,12 @@ pub spec fn are_linked(lines: [Line]) -> Bool {
   }
 }
 
-// Returns each line's outcome.
-pub fn calibrate(lines: [Line], rules: Rules) -> List<Outcome> {
-  claim all_justified(lines, result, rules)
-  claim if are_linked(lines) { all_follow_votes(lines, result, rules, final_round) }
+// Each line's outcome, and each campaign's decision.
+pub data Calibration { outcomes: List<Outcome>, decisions: List<Decision> }
+
+pub fn calibrate(lines: [Line], rules: Rules, campaign_count: Size = 0) -> Calibration {
+  claim all_justified(lines, result.outcomes, rules)
+  claim if are_linked(lines) { all_follow_votes(lines, result.outcomes, rules, final_round) }
 
   var outcomes =
     lines.map(line => if line.is_trusted { Outcome.trusted } else { :unresolved(:no_chain) })
@@ -199,7 +212,7 @@ pub fn calibrate(lines: [Line], rules: Rules) -> List<Outcome> {
     if line.is_trusted { newly_settled.push(index) }
   }
 
-  var round: Size = 0
+  var round: Size = 0, poll = Poll.new(lines, campaign_count)
   while not newly_settled.is_empty() {
     // No line is ahead of this round, and all that were settled in it are listed.
     invariant lists_round(newly_settled, outcomes, round)
@@ -207,14 +220,16 @@ pub fn calibrate(lines: [Line], rules: Rules) -> List<Outcome> {
 
     spec before = outcomes
     round += 1
-    candidates = neighbors(lines, newly_settled)
+    var candidates = neighbors(lines, newly_settled)
     proof others_have_no_news(lines, outcomes, newly_settled, candidates, round)
-    newly_settled = hold_round(lines, edit outcomes, candidates, round, rules)
+    poll.collect(lines, outcomes, candidates, round)
+    candidates.append(poll.decide(round, rules))
+    newly_settled = hold_round(lines, edit outcomes, poll.decisions, candidates, round, rules)
     proof next_round(lines, before, outcomes, candidates, rules, round)
   }
 
   proof last_round_is_final(lines, outcomes, rules, round)
-  outcomes
+  Calibration { outcomes, decisions: poll.decisions }
 }
 
 // Only these lines have new evidence once the others are settled.
@@ -231,10 +246,12 @@ fn neighbors(lines: [Line], settled: [Size]) -> List<Size> {
   found.keys()
 }
 
-// Each candidate that's still unresolved votes. Returns those that this settles.
+// Each candidate that's still unresolved votes, or follows its campaign. Returns those that this
+// settles.
 fn hold_round(
   lines: [Line],
   edit outcomes: [Outcome],
+  decisions: [Decision],
   candidates: [Size],
   round: Size,
   rules: Rules,
@@ -251,7 +268,11 @@ fn hold_round(
     invariant known_before(outcomes, round) == known_before(old outcomes, round)
 
     if outcomes[index] is not :unresolved(_) { continue }
-    outcome = decide(lines[index], outcomes, round, rules)
+    outcome = match lines[index].campaign {
+      some(campaign) => campaigns.follow(lines[index], decisions[campaign], outcomes, round)
+      none => decide(lines[index], outcomes, round, rules)
+    }
+
     outcomes[index] = outcome
     if outcome is :corrected(_, _) { newly_settled.push(index) }
   }
@@ -307,7 +328,7 @@ pub proof fn cut_off_lines_stay_unresolved(
   index: Size,
 ) {
   require is_cut_off(lines, group), group.has(index), index < lines.size
-  require outcomes == calibrate(lines, rules)
+  require outcomes == calibrate(lines, rules).outcomes
   claim outcomes[index] is :unresolved(_)
 
   none_settled_by(lines, outcomes, rules, group, outcomes[index].round() else 0)
@@ -377,7 +398,8 @@ pub proof fn order_changes_nothing(
 ) {
   require are_linked(lines), are_linked(moved)
   require is_reordering(lines, moved, position), are_same_rules(rules, moved_rules)
-  require outcomes == calibrate(lines, rules), moved_outcomes == calibrate(moved, moved_rules)
+  require outcomes == calibrate(lines, rules).outcomes,
+    moved_outcomes == calibrate(moved, moved_rules).outcomes
   claim every index, outcome in outcomes { moved_outcomes[position[index]] == outcome }
 
   same_outcomes(

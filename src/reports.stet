@@ -70,7 +70,7 @@ pub fn Analysis.new(
   }
 
   prove calibration.are_linked(lines)
-  outcomes = calibration.calibrate(lines, rules)
+  outcomes = calibration.calibrate(lines, rules).outcomes
   Analysis { sources, lines, outcomes, rules }
 }
 
