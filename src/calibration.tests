@@ -179,41 +179,93 @@ test "an estimate leaves out fellow members, and gives each place one value" {
   expect estimate(lines, 2, outcomes, final_round) is none
 }
 
-// A slow model, in which every line votes in every round on the offsets from the round before.
-fn model_offsets(is_trusted: [Bool], ties: [Tie], given: Rules) -> List<Offset?> {
-  (known, tolerance) = (given.offsets, given.tolerance)
-  var offsets = is_trusted.map(trusted => if trusted { some(Offset(0)) } else { none })
-  for _ in is_trusted {
+// A drawn network, with a slow model of it. In the model, every line and campaign votes in every
+// round, on the offsets from the round before.
+data Model { is_trusted: List<Bool>, member_of: List<Size?>, ties: List<Tie>, rules: Rules }
+
+const campaign_count = 3
+
+// The offsets that a tie implies for the line, if it's one of the line's places.
+fn implied_for(line: Size, link: Tie, before: [Offset?]) -> List<Int> {
+  var errors = List<Int>()
+  for pair in link.delays {
+    (some(first), some(second)) = pair else continue
+    if link.first == line and before[link.second] is some(shift) {
+      errors.push(first - second + shift)
+    }
+
+    if link.second == line and before[link.first] is some(shift) {
+      errors.push(second - first + shift)
+    }
+  }
+
+  errors
+}
+
+fn Model.line_choice(self, line: Size, before: [Offset?]) -> Offset? {
+  var voters = 0, votes = @rules.offsets.map(_ => 0)
+  for link in @ties {
+    errors = implied_for(line, link, before)
+    if not errors.is_empty() { voters += 1 }
+    for index, offset in @rules.offsets {
+      agreeing = errors.count(error => (error - offset).abs() <= @rules.tolerance)
+      if 2 * agreeing > errors.size { votes[index] += 1 }
+    }
+  }
+
+  if voters < @rules.min_votes { return none }
+  for index, count in votes {
+    if 2 * count > voters and votes.count(other => other >= count) == 1 {
+      return @rules.offsets[index]
+    }
+  }
+
+  none
+}
+
+// The values that have no more than half on either side of them.
+fn central(values: [Int]) -> List<Int> {
+  values.filter(value => {
+    2 * max(values.count(other => other < value), values.count(other => other > value))
+      <= values.size
+  })
+}
+
+fn plain_median(values: [Int]) -> Int? {
+  (try central(values).min() + try central(values).max() + 1).floor_div(2)
+}
+
+fn Model.campaign_choice(self, campaign: Size, before: [Offset?]) -> Offset? {
+  outward = @ties.filter(link => @member_of[link.first] != @member_of[link.second])
+  var votes = List<Int>()
+  for line, its_campaign in @member_of {
+    values = outward.filter_map(link => plain_median(implied_for(line, link, before)))
+    if its_campaign == campaign and plain_median(values) is some(found) { votes.push(found) }
+  }
+
+  fits = @rules.offsets.filter(offset => {
+    central(votes).all(value => (value - offset).abs() <= @rules.tolerance)
+  })
+
+  if votes.size >= @rules.min_votes and fits.size == 1 { fits[0] } else { none }
+}
+
+fn Model.offsets(self) -> List<Offset?> {
+  var offsets = @is_trusted.map(trusted => if trusted { some(Offset(0)) } else { none })
+  var taken: List<Offset?> = List.filled(campaign_count, none)
+  for _ in @is_trusted {
     before = copy offsets
-    for line in 0..is_trusted.size {
+    for campaign in 0..campaign_count {
+      if taken[campaign] is none { taken[campaign] = @campaign_choice(campaign, before) }
+    }
+
+    for line in 0..offsets.size {
       if before[line] is not none { continue }
-
-      var voters = 0, votes = known.map(_ => 0)
-      for link in ties {
-        var errors = List<Int>()
-        for pair in link.delays {
-          (some(first), some(second)) = pair else continue
-          if link.first == line and before[link.second] is some(shift) {
-            errors.push(first - second + shift)
-          }
-
-          if link.second == line and before[link.first] is some(shift) {
-            errors.push(second - first + shift)
-          }
-        }
-
-        if not errors.is_empty() { voters += 1 }
-        for index, offset in known {
-          agreeing = errors.count(error => (error - offset).abs() <= tolerance)
-          if 2 * agreeing > errors.size { votes[index] += 1 }
-        }
-      }
-
-      if voters < given.min_votes { continue }
-      for index, count in votes {
-        if 2 * count > voters and votes.count(other => other >= count) == 1 {
-          offsets[line] = known[index]
-        }
+      if @member_of[line] is some(campaign) {
+        has_chain = @ties.any(link => not implied_for(line, link, before).is_empty())
+        if has_chain { offsets[line] = taken[campaign] }
+      } else {
+        offsets[line] = @line_choice(line, before)
       }
     }
   }
@@ -225,10 +277,10 @@ fn random_delay(edit rng: random.Rng) -> Delay? {
   if rng.below(8) == 0 { none } else { Delay(rng.below(7)) }
 }
 
-test "a slow model agrees, and the order of lines and offsets doesn't matter" (seed: u64) {
-  var rng = random.new(seed), ties = List<Tie>()
+fn random_model(edit rng: random.Rng, has_campaigns: Bool) -> Model {
   count = 8
   is_trusted = List.filled_by(count, _ => rng.below(5) == 0)
+  var ties = List<Tie>()
   for _ in 0..rng.below(25) {
     first = rng.below(count)
     second = (first + 1 + rng.below(count - 1)) % count
@@ -237,19 +289,61 @@ test "a slow model agrees, and the order of lines and offsets doesn't matter" (s
     ties.push(Tie { first, second, delays })
   }
 
-  min_votes = MinVotes(if rng.below(3) == 0 { 2 + rng.below(2) } else { 1 })
-  drawn = Rules { offsets: [0, 2, -3], tolerance: 1, min_votes }
-  outcomes = calibrate(network(is_trusted, ties), drawn).outcomes
-  expect outcomes.map(outcome => outcome.offset()) == model_offsets(is_trusted, ties, drawn)
-
-  flipped = ties.reversed().map(link => {
-    Tie {
-      first: count - 1 - link.first,
-      second: count - 1 - link.second,
-      delays: link.delays.reversed(),
+  in_use = 1 + rng.below(campaign_count)
+  member_of = is_trusted.map(trusted => {
+    if has_campaigns and not trusted and rng.below(4) > 0 {
+      some(Size(rng.below(in_use)))
+    } else {
+      none
     }
   })
 
-  backward = network(is_trusted.reversed(), flipped)
-  expect calibrate(backward, Rules { ..drawn, offsets: [-3, 2, 0] }).outcomes.reversed() == outcomes
+  min_votes = MinVotes(if rng.below(3) == 0 { 2 + rng.below(2) } else { 1 })
+  Model {
+    is_trusted,
+    member_of,
+    ties,
+    rules: Rules { offsets: [0, 2, -3], tolerance: 1, min_votes },
+  }
+}
+
+// The same network, with its lines, campaigns, ties, crossings and offsets in the opposite order.
+fn Model.flipped(self) -> Model {
+  last = @is_trusted.size - 1
+  Model {
+    is_trusted: @is_trusted.reversed(),
+    member_of: @member_of.reversed()
+      .map(campaign => campaign.map(at => Size(campaign_count - 1 - at))),
+    ties: @ties.reversed().map(link => {
+      Tie { first: last - link.first, second: last - link.second, delays: link.delays.reversed() }
+    }),
+    rules: Rules { ..@rules, offsets: @rules.offsets.reversed() },
+  }
+}
+
+fn Model.calibrated(self) -> Calibration {
+  calibrate(network(@is_trusted, @ties, @member_of), @rules, campaign_count)
+}
+
+test "a slow model agrees, and the order of lines and offsets doesn't matter" (seed: u64) {
+  var rng = random.new(seed)
+  model = random_model(edit rng, has_campaigns: each(false, true))
+  found = model.calibrated()
+  expect found.outcomes.map(outcome => outcome.offset()) == model.offsets()
+
+  backward = model.flipped().calibrated()
+  expect backward.outcomes.reversed() == found.outcomes
+  expect backward.decisions.reversed() == found.decisions
+}
+
+test "what fellow members recorded where they cross changes no choice" (seed: u64) {
+  var rng = random.new(seed), model = random_model(edit rng, has_campaigns: true)
+  before = model.calibrated()
+  for edit link in model.ties {
+    campaign = model.member_of[link.first] else continue
+    if model.member_of[link.second] != campaign { continue }
+    link.delays = link.delays.map(((one, two)) => (one.map(_ => Delay(rng.below(99))), two))
+  }
+
+  expect model.calibrated() == before
 }
