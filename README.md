@@ -14,11 +14,11 @@ Reads ice radar surveys, and finds each line's unrecorded timing offset from whe
 
 The last prints:
 
-    file,status,offset_ns,round,crossings,supporting,contradicting,note,estimate_ns
-    tmp/2019.icr,trusted,0,0,4,3,1,,-10
-    tmp/1967.icr,unresolved,,,0,0,0,no_chain,
-    tmp/1974.icr,corrected,-250,2,2,1,0,,-260
-    tmp/1998.icr,corrected,400,1,6,4,1,,410
+    file,status,offset_ns,round,crossings,supporting,contradicting,note,campaign,estimate_ns
+    tmp/2019.icr,trusted,0,0,4,3,1,,,-10
+    tmp/1967.icr,unresolved,,,0,0,0,no_chain,,
+    tmp/1974.icr,corrected,-250,2,2,1,0,,,-260
+    tmp/1998.icr,corrected,400,1,6,4,1,,,410
 
 | Command | What it does |
 |-|-|

@@ -2,7 +2,29 @@
 // that a copy can't vouch for its original.
 import ./survey { Sample }
 
-pub data Source { name: Text, is_trusted: Bool, samples: List<Sample> }
+// A file was named, in this spelling, after `--campaign`.
+pub data Listing { campaign: Text, file: Text }
+
+pub data Source {
+  name: Text,
+  is_trusted: Bool,
+  samples: List<Sample>,
+  listings: List<Listing> = [],
+}
+
+// The campaign that the line is a member of.
+pub fn Source.campaign(self) -> Str? {
+  if @is_trusted { none } else { (try @listings.first()).campaign }
+}
+
+// Two listings that put an untrusted line in different campaigns.
+pub fn Source.conflict(self) -> (Listing, Listing)? {
+  claim (result is none)
+    == (@is_trusted or every listing in @listings { @campaign() == listing.campaign })
+
+  campaign = try @campaign()
+  (@listings[0], try @listings.first_where(listing => listing.campaign != campaign))
+}
 
 // A file with the same samples as one that was named before it.
 pub data Duplicate { name: Text, original: Text }
@@ -47,6 +69,7 @@ pub fn merge_copies(take files: List<Source>) -> Archive {
 
     if lines.find_where(line => line.samples == file.samples) is some(index) {
       if file.is_trusted { lines[index].is_trusted = true }
+      lines[index].listings.extend(file.listings)
       copies.push(Duplicate { name: file.name, original: lines[index].name })
     } else {
       lines.push(file)

@@ -4,6 +4,11 @@ import ./vote { Doubt, Offset, Rules }
 
 pub type Decision = chosen(offset: Offset, round: Size) | undecided(Doubt)
 
+// The round of the campaign's last vote. An undecided one has voted with every settled line.
+pub fn Decision.last_vote(self) -> Int {
+  if self is :chosen(_, round) { Int(round) } else { calibration.final_round }
+}
+
 // The positions of the campaign's members among the lines.
 pub fn members(lines: [Line], campaign: Size) -> List<Size> {
   List

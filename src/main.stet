@@ -2,7 +2,7 @@
 import cli
 import io
 import system
-import ./archive { Archive, Source }
+import ./archive { Archive, Listing, Source }
 import ./comparison
 import ./old_format { OldFormat }
 import ./places { VoteDistance }
@@ -40,9 +40,12 @@ data Correct {
 // --trusted covers every file after it. If it took one value, `--trusted good/*` would leave all
 // but the first of those files open to adjustment.
 type LineArgument =
-  | trusted         // the files after this are never adjusted
-  | others          // the files after this may have an offset
-  | file(cli.File)  // a survey file
+  | trusted                 // the files after this are never adjusted
+  | others                  // the files after this may have an offset
+  | campaign(CampaignName)  // the files after this share one offset
+  | file(cli.File)          // a survey file
+
+type CampaignName = Text where not it.is_empty(), "can't be empty"
 
 Command is cli.Cli
 Pack is cli.Cli { out as "--out FILE" }
@@ -56,7 +59,9 @@ Correct is cli.Cli {
   reports as "--reports FOLDER"
 }
 
-LineArgument is cli.Cli { trusted as "--trusted", others as "--others", file as "FILE" }
+LineArgument is cli.Cli {
+  trusted as "--trusted", others as "--others", campaign as "--campaign NAME", file as "FILE"
+}
 
 table Cause   | exit_code: u8 {
   bad_data    | 1
@@ -139,22 +144,24 @@ fn describe_agreement(samples: [Sample]) -> Text {
   "the readers agree on {samples.size.with_noun("sample", "samples")}, {missing} with no echo"
 }
 
-data Input { file: cli.File, is_trusted: Bool }
+data Input { file: cli.File, is_trusted: Bool, listings: List<Listing> = [] }
 
 // A file that's named twice, however it's spelled, is one line. It's trusted if either name was.
 fn distinct_inputs(arguments: [LineArgument]) -> List<Input> {
-  var by_identity = Map<(Int, Int), Input>(), trust: Bool? = none
-  for argument in arguments {
+  var by_identity = Map<(Int, Int), Input>(), heading: Size? = none
+  for index, argument in arguments {
     match argument {
-      :trusted => trust = true
-      :others => trust = false
+      :trusted | :others | :campaign(_) => heading = index
       :file(file) => {
-        is_trusted =
-          trust else fail bad_request("{file.text()}: put it after --trusted or --others")
+        at = heading else fail bad_request("{file.text()}: put it after --trusted or --others")
+        is_trusted = arguments[at] is :trusted
         stat = stat_input(file)
         edit input =
           by_identity.get_or_insert((stat.device, stat.inode), Input { file, is_trusted })
         if is_trusted { input.is_trusted = true }
+        if arguments[at] is :campaign(campaign) {
+          input.listings.push(Listing { campaign, file: file.text() })
+        }
       }
     }
   }
@@ -162,9 +169,36 @@ fn distinct_inputs(arguments: [LineArgument]) -> List<Input> {
   by_identity.values()
 }
 
+// In the order in which they were first named.
+fn campaign_names(arguments: [LineArgument]) -> List<Text> {
+  var names = Set<Text>()
+  for argument in arguments {
+    if argument is :campaign(name) { names.add(name) }
+  }
+
+  names.keys()
+}
+
+// This has to wait until copies are merged, since one may be trusted or in another campaign.
+fn refuse_two_campaigns(lines: [Source]) {
+  for line in lines {
+    (first, second) = line.conflict() else continue
+    both = [first, second].map(listing => {
+      if listing.file == line.name {
+        listing.campaign
+      } else {
+        "{listing.campaign} (as {listing.file})"
+      }
+    })
+
+    fail bad_request("{line.name}: it's in two campaigns, {both[0]} and {both[1]}")
+  }
+}
+
 fn read_source(input: Input) -> Source {
   claim if succeeds {
     result.is_trusted == input.is_trusted
+      and result.listings == input.listings
       and result.name == input.file.text()
       and any read_input(file) returned contents {
         identical(file, input.file) and any comparison.read_with_both(compared) returned agreed {
@@ -178,7 +212,12 @@ fn read_source(input: Input) -> Source {
     fail bad_data(input.file, problem.message())
   }
 
-  Source { name: input.file.text(), is_trusted: input.is_trusted, samples }
+  Source {
+    name: input.file.text(),
+    is_trusted: input.is_trusted,
+    samples,
+    listings: input.listings,
+  }
 }
 
 const report_names: List<Text> = ["lines.csv", "crossings.csv", "thickness.csv"]
@@ -196,7 +235,7 @@ fn save_reports(analysis: Analysis, speed: Speed, path: Path) {
 }
 
 fn correct(options: Correct) {
-  claim before Analysis.new(_, used, max_gap, distance) {
+  claim before Analysis.new(_, used, max_gap, distance, _) {
     used.offsets == options.offsets
       and used.tolerance == options.tolerance
       and used.min_votes == options.min_votes
@@ -205,14 +244,19 @@ fn correct(options: Correct) {
   }
 
   // No recording is evidence twice.
-  claim before Analysis.new(sources, _, _, _) {
+  claim before Analysis.new(sources, _, _, _, _) {
     every later, source in sources {
       every earlier in 0..later { sources[earlier].samples != source.samples }
     }
   }
 
+  // No untrusted line is in two campaigns.
+  claim before Analysis.new(sources, _, _, _, _) {
+    every source in sources { source.conflict() is none }
+  }
+
   // Nothing is written until the readers have agreed on every line.
-  claim before Analysis.new(sources, _, _, _) {
+  claim before Analysis.new(sources, _, _, _, _) {
     every source in sources {
       any comparison.read_with_both(_) returned agreed { agreed == source.samples }
     }
@@ -241,7 +285,9 @@ fn correct(options: Correct) {
   }
 
   Archive { lines, copies } = archive.merge_copies(inputs.map(input => read_source(input)))
-  analysis = Analysis.new(lines, rules, options.max_gap, options.vote_distance)
+  refuse_two_campaigns(lines)
+  campaigns = campaign_names(options.lines)
+  analysis = Analysis.new(lines, rules, options.max_gap, options.vote_distance, campaigns)
   save_reports(analysis, options.speed, folder) catch e { fail lost_output(e) }
   io.write_stdout(analysis.summary(copies)) catch e { fail lost_output(e) }
 }

@@ -70,7 +70,7 @@ fn pack_survey() {
 }
 
 const lines_header =
-  "file,status,offset_ns,round,crossings,supporting,contradicting,note,estimate_ns\n"
+  "file,status,offset_ns,round,crossings,supporting,contradicting,note,campaign,estimate_ns\n"
 
 test "correct writes its three reports" with scenarios {
   with_tool(() => {
@@ -80,10 +80,10 @@ test "correct writes its three reports" with scenarios {
     ) == CommandResult { stdout: "1 trusted, 2 corrected, 1 unresolved\n" }
 
     expect read_file("out/lines.csv") == """
-      {lines_header}far,unresolved,,,0,0,0,no_chain,
-      early,corrected,-300,2,1,1,0,,-300
-      base,trusted,0,0,1,1,0,,0
-      late,corrected,500,1,2,2,0,,500
+      {lines_header}far,unresolved,,,0,0,0,no_chain,,
+      early,corrected,-300,2,1,1,0,,,-300
+      base,trusted,0,0,1,1,0,,,0
+      late,corrected,500,1,2,2,0,,,500
 
       """
     expect read_file("out/crossings.csv") == """
@@ -142,7 +142,7 @@ test "only a listed offset is chosen, and only within the tolerance" with scenar
 
     expect run_command("correct {options} --reports out --others near --trusted base").exit_code
       == 0
-    expect read_file("out/lines.csv")?.lines().get(1) == "{row},50"
+    expect read_file("out/lines.csv")?.lines().get(1) == "{row},,50"
   })
 }
 
@@ -161,7 +161,7 @@ test "every file after --trusted is trusted, even if it's also among the others"
       each("--trusted base late --others ./late base", "--others base late --trusted ./late base")
     expect run_command("correct {rules} --reports out {files}").exit_code == 0
     expect read_file("out/lines.csv")
-      == "{lines_header}base,trusted,0,0,1,0,1,disputed,-500\nlate,trusted,0,0,1,0,1,disputed,500\n"
+      == "{lines_header}base,trusted,0,0,1,0,1,disputed,,-500\nlate,trusted,0,0,1,0,1,disputed,,500\n"
   })
 }
 
@@ -395,7 +395,7 @@ test "a camp doesn't outvote the rest of a line" with scenarios {
     expect run_command("{correct_camp} --offset 0 --offset 400 {camp_files}")
       == CommandResult { stdout: "1 trusted, 1 corrected, 0 unresolved\n" }
     expect report_rows("lines.csv")
-      == ["base.icr,trusted,0,0,7,3,1,,0", "line.icr,corrected,400,1,7,3,1,,400"]
+      == ["base.icr,trusted,0,0,7,3,1,,,0", "line.icr,corrected,400,1,7,3,1,,,400"]
   })
 }
 
@@ -403,13 +403,13 @@ test "the distance decides how many votes the camp and the rest have" with scena
   with_tool(() => {
     pack_camp()
     (options, counts, row) = each(
-      ("--offset 400", "1 corrected, 0", "corrected,400,1,7,3,1,,400"),
+      ("--offset 400", "1 corrected, 0", "corrected,400,1,7,3,1,,,400"),
       (
         "--offset 0 --offset 400 --vote-distance 600",
         "0 corrected, 1",
-        "unresolved,,,7,0,0,no_majority,200",
+        "unresolved,,,7,0,0,no_majority,,200",
       ),
-      ("--offset 0 --vote-distance 970", "1 corrected, 0", "corrected,0,1,7,1,0,,0"),
+      ("--offset 0 --vote-distance 970", "1 corrected, 0", "corrected,0,1,7,1,0,,,0"),
     )
 
     expect run_command("{correct_camp} {options} {camp_files}")
@@ -428,7 +428,7 @@ test "--min-votes counts a line's places, and can't be less than 1" with scenari
 
     (least, row) = each((4, "corrected,400,1,7,3,1,"), (5, "unresolved,,,7,0,0,too_few"))
     expect run_command("{correct} {least}").exit_code == 0
-    expect report_rows("lines.csv")[1] == "line.icr,{row},400"
+    expect report_rows("lines.csv")[1] == "line.icr,{row},,400"
   })
 }
 
@@ -439,7 +439,7 @@ test "a stray copy doesn't vouch for its original" with scenarios {
     expect run_command("{correct_camp} --offset 0 --offset 400 {camp_files} copy.icr").stdout
       == "1 trusted, 1 corrected, 0 unresolved\ncopy.icr is a copy of line.icr\n"
     expect report_rows("lines.csv")
-      == ["base.icr,trusted,0,0,7,3,1,,0", "line.icr,corrected,400,1,7,3,1,,400"]
+      == ["base.icr,trusted,0,0,7,3,1,,,0", "line.icr,corrected,400,1,7,3,1,,,400"]
   })
 }
 
@@ -525,5 +525,87 @@ test "files with no samples are copies of each other" with scenarios {
     for name in ["a", "b"] { pack_line(name, "") }
     expect run_command("correct {rules} --reports out --others a --trusted b").stdout
       == "1 trusted, 0 corrected, 0 unresolved\nb is a copy of a\n"
+  })
+}
+
+// a.icr's places imply 300, 410 and 900, and b.icr's 330 and 451. c.icr crosses only b.icr.
+fn pack_season() {
+  pack_line("base.icr", "0,0,10000 9000,0,10000")
+  pack_line(
+    "a.icr",
+    "1000,-50,10300 1000,50,10300 2000,50,10410 2000,-50,10410 3000,-50,10900 3000,50,10900",
+  )
+  pack_line("b.icr", "5000,-50,10330 5000,50,10330 6000,50,10451 6000,-50,10451 6000,-900,10451")
+  pack_line("c.icr", "5500,-500,10600 6500,-500,10600")
+}
+
+const correct_season = "correct --offset 0 --offset 400 --reports r"
+const one_campaign = "--tolerance 50 --trusted base.icr --campaign old a.icr b.icr c.icr"
+
+// One cell from each row of a report.
+fn column(report: Str, at: Size) -> List<Text> {
+  report_rows(report).map(row => Text(row.split(',').get(at) else panic("the row is too short")))
+}
+
+test "a campaign settles lines that are too noisy to be decided alone" with scenarios {
+  with_tool(() => {
+    pack_season()
+    expect run_command("{correct_season} {one_campaign}").exit_code == 0
+    expect report_rows("lines.csv") == [
+      "base.icr,trusted,0,0,5,1,4,disputed,,-10",
+      "a.icr,corrected,400,1,3,1,2,disputed,old,410",
+      "b.icr,corrected,400,1,3,0,3,disputed,old,391",
+      "c.icr,corrected,400,2,1,0,1,disputed,old,",
+    ]
+
+    // These are base.icr's five crossings, a.icr's three, b.icr's three and c.icr's one.
+    expect column("crossings.csv", 10).join(" ") == "no no no no no yes yes yes yes yes no no"
+  })
+}
+
+test "--campaign covers the files up to the next heading, and can be repeated" with scenarios {
+  with_tool(() => {
+    pack_season()
+    (files, campaigns) = each(
+      ("--campaign x a.icr --others b.icr --campaign x c.icr", "x,,x"),
+      ("--campaign x a.icr b.icr --campaign X c.icr", "x,x,X"),
+      ("--campaign x a.icr a.icr --trusted b.icr c.icr", "x,,"),
+      ("--others a.icr --campaign x ./a.icr b.icr --others b.icr c.icr", "x,x,"),
+    )
+
+    expect run_command("{correct_season} --tolerance 50 --trusted base.icr {files}").exit_code == 0
+    expect column("lines.csv", 8)[1..].join(",") == campaigns
+  })
+}
+
+test "a campaign's name can't be empty" with scenarios {
+  with_tool(() => {
+    pack_season()
+    refused = run_command("{correct_season} {one_campaign} {each("--campaign ''", "--campaign=")}")
+    expect refused == refusal(2, "--campaign: can't be empty (see --help)")
+    expect read_file("r/lines.csv") is none
+  })
+}
+
+test "a line can't be in two campaigns, even through a copy, unless it's trusted" with scenarios {
+  with_tool(() => {
+    pack_season()
+    for name in ["twin", "triplet"] {
+      write_file(name, read_file_bytes("a.icr") else panic("it was packed"))
+    }
+
+    (files, both) = each(
+      ("--campaign x a.icr --campaign y a.icr", "x and y"),
+      ("--campaign x a.icr twin --campaign y ./a.icr", "x and y (as ./a.icr)"),
+      ("--campaign x a.icr --campaign y twin", "x and y (as twin)"),
+      ("--others a.icr --campaign x twin --campaign y triplet", "x (as twin) and y (as triplet)"),
+    )
+
+    correct = "{correct_season} --tolerance 50 --trusted base.icr {files}"
+    expect run_command(correct) == refusal(2, "a.icr: it's in two campaigns, {both}")
+    expect not io.exists("r")
+
+    expect run_command("{correct} --trusted {each("a.icr", "triplet")}").exit_code == 0
+    expect report_rows("lines.csv")[1] == "a.icr,trusted,0,0,3,0,3,disputed,,410"
   })
 }

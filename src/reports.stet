@@ -2,7 +2,8 @@
 import csv
 import system
 import ./archive { Duplicate, Source }
-import ./calibration { Line, Outcome }
+import ./calibration { Calibration, Line, Outcome }
+import ./campaigns { Decision }
 import ./crossings { Crossing }
 import ./places { Place, VoteDistance }
 import ./raw_csv { delay_cell, point_cells }
@@ -10,11 +11,13 @@ import ./thickness { Speed }
 import ./track { MaxGap }
 import ./vote { Rules }
 
-// The three lists are in the same order.
+// The first three lists are in the order of the lines, and the next two in that of the campaigns.
 pub type Analysis {
   sources: List<Source>,
   lines: List<Line>,
   outcomes: List<Outcome>,
+  campaign_names: List<Text>,
+  decisions: List<Decision>,
   rules: Rules,
 }
   claim @lines.size == @sources.size
@@ -28,6 +31,7 @@ pub fn Analysis.new(
   rules: Rules,
   max_gap: MaxGap? = none,
   distance: VoteDistance = places.default_distance,
+  campaign_names: [Text] = [],
 ) -> Analysis {
   claim result.sources == old sources and result.rules == rules
 
@@ -66,12 +70,19 @@ pub fn Analysis.new(
     }
 
     grouped = places.group(sources[index].samples, found, distance)
-    lines.push(Line { is_trusted: sources[index].is_trusted, crossings: found, places: grouped })
+    campaign =
+      sources[index].campaign().map(name => campaign_names.find(name) else panic("it was named"))
+    lines.push(Line {
+      is_trusted: sources[index].is_trusted,
+      crossings: found,
+      places: grouped,
+      campaign,
+    })
   }
 
   prove calibration.are_linked(lines)
-  outcomes = calibration.calibrate(lines, rules).outcomes
-  Analysis { sources, lines, outcomes, rules }
+  Calibration { outcomes, decisions } = calibration.calibrate(lines, rules, campaign_names.size)
+  Analysis { sources, lines, outcomes, campaign_names, decisions, rules }
 }
 
 // What a crossing says about the offset of the line that it's listed under.
@@ -177,20 +188,27 @@ fn has_voted(crossing: Crossing, own: Outcome, other: Outcome) -> Bool {
   implied is not none
 }
 
+// A member's last vote is its campaign's. Before that, none of its fellows was settled.
+fn Analysis.had_say(self, line: Size, crossing: Crossing) -> Bool {
+  other = @outcomes[crossing.other]
+  campaign = @lines[line].campaign else return has_voted(crossing, @outcomes[line], other)
+  calibration.vote_in_round(crossing, other, @decisions[campaign].last_vote()) is not none
+}
+
 fn Analysis.final_estimate(self, line: Size) -> Int? {
   calibration.estimate(@lines, line, @outcomes, calibration.final_round)
 }
 
 fn number_cell(number: Int?) -> Text { number.map(value => "{value}") else "" }
 
-fn name_cell(source: Source) -> Text {
+fn name_cell(name: Str) -> Text {
   var writer = csv.Writer.for_programs(',', line_ending: :lf)
-  writer.write_cell(source.name)
+  writer.write_cell(name)
   writer.take_text().trim_suffix("\n")
 }
 
 pub fn Analysis.write_lines<E>(self, add: fn([u8]) fails E) {
-  add("file,status,offset_ns,round,crossings,supporting,contradicting,note,estimate_ns\n")
+  add("file,status,offset_ns,round,crossings,supporting,contradicting,note,campaign,estimate_ns\n")
   for line, source in @sources {
     dispute = if @is_disputed(line) { "disputed" } else { "" }
     (choice, note) = match @outcomes[line] {
@@ -200,7 +218,9 @@ pub fn Analysis.write_lines<E>(self, add: fn([u8]) fails E) {
     }
 
     tally = "{@lines[line].crossings.size},{@count(line, :supports)},{@count(line, :contradicts)}"
-    add("{name_cell(source)},{choice},{tally},{note},{number_cell(@final_estimate(line))}\n")
+    campaign = @lines[line].campaign.map(number => name_cell(@campaign_names[number])) else ""
+    estimate = number_cell(@final_estimate(line))
+    add("{name_cell(source.name)},{choice},{tally},{note},{campaign},{estimate}\n")
   }
 }
 
@@ -208,13 +228,13 @@ pub fn Analysis.write_crossings<E>(self, add: fn([u8]) fails E) {
   add("file,sample,other_file,other_sample,x_m,y_m,")
   add("delay_ns,other_delay_ns,implied_offset_ns,verdict,voted,place\n")
 
-  names = @sources.map(source => name_cell(source))
-  for line, own in @outcomes {
+  names = @sources.map(source => name_cell(source.name))
+  for line in 0..@lines.size {
     place_numbers = places.numbers(@lines[line].places)
     for index, crossing in @lines[line].crossings {
       other = @outcomes[crossing.other]
       implied = number_cell(calibration.implied_offset(crossing, other))
-      voted = if has_voted(crossing, own, other) { "yes" } else { "no" }
+      voted = if @had_say(line, crossing) { "yes" } else { "no" }
       add("{names[line]},{crossing.here.sample + 1},")
       add("{names[crossing.other]},{crossing.there.sample + 1},{point_cells(crossing.at)},")
       add("{delay_cell(crossing.here.delay)},{delay_cell(crossing.there.delay)},")
@@ -226,7 +246,7 @@ pub fn Analysis.write_crossings<E>(self, add: fn([u8]) fails E) {
 pub fn Analysis.write_thicknesses<E>(self, speed: Speed, add: fn([u8]) fails E) {
   add("file,sample,x_m,y_m,delay_ns,thickness_m,status\n")
   for line, source in @sources {
-    name = name_cell(source)
+    name = name_cell(source.name)
     for index, sample in source.samples {
       add("{name},{index + 1},{point_cells(sample.at)},{delay_cell(sample.delay)},")
       match thickness.of(sample.delay, @outcomes[line], speed) {

@@ -43,11 +43,11 @@ fn rows_of(report: [u8]) -> List<Text> { report.utf8_lossy().lines().map(row => 
 
 test "the report on lines gives each choice, or why there's none" {
   expect lines_report(example()) == [
-    "file,status,offset_ns,round,crossings,supporting,contradicting,note,estimate_ns",
-    "base,trusted,0,0,3,1,0,,-10",
-    "late,corrected,500,1,1,1,0,,510",
-    "odd,unresolved,,,1,0,0,no_majority,200",
-    `"deaf, ""old""",unresolved,,,1,0,0,no_chain,`,
+    "file,status,offset_ns,round,crossings,supporting,contradicting,note,campaign,estimate_ns",
+    "base,trusted,0,0,3,1,0,,,-10",
+    "late,corrected,500,1,1,1,0,,,510",
+    "odd,unresolved,,,1,0,0,no_majority,,200",
+    `"deaf, ""old""",unresolved,,,1,0,0,no_chain,,`,
   ]
   expect example().summary() == "1 trusted, 1 corrected, 2 unresolved\n"
 }
@@ -83,7 +83,7 @@ test "trusted lines that disagree are disputed, and not adjusted" {
     analyze([source("a", true, "0,0,1000 9,0,1000"), source("b", true, "5,-5,1500 5,5,1500")])
 
   expect lines_report(analysis)[1..]
-    == ["a,trusted,0,0,1,0,1,disputed,-500", "b,trusted,0,0,1,0,1,disputed,500"]
+    == ["a,trusted,0,0,1,0,1,disputed,,-500", "b,trusted,0,0,1,0,1,disputed,,500"]
   expect analysis.summary().lines()[1] == "a is disputed: its places are 0 for and 1 against"
 }
 
@@ -93,24 +93,24 @@ test "a line is disputed unless more places are for it than against" {
   bad = source("bad", true, "20,0,1500")
 
   even = analyze([base, good, bad])
-  expect lines_report(even)[1] == "base,trusted,0,0,2,1,1,disputed,-250"
+  expect lines_report(even)[1] == "base,trusted,0,0,2,1,1,disputed,,-250"
   expect even.summary().lines()[1] == "base is disputed: its places are 1 for and 1 against"
 
   ahead = analyze([base, good, bad, source("also good", true, "30,0,1000")])
-  expect lines_report(ahead)[1] == "base,trusted,0,0,3,2,1,,0"
+  expect lines_report(ahead)[1] == "base,trusted,0,0,3,2,1,,,0"
 }
 
 test "a crossing with no echo joins two places, and has no say in the one that they make" {
   base = source("base", true, "-10,0,1000 900,0,1000")
   line = source("line", false, "0,0,1500 400,0, 800,0,1500")
-  expect lines_report(analyze([base, line]))[2] == "line,corrected,500,1,3,1,0,,500"
+  expect lines_report(analyze([base, line]))[2] == "line,corrected,500,1,3,1,0,,,500"
 }
 
 test "each line forms its own places" {
   base = source("base", true, "-10,0,1000 3000,0,1000")
   line = source("line", true, "0,0,1000 0,5,1000 2000,5,1500 2000,-5,1500 9,-5,1000 9,0,1000")
   expect lines_report(analyze([base, line]))[1..]
-    == ["base,trusted,0,0,3,1,1,disputed,-250", "line,trusted,0,0,3,2,1,,0"]
+    == ["base,trusted,0,0,3,1,1,disputed,,-250", "line,trusted,0,0,3,2,1,,,0"]
 }
 
 test "lines that are corrected in the same round have no vote on each other" {
@@ -182,6 +182,7 @@ data LineRow {
   supporting: Int,
   contradicting: Int,
   note: Text,
+  campaign: Text,
   estimate_ns: Int?,
 }
 

@@ -14,11 +14,11 @@ done
 "$PROGRAM" correct --offset 0 --offset 400 --offset -250 --tolerance 50 \
   --reports reports --trusted 2019.icr --others 19*.icr
 diff - reports/lines.csv <<'END'
-file,status,offset_ns,round,crossings,supporting,contradicting,note,estimate_ns
-2019.icr,trusted,0,0,4,3,1,,-10
-1967.icr,unresolved,,,0,0,0,no_chain,
-1974.icr,corrected,-250,2,2,1,0,,-260
-1998.icr,corrected,400,1,6,4,1,,410
+file,status,offset_ns,round,crossings,supporting,contradicting,note,campaign,estimate_ns
+2019.icr,trusted,0,0,4,3,1,,,-10
+1967.icr,unresolved,,,0,0,0,no_chain,,
+1974.icr,corrected,-250,2,2,1,0,,,-260
+1998.icr,corrected,400,1,6,4,1,,,410
 END
 
 # Both radars wander at a camp, where the late line's picks are wrong, and cross 200,000 times. Then
@@ -37,4 +37,4 @@ cp late.icr copy.icr
 "$PROGRAM" correct --offset 0 --offset 400 --tolerance 50 \
   --reports reports --trusted base.icr --others late.icr copy.icr > printed
 printf '1 trusted, 1 corrected, 0 unresolved\ncopy.icr is a copy of late.icr\n' | diff - printed
-grep -Ex 'late.icr,corrected,400,1,[0-9]{6},2,1,,400' reports/lines.csv
+grep -Ex 'late.icr,corrected,400,1,[0-9]{6},2,1,,,400' reports/lines.csv
