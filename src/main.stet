@@ -220,7 +220,7 @@ fn read_source(input: Input) -> Source {
   }
 }
 
-const report_names: List<Text> = ["lines.csv", "crossings.csv", "thickness.csv"]
+const report_names: List<Text> = ["lines.csv", "crossings.csv", "thickness.csv", "campaigns.csv"]
 
 // The old reports are removed first and lines.csv is saved last, so the folder never mixes two
 // runs, and has all of the reports if it has that one.
@@ -231,6 +231,7 @@ fn save_reports(analysis: Analysis, speed: Speed, path: Path) {
 
   folder.save_with("thickness.csv", add => analysis.write_thicknesses(speed, add))
   folder.save_with("crossings.csv", add => analysis.write_crossings(add))
+  folder.save_with("campaigns.csv", add => analysis.write_campaigns(add))
   folder.save_with("lines.csv", add => analysis.write_lines(add))
 }
 

@@ -72,7 +72,7 @@ fn pack_survey() {
 const lines_header =
   "file,status,offset_ns,round,crossings,supporting,contradicting,note,campaign,estimate_ns\n"
 
-test "correct writes its three reports" with scenarios {
+test "correct writes its four reports" with scenarios {
   with_tool(() => {
     pack_survey()
     expect run_command(
@@ -86,6 +86,8 @@ test "correct writes its three reports" with scenarios {
       late,corrected,500,1,2,2,0,,,500
 
       """
+    expect read_file("out/campaigns.csv")
+      == "campaign,offset_ns,round,members,corrected,votes,median_ns,note\n"
     expect read_file("out/crossings.csv") == """
       file,sample,other_file,other_sample,x_m,y_m,delay_ns,other_delay_ns,implied_offset_ns,verdict,voted,place
       early,1,late,2,10.0,20.0,1000,1800,-300,supports,yes,1
@@ -188,7 +190,7 @@ test "correct writes nothing if an input is wrong" with scenarios {
 test "no report replaces an input" with scenarios {
   with_tool(() => {
     pack_survey()
-    name = each("lines.csv", "crossings.csv", "thickness.csv")
+    name = each("lines.csv", "crossings.csv", "thickness.csv", "campaigns.csv")
     pack_line(name, "0,0,1")
     files = each("--trusted {name} --others base", "--trusted base --others {name}")
     expect run_command("correct {rules} --reports . {files}")
@@ -198,7 +200,7 @@ test "no report replaces an input" with scenarios {
 }
 
 const first_run = "correct {rules} --reports out --trusted base --others late"
-const second_run = "correct {rules} --reports out --trusted late --others base early"
+const second_run = "correct {rules} --reports out --trusted late --others base --campaign old early"
 
 test "two runs into one folder act as if one ran after the other" with scenarios {
   with_tool(() => {
@@ -221,7 +223,7 @@ test "whatever fails, the folder never mixes two runs' reports" with scenarios {
     simulate(() => { exit_code = run_command(second_run).exit_code })
 
     now = saved_reports()
-    expect [before, after].any(run => [0, 1, 2].all(at => now[at] is none or now[at] == run[at]))
+    expect [before, after].any(run => [0, 1, 2, 3].all(at => now[at] is none or now[at] == run[at]))
     if now[0] is not none { expect now == before or now == after }
     if exit_code == 0 { expect now == after }
   })
@@ -550,7 +552,19 @@ fn column(report: Str, at: Size) -> List<Text> {
 test "a campaign settles lines that are too noisy to be decided alone" with scenarios {
   with_tool(() => {
     pack_season()
-    expect run_command("{correct_season} {one_campaign}").exit_code == 0
+    expect run_command("{correct_season} {one_campaign}") == CommandResult {
+      stdout: """
+        1 trusted, 3 corrected, 0 unresolved
+        campaign old: offset 400, 3 of 3 corrected
+        base.icr is disputed: its places are 1 for and 4 against
+        a.icr is disputed: its places are 1 for and 2 against
+        b.icr is disputed: its places are 0 for and 3 against
+        c.icr is disputed: its places are 0 for and 1 against
+
+        """,
+    }
+
+    expect report_rows("campaigns.csv") == ["old,400,1,3,3,2,401,"]
     expect report_rows("lines.csv") == [
       "base.icr,trusted,0,0,5,1,4,disputed,,-10",
       "a.icr,corrected,400,1,3,1,2,disputed,old,410",
@@ -607,5 +621,98 @@ test "a line can't be in two campaigns, even through a copy, unless it's trusted
 
     expect run_command("{correct} --trusted {each("a.icr", "triplet")}").exit_code == 0
     expect report_rows("lines.csv")[1] == "a.icr,trusted,0,0,3,0,3,disputed,,410"
+  })
+}
+
+test "a trusted line is no member, and a member with no chain stays unresolved" with scenarios {
+  with_tool(() => {
+    pack_season()
+    files = "--others a.icr --campaign old a.icr base.icr --trusted base.icr --campaign old c.icr"
+    expect run_command("{correct_season} --tolerance 50 {files}") == CommandResult {
+      stdout: """
+        1 trusted, 1 corrected, 1 unresolved
+        campaign old: offset 400, 1 of 2 corrected
+        a.icr is disputed: its places are 1 for and 2 against
+        base.icr is disputed: its places are 1 for and 2 against
+
+        """,
+    }
+
+    expect report_rows("lines.csv")[2] == "c.icr,unresolved,,,0,0,0,no_chain,old,"
+  })
+}
+
+test "--min-votes counts a campaign's members that have an estimate" with scenarios {
+  with_tool(() => {
+    pack_season()
+    files = "--trusted base.icr --campaign new c.icr --campaign old a.icr b.icr"
+    expect run_command("{correct_season} --tolerance 100 --min-votes 2 {files}") == CommandResult {
+      stdout: """
+        1 trusted, 2 corrected, 1 unresolved
+        campaign new: too_few
+        campaign old: offset 400, 2 of 2 corrected
+
+        """,
+    }
+
+    expect report_rows("campaigns.csv") == ["new,,,1,0,1,549,too_few", "old,400,1,2,2,2,401,"]
+  })
+}
+
+test "each campaign goes by its own members' estimates" with scenarios {
+  with_tool(() => {
+    pack_season()
+    files = "--trusted base.icr --campaign one a.icr --campaign two b.icr"
+    expect run_command("{correct_season} --tolerance 9 {files}") == CommandResult {
+      stdout: """
+        1 trusted, 1 corrected, 1 unresolved
+        campaign one: no_fit
+        campaign two: offset 400, 1 of 1 corrected
+        base.icr is disputed: its places are 0 for and 2 against
+        b.icr is disputed: its places are 0 for and 2 against
+
+        """,
+    }
+  })
+}
+
+test "a campaign keeps an offset that its final estimates dispute" with scenarios {
+  with_tool(() => {
+    pack_season()
+    pack_line("link", "8000,50,10000 8000,-500,10000 6200,-400,10000 6200,-600,10000")
+    files = "--trusted base.icr --others link --campaign old a.icr c.icr"
+    expect run_command("{correct_season} --tolerance 50 {files}").stdout.lines()[1]
+      == "campaign old: offset 400, 2 of 2 corrected, disputed"
+    expect report_rows("campaigns.csv") == ["old,400,1,2,2,2,505,disputed"]
+
+    // c.icr was reached after the vote, so it had no say.
+    expect report_rows("crossings.csv").last()?.ends_with(",600,contradicts,no,1") == true
+  })
+}
+
+test "campaigns follow the copies in the order first named, even with no members" with scenarios {
+  with_tool(() => {
+    for name in ["base", "twin"] { pack_line(name, "0,0,1000") }
+    files = "--campaign z --campaign a twin --campaign z --trusted base"
+    expect run_command("{correct_season} --tolerance 50 {files}").stdout == """
+      1 trusted, 0 corrected, 0 unresolved
+      base is a copy of twin
+      campaign z: no_chain
+      campaign a: no_chain
+
+      """
+    expect report_rows("campaigns.csv") == ["z,,,0,0,0,,no_chain", "a,,,0,0,0,,no_chain"]
+  })
+}
+
+test "a campaign's name can't forge a line of output, or a cell" with scenarios {
+  with_tool(() => {
+    pack_season()
+    files = "--trusted base.icr --campaign 'a,\nb' c.icr"
+    expect run_command("{correct_season} --tolerance 50 {files}").stdout.lines()[1..]
+      == [`campaign a,\x0ab: no_chain`]
+    expect report_rows("campaigns.csv").join("\n") == "\"a,\nb\",,,1,0,0,,no_chain"
+    expect report_rows("lines.csv")[1..].join("\n")
+      == "c.icr,unresolved,,,0,0,0,no_chain,\"a,\nb\","
   })
 }

@@ -1,10 +1,11 @@
-// Works out a set of lines' offsets, and writes the three reports on them as CSV.
+// Works out a set of lines' offsets, and writes the four reports on them as CSV.
 import csv
 import system
 import ./archive { Duplicate, Source }
 import ./calibration { Calibration, Line, Outcome }
 import ./campaigns { Decision }
 import ./crossings { Crossing }
+import ./median
 import ./places { Place, VoteDistance }
 import ./raw_csv { delay_cell, point_cells }
 import ./thickness { Speed }
@@ -199,6 +200,21 @@ fn Analysis.final_estimate(self, line: Size) -> Int? {
   calibration.estimate(@lines, line, @outcomes, calibration.final_round)
 }
 
+// What a campaign has come to, now that every line is settled that can be.
+data Standing { members: Size, corrected: Size, estimates: List<Int>, is_disputed: Bool }
+
+fn Analysis.standing(self, campaign: Size) -> Standing {
+  members = campaigns.members(@lines, campaign)
+  estimates = members.filter_map(line => @final_estimate(line))
+  Standing {
+    members: members.size,
+    corrected: members.count(line => @outcomes[line] is :corrected(_, _)),
+    is_disputed: @decisions[campaign] is :chosen(offset, _)
+      and not @rules.fitting(estimates).has(offset),
+    estimates,
+  }
+}
+
 fn number_cell(number: Int?) -> Text { number.map(value => "{value}") else "" }
 
 fn name_cell(name: Str) -> Text {
@@ -221,6 +237,20 @@ pub fn Analysis.write_lines<E>(self, add: fn([u8]) fails E) {
     campaign = @lines[line].campaign.map(number => name_cell(@campaign_names[number])) else ""
     estimate = number_cell(@final_estimate(line))
     add("{name_cell(source.name)},{choice},{tally},{note},{campaign},{estimate}\n")
+  }
+}
+
+pub fn Analysis.write_campaigns<E>(self, add: fn([u8]) fails E) {
+  add("campaign,offset_ns,round,members,corrected,votes,median_ns,note\n")
+  for campaign, name in @campaign_names {
+    Standing { members, corrected, estimates, is_disputed } = @standing(campaign)
+    (choice, note) = match @decisions[campaign] {
+      :chosen(offset, round) => ("{offset},{round}", if is_disputed { "disputed" } else { "" })
+      :undecided(doubt) => (",", doubt.name)
+    }
+
+    votes = "{estimates.size},{number_cell(median.of(estimates))}"
+    add("{name_cell(name)},{choice},{members},{corrected},{votes},{note}\n")
   }
 }
 
@@ -259,6 +289,17 @@ pub fn Analysis.write_thicknesses<E>(self, speed: Speed, add: fn([u8]) fails E) 
   }
 }
 
+fn Analysis.describe_campaign(self, campaign: Size) -> Text {
+  match @decisions[campaign] {
+    :undecided(doubt) => doubt.name
+    :chosen(offset, _) => {
+      standing = @standing(campaign)
+      dispute = if standing.is_disputed { ", disputed" } else { "" }
+      "offset {offset}, {standing.corrected} of {standing.members} corrected{dispute}"
+    }
+  }
+}
+
 pub fn Analysis.summary(self, copies: [Duplicate] = []) -> Text {
   trusted = @outcomes.count(outcome => outcome is :trusted)
   corrected = @outcomes.count(outcome => outcome is :corrected(_, _))
@@ -268,6 +309,10 @@ pub fn Analysis.summary(self, copies: [Duplicate] = []) -> Text {
   for file in copies {
     (name, original) = (system.unquoted_line(file.name), system.unquoted_line(file.original))
     text.add("{name} is a copy of {original}\n")
+  }
+
+  for campaign, name in @campaign_names {
+    text.add("campaign {system.unquoted_line(name)}: {@describe_campaign(campaign)}\n")
   }
 
   for line, source in @sources {
