@@ -473,10 +473,10 @@ const near_twins: List<Text> = [
 ]
 
 // A mention of one of `near_twins`, by one of three files that hold it.
-data Mention { line: Size, file: Text, is_trusted: Bool }
+data Mention { line: Size, file: Text, heading: Text }
 
 fn correct_all(mentions: [Mention]) -> List<Text> {
-  files = mentions.map(one => "{if one.is_trusted { "--trusted" } else { "--others" }} {one.file}")
+  files = mentions.map(one => "{one.heading} {one.file}")
   ended = run_command("correct {rules} --reports out {files.join(" ")}")
   expect ended.exit_code == 0
   ended.stdout.lines().map(line => Text(line))
@@ -487,7 +487,9 @@ test "naming a copy gives the same reports as naming the file again" (seed: u64)
   mentions = List
     .filled_by(1 + rng.below(8), index => {
       line = rng.below(near_twins.size)
-      Mention { line, file: "{line}-{rng.below(3)}", is_trusted: index == 0 or rng.below(4) == 0 }
+      untrusted = if rng.below(2) == 0 { "--others" } else { "--campaign season{line % 2}" }
+      heading = if index == 0 or rng.below(4) == 0 { "--trusted" } else { untrusted }
+      Mention { line, file: "{line}-{rng.below(3)}", heading }
     })
     .reversed()
 

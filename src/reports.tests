@@ -39,6 +39,12 @@ fn thickness_report(analysis: Analysis) -> List<Text> {
   rows_of(out)
 }
 
+fn campaigns_report(analysis: Analysis) -> List<Text> {
+  var out = List<u8>()
+  analysis.write_campaigns(bytes => out.extend(bytes))
+  rows_of(out)
+}
+
 fn rows_of(report: [u8]) -> List<Text> { report.utf8_lossy().lines().map(row => Text(row)) }
 
 test "the report on lines gives each choice, or why there's none" {
@@ -128,9 +134,17 @@ test "lines that are corrected in the same round have no vote on each other" {
   ]
 }
 
-data Survey { sources: List<Source>, rules: Rules, max_gap: MaxGap?, distance: VoteDistance }
+data Survey {
+  sources: List<Source>,
+  rules: Rules,
+  max_gap: MaxGap?,
+  distance: VoteDistance,
+  campaign_names: List<Text>,
+}
 
-fn Survey.analysis(self) -> Analysis { Analysis.new(@sources, @rules, @max_gap, @distance) }
+fn Survey.analysis(self) -> Analysis {
+  Analysis.new(@sources, @rules, @max_gap, @distance, @campaign_names)
+}
 
 // A few stops on a grid of 6 by 6 meters, over a flat bed. Some echoes are missing or wrong.
 fn random_line(edit rng: random.Rng, offset: Int, most_stops: Size) -> List<Sample> {
@@ -144,32 +158,46 @@ fn random_line(edit rng: random.Rng, offset: Int, most_stops: Size) -> List<Samp
   })
 }
 
-// Two of the offsets are close enough to tie.
-fn random_survey(edit rng: random.Rng) -> Survey {
+// Two of the offsets are close enough to tie, and some of the campaigns' lines are misfiled.
+fn random_survey(edit rng: random.Rng, campaign_count: Size) -> Survey {
   min_votes = vote.MinVotes(if rng.below(3) == 0 { 2 + rng.below(3) } else { 1 })
   rules = Rules { offsets: [0, 500, -300, 560], tolerance: 40, min_votes }
   most_stops: Size = if rng.below(3) == 0 { 9 } else { 4 }
+  campaign_names = List.filled_by(campaign_count, index => "season{index}")
+  instruments = campaign_names.map(_ => rules.offsets[rng.below(4)])
   sources = List.filled_by(7, index => {
-    is_trusted = index == 0 or rng.below(8) == 0
-    offset = if is_trusted { 0 } else { Int(rules.offsets[rng.below(4)]) }
-    Source { name: "line{index}", is_trusted, samples: random_line(edit rng, offset, most_stops) }
+    (name, is_trusted) = ("line{index}", index == 0 or rng.below(8) == 0)
+    var offset = rules.offsets[rng.below(4)], listings = List<archive.Listing>()
+    if campaign_count > 0 and rng.below(4) > 0 {
+      campaign = rng.below(campaign_count)
+      listings.push(archive.Listing { campaign: campaign_names[campaign], file: name })
+      if rng.below(4) > 0 { offset = instruments[campaign] }
+    }
+
+    samples = random_line(edit rng, if is_trusted { 0 } else { offset }, most_stops)
+    Source { name, is_trusted, samples, listings }
   })
 
   max_gap = if rng.below(2) == 0 { none } else { some(MaxGap(rng.below(6))) }
-  Survey { sources, rules, max_gap, distance: VoteDistance(rng.below(4)) }
+  Survey { sources, rules, max_gap, distance: VoteDistance(rng.below(4)), campaign_names }
 }
 
 fn all_rows(analysis: Analysis) -> List<Text> {
   summary = rows_of(analysis.summary())
-  lines_report(analysis) + crossings_report(analysis) + thickness_report(analysis) + summary
+  lines_report(analysis)
+    + crossings_report(analysis)
+    + thickness_report(analysis)
+    + campaigns_report(analysis)
+    + summary
 }
 
 test "the order of the files and offsets changes only the order of the rows" (seed: u64) {
-  var rng = random.new(seed), drawn = random_survey(edit rng)
+  var rng = random.new(seed), drawn = random_survey(edit rng, each(0, 1, 3))
   before = all_rows(drawn.analysis())
 
   rng.shuffle(edit drawn.sources)
   rng.shuffle(edit drawn.rules.offsets)
+  rng.shuffle(edit drawn.campaign_names)
   expect all_rows(drawn.analysis()).sorted() == before.sorted()
 }
 
@@ -208,7 +236,16 @@ LineRow is csv.Csv
 CrossingRow is csv.Csv
 ThicknessRow is csv.Csv
 
-fn audit_crossing(row: CrossingRow, own: LineRow, other: LineRow, tolerance: Int) {
+fn are_fellows(first: LineRow, second: LineRow) -> Bool {
+  first.campaign != "" and first.campaign == second.campaign
+}
+
+fn line_named(lines: [LineRow], file: Str) -> LineRow {
+  lines.first_where(line => line.file == file) else panic("no such line")
+}
+
+// `last_vote` is the round in which the line or its campaign was decided, if it was.
+fn audit_crossing(row: CrossingRow, own: LineRow, other: LineRow, tolerance: Int, last_vote: Int?) {
   (some(here), some(there)) = (row.delay_ns, row.other_delay_ns) else {
     expect row.verdict == "no_echo" and row.implied_offset_ns is none and not row.voted
     return
@@ -220,7 +257,7 @@ fn audit_crossing(row: CrossingRow, own: LineRow, other: LineRow, tolerance: Int
   }
 
   expect row.implied_offset_ns == here - there + other_offset
-  (some(offset), some(round)) = (own.offset_ns, own.round) else {
+  (some(offset), some(round)) = (own.offset_ns, last_vote) else {
     expect row.verdict == "unresolved" and row.voted
     return
   }
@@ -228,6 +265,7 @@ fn audit_crossing(row: CrossingRow, own: LineRow, other: LineRow, tolerance: Int
   misfit = ((here - offset) - (there - other_offset)).abs()
   expect row.verdict == if misfit <= tolerance { "supports" } else { "contradicts" }
   expect row.voted == (other_round < round)
+  if are_fellows(own, other) { expect not row.voted }
 }
 
 // How far the row's position is in the direction of its leg.
@@ -294,6 +332,9 @@ fn audit_line(line: LineRow, is_trusted: Bool, rows: [CrossingRow], rules: Rules
   choice = "{line.status},{line.offset_ns.map(offset => "{offset}") else ""},{line.note}"
   if is_trusted {
     expect choice == "trusted,0,{dispute}"
+  } else if line.campaign != "" {
+    // The rest of a member's choice is audited with its campaign.
+    if line.status == "corrected" { expect line.note == dispute }
   } else if votes.is_empty() {
     expect choice == "unresolved,,no_chain"
   } else if votes.size < rules.min_votes {
@@ -306,6 +347,83 @@ fn audit_line(line: LineRow, is_trusted: Bool, rows: [CrossingRow], rules: Rules
     winner = tally.find(most) else panic("it's one of them")
     expect choice == "corrected,{rules.offsets[winner]},{dispute}"
   }
+}
+
+// The line's usable crossings with lines that were settled before the round.
+fn usable_rows(
+  line: LineRow,
+  lines: [LineRow],
+  rows: [CrossingRow],
+  round: Int,
+) -> List<CrossingRow> {
+  rows.filter(row => {
+    row.file == line.file
+      and row.implied_offset_ns is not none
+      and line_named(lines, row.other_file).round is some(settled)
+      and settled < round
+  })
+}
+
+fn estimate_in(line: LineRow, lines: [LineRow], rows: [CrossingRow], round: Int) -> Int? {
+  usable = usable_rows(line, lines, rows, round)
+  estimate_of(usable.filter(row => not are_fellows(line, line_named(lines, row.other_file))))
+}
+
+fn offsets_that_fit(votes: [Int], rules: Rules) -> List<vote.Offset> {
+  rules.offsets.filter(offset => {
+    middle_values(votes).all(value => (value - offset).abs() <= rules.tolerance)
+  })
+}
+
+// Holds the campaign's votes again, round by round. Returns the round that decided it.
+fn audit_campaign(
+  name: Str,
+  printed: Str,
+  lines: [LineRow],
+  rows: [CrossingRow],
+  rules: Rules,
+) -> Int? {
+  members = lines.filter(line => line.campaign == name)
+  estimates = members.filter_map(line => line.estimate_ns)
+  corrected = members.count(line => line.status == "corrected")
+  tally = "{members.size},{corrected},{estimates.size},{number_cell(plain_median(estimates))}"
+
+  var doubt: Text = "no_chain"
+  for round in 1..=lines.size {
+    votes = members.filter_map(line => estimate_in(line, lines, rows, round))
+    if votes.is_empty() { continue }
+    fits = offsets_that_fit(votes, rules)
+    if votes.size < rules.min_votes or fits.size != 1 {
+      doubt = if votes.size < rules.min_votes {
+        "too_few"
+      } else if fits.is_empty() {
+        "no_fit"
+      } else {
+        "tied"
+      }
+
+      continue
+    }
+
+    dispute = if offsets_that_fit(estimates, rules).has(fits[0]) { "" } else { "disputed" }
+    expect printed == "{name},{fits[0]},{round},{tally},{dispute}"
+    for line in members {
+      later = List.filled_by(lines.size, step => round + step)
+      reached = later.find_where(at => not usable_rows(line, lines, rows, at).is_empty())
+      expect line.round == reached.map(step => round + step)
+      expect if reached is none { line.note == "no_chain" } else { line.offset_ns == Int(fits[0]) }
+    }
+
+    return round
+  }
+
+  expect printed == "{name},,,{tally},{doubt}"
+  for line in members {
+    has_chain = not usable_rows(line, lines, rows, lines.size).is_empty()
+    expect line.status == "unresolved" and line.note == if has_chain { doubt } else { "no_chain" }
+  }
+
+  none
 }
 
 fn audit_thickness(row: ThicknessRow, line: LineRow) {
@@ -324,22 +442,31 @@ fn audit_thickness(row: ThicknessRow, line: LineRow) {
 
 test "a reader can work out every choice, verdict and thickness from the reports" (seed: u64) {
   var rng = random.new(seed)
-  drawn = random_survey(edit rng)
+  drawn = random_survey(edit rng, each(0, 1, 3))
   analysis = drawn.analysis()
   lines = csv.decode<LineRow>(lines_report(analysis).join("\n"), ',')
   crossing_rows = csv.decode<CrossingRow>(crossings_report(analysis).join("\n"), ',')
   thickness_rows = csv.decode<ThicknessRow>(thickness_report(analysis).join("\n"), ',')
 
   expect lines.map(line => line.file) == drawn.sources.map(input => input.name)
+  campaign_rows = campaigns_report(analysis)[1..]
+  expect campaign_rows.size == drawn.campaign_names.size
+  var decided_in = Map<Text, Int?>()
+  for index, name in drawn.campaign_names {
+    decided_in[name] = audit_campaign(name, campaign_rows[index], lines, crossing_rows, drawn.rules)
+  }
+
   for index, line in lines {
     input = drawn.sources[index]
+    expect line.campaign
+      == if input.is_trusted { "" } else { input.listings.first()?.campaign else "" }
     rows = crossing_rows.filter(row => row.file == line.file)
     audit_places(rows, input.samples, drawn.distance)
     audit_line(line, input.is_trusted, rows, drawn.rules)
-    expect line.estimate_ns == estimate_of(rows)
+    expect line.estimate_ns == estimate_in(line, lines, rows, lines.size)
+    last_vote = if line.campaign == "" { line.round } else { decided_in[line.campaign] }
     for row in rows {
-      other = lines.first_where(one => one.file == row.other_file) else panic("no such line")
-      audit_crossing(row, line, other, drawn.rules.tolerance)
+      audit_crossing(row, line, line_named(lines, row.other_file), drawn.rules.tolerance, last_vote)
     }
 
     samples = thickness_rows.filter(row => row.file == line.file)
