@@ -62,12 +62,9 @@ for number, name in enumerate(names):
 
 program = os.environ["PROGRAM"]
 subprocess.run([program, "compare", *names], check=True, stdout=subprocess.DEVNULL)
-subprocess.run(
-    [program, "correct", "--tolerance", "50", "--reports", "reports"]
-    + [f"--offset={offset}" for offset in OFFSETS]
-    + ["--trusted", names[0], "--others", *names[1:]],
-    check=True,
-)
+correct = [program, "correct", "--tolerance", "50", "--reports", "reports"]
+correct += [f"--offset={offset}" for offset in OFFSETS]
+subprocess.run(correct + ["--trusted", names[0], "--others", *names[1:]], check=True)
 
 cut_off = set(names[-CUT_OFF:])
 chosen = {row["file"]: row["offset_ns"] for row in rows("lines.csv")}
@@ -83,3 +80,16 @@ for row in rows("thickness.csv"):
         meters = (int(row["delay_ns"]) - offsets[row["file"]]) * 0.1685 / 2
         assert abs(float(row["thickness_m"]) - meters) < 0.00501, row
 assert count == LINES * SAMPLES
+
+# The same archive, as one campaign for each instrument. The first line is filed under one too, but
+# is trusted. The lines that are cut off get no offset, though their campaigns do.
+campaigns = []
+for name in names:
+    campaigns += ["--campaign", f"radar{offsets[name]}", name]
+subprocess.run(correct + ["--min-votes", "2", "--trusted", names[0], *campaigns], check=True)
+
+assert {row["file"]: row["offset_ns"] for row in rows("lines.csv")} == chosen
+assert sum(int(row["members"]) for row in rows("campaigns.csv")) == LINES - 1
+for row in rows("campaigns.csv"):
+    assert row["campaign"] == f"radar{row['offset_ns']}" and row["note"] == "", row
+    assert abs(int(row["median_ns"]) - int(row["offset_ns"])) <= NOISE, row
