@@ -14,6 +14,11 @@ pub data Source {
 
 // The campaign that the line is a member of.
 pub fn Source.campaign(self) -> Str? {
+  claim (result is none) == (@is_trusted or @listings.is_empty())
+  claim if result is some(name) {
+    any listing in @listings { listing.campaign == name }
+  }
+
   if @is_trusted { none } else { (try @listings.first()).campaign }
 }
 
@@ -32,11 +37,14 @@ pub data Duplicate { name: Text, original: Text }
 // Both lists are in the order in which the files were named.
 pub data Archive { lines: List<Source>, copies: List<Duplicate> }
 
-// The line has the name of the first file with its samples, and is trusted if any such file is.
+// The line has the name of the first file with its samples, and is trusted if any such file is. It
+// has the listings of them all.
 spec fn stands_for(line: Source, files: [Source]) -> Bool {
   files.find_where(file => file.samples == line.samples) is some(first)
     and files[first].name == line.name
     and line.is_trusted == any file in files { file.samples == line.samples and file.is_trusted }
+    and line.listings
+      == files.flat_map(file => if file.samples == line.samples { file.listings } else { [] })
 }
 
 pub fn merge_copies(take files: List<Source>) -> Archive {

@@ -1,5 +1,5 @@
 // Spreads trust outward from the trusted lines, one round of votes at a time.
-part proofs/calibration
+part proofs/calibration, proofs/order
 
 import ./campaigns { Decision, Poll }
 import ./crossings { Crossing }
@@ -86,8 +86,12 @@ spec fn is_justified(line: Line, outcome: Outcome, outcomes: [Outcome], rules: R
     :unresolved(_) => not line.is_trusted
     :corrected(offset, round) => not line.is_trusted
       and rules.offsets.has(offset)
-      and any crossing in line.crossings {
-        vouches(crossing, outcomes, offset, round, rules.tolerance)
+      and if line.campaign is none {
+        any crossing in line.crossings {
+          vouches(crossing, outcomes, offset, round, rules.tolerance)
+        }
+      } else {
+        has_chain(line, known_before(outcomes, round))
       }
   }
 }
@@ -125,21 +129,73 @@ spec fn votes(line: Line, known: [Int?]) -> [List<Int>] {
   line.places.map(place => usable(line.crossings_at(place), known))
 }
 
+// The line has a usable crossing, whatever that says.
+pub spec fn has_chain(line: Line, known: [Int?]) -> Bool {
+  any crossing in line.crossings { ballot(crossing, known) is not none }
+}
+
+// What's known of the lines outside the campaign, or of all of them if there's none.
+pub spec fn known_outside(lines: [Line], campaign: Size?, known: [Int?]) -> [Int?] {
+  range_list(0, known.size).map(index => {
+    is_member =
+      campaign is not none and lines.get(index) is some(line) and line.campaign == campaign
+    if is_member { none } else { known.get(index) else none }
+  })
+}
+
 // The median of the places' values, each of which is the median of what its crossings imply.
-pub spec fn estimate_from(line: Line, known: [Int?]) -> Int? {
-  median.median_of(votes(line, known).filter_map(implied => median.median_of(implied)))
+spec fn median_by_place(cast: [List<Int>]) -> Int? {
+  median.median_of(cast.filter_map(implied => median.median_of(implied)))
+}
+
+pub spec fn estimate_of(lines: [Line], index: Int, known: [Int?]) -> Int? {
+  opaque
+  line = try lines.get(index)
+  median_by_place(votes(line, known_outside(lines, line.campaign, known)))
 }
 
 // What the lines outside its campaign that were settled before the round make of this one's offset.
 pub fn estimate(lines: [Line], index: Size, outcomes: [Outcome], round: Int) -> Int? {
-  claim result == estimate_from(lines[index], known_before(outcomes, round))
+  claim result == estimate_of(lines, index, known_before(outcomes, round))
 
   line = lines[index]
-  median.of(line.places.filter_map(place => median.of(place.members.filter_map(member => {
+  spec cast = votes(line, known_outside(lines, line.campaign, known_before(outcomes, round)))
+  var values = List<Int>()
+  for done, place in line.places {
+    invariant values == cast[..done].filter_map(implied => median.median_of(implied))
+
+    if median.of(implied_at(lines, line, place, outcomes, round)) is some(value) {
+      values.push(value)
+    }
+  }
+
+  median.of(values)
+}
+
+// The offsets that a place's usable crossings imply. Those with a fellow member imply nothing.
+fn implied_at(
+  lines: [Line],
+  line: Line,
+  place: Place,
+  outcomes: [Outcome],
+  round: Int,
+) -> List<Int> {
+  spec known = known_outside(lines, line.campaign, known_before(outcomes, round))
+  claim result == usable(line.crossings_at(place), known)
+
+  var implied = List<Int>()
+  for done, member in place.members {
+    invariant implied
+      == usable(place.members[..done].filter_map(at => line.crossings.get(at)), known)
+
     crossing = line.crossings[member]
-    if line.is_fellow(lines[crossing.other]) { return none }
-    vote_in_round(crossing, outcomes[crossing.other], round)
-  }))))
+    if line.is_fellow(lines[crossing.other]) { continue }
+    if vote_in_round(crossing, outcomes[crossing.other], round) is some(offset) {
+      implied.push(offset)
+    }
+  }
+
+  implied
 }
 
 // A corrected line's offset won in its round, and none won sooner. For an unresolved line, none won
@@ -170,6 +226,7 @@ spec fn has_no_winner_before(line: Line, outcomes: [Outcome], rules: Rules, roun
   }
 }
 
+// This is about the lines that are in no campaign.
 pub spec fn all_follow_votes(
   lines: [Line],
   outcomes: [Outcome],
@@ -177,7 +234,9 @@ pub spec fn all_follow_votes(
   last_round: Int,
 ) -> Bool {
   outcomes.size == lines.size and every index, line in lines {
-    follows_votes(line, outcomes[index], outcomes, rules, last_round)
+    if line.campaign is none {
+      follows_votes(line, outcomes[index], outcomes, rules, last_round)
+    }
   }
 }
 
@@ -197,9 +256,25 @@ pub spec fn are_linked(lines: [Line]) -> Bool {
 // Each line's outcome, and each campaign's decision.
 pub data Calibration { outcomes: List<Outcome>, decisions: List<Decision> }
 
+// Every line's outcome and every campaign's decision is the one that the rules give.
+pub spec fn follows_rules(
+  lines: [Line],
+  outcomes: [Outcome],
+  decisions: [Decision],
+  rules: Rules,
+  last_round: Int,
+) -> Bool {
+  all_follow_votes(lines, outcomes, rules, last_round)
+    and campaigns.all_follow_votes(lines, outcomes, decisions, rules, last_round)
+    and campaigns.all_members_follow(lines, outcomes, decisions, last_round)
+}
+
 pub fn calibrate(lines: [Line], rules: Rules, campaign_count: Size = 0) -> Calibration {
   claim all_justified(lines, result.outcomes, rules)
-  claim if are_linked(lines) { all_follow_votes(lines, result.outcomes, rules, final_round) }
+  claim result.decisions.size == campaign_count
+  claim if are_linked(lines) {
+    follows_rules(lines, result.outcomes, result.decisions, rules, final_round)
+  }
 
   var outcomes =
     lines.map(line => if line.is_trusted { Outcome.trusted } else { :unresolved(:no_chain) })
@@ -213,22 +288,38 @@ pub fn calibrate(lines: [Line], rules: Rules, campaign_count: Size = 0) -> Calib
   }
 
   var round: Size = 0, poll = Poll.new(lines, campaign_count)
+  proof nothing_is_known_at_first(lines, outcomes, poll, rules)
   while not newly_settled.is_empty() {
     // No line is ahead of this round, and all that were settled in it are listed.
     invariant lists_round(newly_settled, outcomes, round)
-    invariant if are_linked(lines) { all_follow_votes(lines, outcomes, rules, round) }
+    invariant poll.is_for(lines) and poll.decisions.size == campaign_count
+    invariant all_justified(lines, outcomes, rules) and campaigns.are_listed(poll.decisions, rules)
+    invariant if are_linked(lines) {
+      follows_rules(lines, outcomes, poll.decisions, rules, round)
+        and poll.is_current(lines, known_before(outcomes, round))
+    }
 
     spec before = outcomes
+    spec earlier_poll = poll
     round += 1
     var candidates = neighbors(lines, newly_settled)
     proof others_have_no_news(lines, outcomes, newly_settled, candidates, round)
     poll.collect(lines, outcomes, candidates, round)
+    spec collected = poll
+    spec crossed = candidates
     candidates.append(poll.decide(round, rules))
+    proof poll_is_right(
+      lines, before, earlier_poll, collected, poll, crossed, candidates, rules, round,
+    )
     newly_settled = hold_round(lines, edit outcomes, poll.decisions, candidates, round, rules)
-    proof next_round(lines, before, outcomes, candidates, rules, round)
+    proof next_round(lines, before, outcomes, poll.decisions, candidates, rules, round)
+    proof members_keep_up(
+      lines, before, outcomes, earlier_poll.decisions, poll.decisions, candidates, rules, round,
+    )
+    proof decisions_stand(lines, before, outcomes, poll.decisions, rules, round)
   }
 
-  proof last_round_is_final(lines, outcomes, rules, round)
+  proof last_round_is_final(lines, outcomes, poll.decisions, rules, round)
   Calibration { outcomes, decisions: poll.decisions }
 }
 
@@ -256,8 +347,11 @@ fn hold_round(
   round: Size,
   rules: Rules,
 ) -> List<Size> {
-  claim if all_justified(lines, old outcomes, rules) { all_justified(lines, outcomes, rules) }
-  claim have_voted(lines, old outcomes, outcomes, candidates, round, rules)
+  claim if all_justified(lines, old outcomes, rules) and campaigns.are_listed(decisions, rules) {
+    all_justified(lines, outcomes, rules)
+  }
+
+  claim have_voted(lines, old outcomes, outcomes, decisions, candidates, round, rules)
   claim every index, outcome in outcomes {
     outcome == (old outcomes)[index] or outcome is :unresolved(_) or result.has(index)
   }
@@ -270,7 +364,7 @@ fn hold_round(
     if outcomes[index] is not :unresolved(_) { continue }
     outcome = match lines[index].campaign {
       some(campaign) => campaigns.follow(lines[index], decisions[campaign], outcomes, round)
-      none => decide(lines[index], outcomes, round, rules)
+      none => decide(lines, lines[index], outcomes, round, rules)
     }
 
     outcomes[index] = outcome
@@ -280,31 +374,36 @@ fn hold_round(
   newly_settled
 }
 
-fn decide(line: Line, outcomes: [Outcome], round: Size, rules: Rules) -> Outcome {
+fn decide(lines: [Line], line: Line, outcomes: [Outcome], round: Size, rules: Rules) -> Outcome {
+  require line.campaign is none
   claim if not line.is_trusted { is_justified(line, result, outcomes, rules) }
+
   claim is_result(result, votes(line, known_before(outcomes, round)), round, rules)
 
-  implied = line.places.map(place => place.members.filter_map(member => {
-    crossing = line.crossings[member]
-    vote_in_round(crossing, outcomes[crossing.other], round)
-  }))
-
-  // Each place casts what its usable crossings imply.
-  prove every index, place in line.places {
-    implied[index] == usable(line.crossings_at(place), known_before(outcomes, round))
-  } by {
-    prove line.crossings_at(place) == place.members.map(member => line.crossings[member])
-    prove every crossing in line.crossings {
-      if outcomes.get(crossing.other) is some(other) {
-        vote_in_round(crossing, other, round) == ballot(crossing, known_before(outcomes, round))
-      }
-    }
-  }
-
+  implied = line.places.map(place => implied_at(lines, line, place, outcomes, round))
+  prove known_outside(lines, none, known_before(outcomes, round)) == known_before(outcomes, round)
   prove implied == votes(line, known_before(outcomes, round))
+  proof winner_is_vouched_for(line, outcomes, round, rules)
   match rules.choose(implied) {
     :chosen(offset) => :corrected(offset, round)
     :undecided(doubt) => :unresolved(doubt)
+  }
+}
+
+// However their own crossings differ, two corrected members of a campaign have the same offset.
+pub proof fn fellows_share_one_offset(
+  lines: [Line],
+  rules: Rules,
+  campaign_count: Size,
+  outcomes: [Outcome],
+  first: Size,
+  second: Size,
+) {
+  require are_linked(lines), first < lines.size, second < lines.size
+  require lines[first].campaign is not none, lines[first].campaign == lines[second].campaign
+  require outcomes == calibrate(lines, rules, campaign_count).outcomes
+  claim if outcomes[first].offset() is some(one) and outcomes[second].offset() is some(other) {
+    one == other
   }
 }
 
@@ -319,16 +418,18 @@ spec fn is_cut_off(lines: [Line], group: Set<Size>) -> Bool {
   }
 }
 
-// However well such lines agree with each other, none of them gets an offset.
+// However well such lines agree with each other, and whatever their campaigns chose, none of them
+// gets an offset.
 pub proof fn cut_off_lines_stay_unresolved(
   lines: [Line],
   rules: Rules,
+  campaign_count: Size,
   outcomes: [Outcome],
   group: Set<Size>,
   index: Size,
 ) {
   require is_cut_off(lines, group), group.has(index), index < lines.size
-  require outcomes == calibrate(lines, rules).outcomes
+  require outcomes == calibrate(lines, rules, campaign_count).outcomes
   claim outcomes[index] is :unresolved(_)
 
   none_settled_by(lines, outcomes, rules, group, outcomes[index].round() else 0)
@@ -386,25 +487,71 @@ spec fn are_same_rules(first: Rules, second: Rules) -> Bool {
     and (every offset in second.offsets { first.offsets.has(offset) })
 }
 
-// The order of the lines, of their places and crossings, and of the offsets changes no outcome.
+// The campaign that had the number `campaign` now has `numbering[campaign]`. It has the same
+// members, and each of those has the same crossings in any order.
+spec fn are_same_campaigns(
+  lines: [Line],
+  moved: [Line],
+  position: [Size],
+  numbering: [Size],
+) -> Bool {
+  (every campaign, number in numbering {
+    number < numbering.size
+      and (every earlier in 0..campaign { numbering[earlier] != number })
+      and is_permutation(
+        campaigns.members_of(moved, number),
+        campaigns.members_of(lines, campaign).map(index => moved_to(position, index)),
+      )
+  })
+    and every index, line in lines {
+      moved.get(moved_to(position, index)) is some(twin) and match line.campaign {
+        none => twin.campaign is none
+        some(campaign) => campaign < numbering.size
+          and twin.campaign == numbering[campaign]
+          and is_permutation(
+            twin.crossings,
+            line.crossings.map(crossing => renumbered(crossing, position)),
+          )
+      }
+    }
+}
+
+spec fn moved_to(position: [Size], index: Int) -> Int {
+  if position.get(index) is some(moved) { Int(moved) } else { index }
+}
+
+// The order of the lines, of their places and crossings, of the campaigns and of the offsets
+// changes no outcome or decision.
 pub proof fn order_changes_nothing(
   lines: [Line],
   rules: Rules,
-  outcomes: [Outcome],
+  found: Calibration,
   moved: [Line],
   moved_rules: Rules,
-  moved_outcomes: [Outcome],
+  moved_found: Calibration,
   position: [Size],
+  numbering: [Size],
+  campaign_count: Size,
 ) {
   require are_linked(lines), are_linked(moved)
   require is_reordering(lines, moved, position), are_same_rules(rules, moved_rules)
-  require outcomes == calibrate(lines, rules).outcomes,
-    moved_outcomes == calibrate(moved, moved_rules).outcomes
-  claim every index, outcome in outcomes { moved_outcomes[position[index]] == outcome }
+  require numbering.size == campaign_count, are_same_campaigns(lines, moved, position, numbering)
+  require found == calibrate(lines, rules, campaign_count)
+  require moved_found == calibrate(moved, moved_rules, campaign_count)
+  claim every index, outcome in found.outcomes { moved_found.outcomes[position[index]] == outcome }
+  claim every campaign, decision in found.decisions {
+    moved_found.decisions[numbering[campaign]] == decision
+  }
 
-  same_outcomes(
-    Run { lines, rules, outcomes },
-    Run { lines: moved, rules: moved_rules, outcomes: moved_outcomes },
+  same_outcomes(Twins {
+    first: Run { lines, rules, outcomes: found.outcomes, decisions: found.decisions },
+    second: Run {
+      lines: moved,
+      rules: moved_rules,
+      outcomes: moved_found.outcomes,
+      decisions: moved_found.decisions,
+    },
     position,
-  )
+    numbering,
+  })
 }

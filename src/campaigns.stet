@@ -1,5 +1,5 @@
 // Decides each campaign by one vote from each of its members. Campaigns are numbered from 0.
-import ./calibration { Line, Outcome }
+import ./calibration { Line, Outcome, has_chain, known_before }
 import ./vote { Doubt, Offset, Rules }
 
 pub type Decision = chosen(offset: Offset, round: Size) | undecided(Doubt)
@@ -9,8 +9,105 @@ pub fn Decision.last_vote(self) -> Int {
   if self is :chosen(_, round) { Int(round) } else { calibration.final_round }
 }
 
+pub spec fn members_of(lines: [Line], campaign: Int) -> [Int] {
+  range_list(0, lines.size).filter(
+    index => lines.get(index) is some(line) and line.campaign is some(own) and own == campaign
+  )
+}
+
+// Each member's estimate is its one vote.
+pub spec fn votes(lines: [Line], campaign: Int, known: [Int?]) -> [Int] {
+  claim result.size <= members_of(lines, campaign).size
+
+  members_of(lines, campaign).filter_map(index => calibration.estimate_of(lines, index, known))
+}
+
+// A campaign took the only offset that fit, in the first round in which there was one. For an
+// undecided campaign there was none up to `last_round`, and its doubt comes from that last vote.
+pub spec fn follows_votes(
+  lines: [Line],
+  campaign: Int,
+  decision: Decision,
+  outcomes: [Outcome],
+  rules: Rules,
+  last_round: Int,
+) -> Bool {
+  round = if decision is :chosen(_, taken) { Int(taken) } else { last_round }
+  round <= last_round
+    and is_result(decision, votes(lines, campaign, known_before(outcomes, round)), round, rules)
+    and every earlier in 0..round {
+      not rules.has_only_fit(votes(lines, campaign, known_before(outcomes, earlier)))
+    }
+}
+
+// What a vote in this round comes to.
+pub spec fn is_result(decision: Decision, cast: [Int], round: Int, rules: Rules) -> Bool {
+  match decision {
+    :chosen(offset, taken) =>
+      0 < taken and taken == round and rules.offsets.has(offset) and rules.is_only_fit(cast, offset)
+    :undecided(doubt) => rules.leaves_campaign_doubt(cast, doubt)
+  }
+}
+
+pub spec fn all_follow_votes(
+  lines: [Line],
+  outcomes: [Outcome],
+  decisions: [Decision],
+  rules: Rules,
+  last_round: Int,
+) -> Bool {
+  every campaign, decision in decisions {
+    follows_votes(lines, campaign, decision, outcomes, rules, last_round)
+  }
+}
+
+pub spec fn are_listed(decisions: [Decision], rules: Rules) -> Bool {
+  every decision in decisions {
+    if decision is :chosen(offset, _) { rules.offsets.has(offset) }
+  }
+}
+
+// A member got its campaign's offset in the first round in which that was chosen and the member had
+// a chain. One that's unresolved has no chain, or else has its campaign's doubt.
+pub spec fn member_follows(
+  member: Line,
+  outcome: Outcome,
+  decision: Decision?,
+  outcomes: [Outcome],
+  last_round: Int,
+) -> Bool {
+  match outcome {
+    :trusted => false
+    :corrected(offset, round) => decision is some(:chosen(shared_offset, taken))
+      and offset == shared_offset
+      and taken <= round <= last_round
+      and has_chain(member, known_before(outcomes, round))
+      and every earlier in taken..round { not has_chain(member, known_before(outcomes, earlier)) }
+    :unresolved(doubt) => if has_chain(member, known_before(outcomes, last_round)) {
+      decision == Decision.undecided(doubt)
+    } else {
+      doubt is :no_chain
+    }
+  }
+}
+
+pub spec fn all_members_follow(
+  lines: [Line],
+  outcomes: [Outcome],
+  decisions: [Decision],
+  last_round: Int,
+) -> Bool {
+  outcomes.size == lines.size and every index, line in lines {
+    if line.campaign is some(campaign) {
+      member_follows(line, outcomes[index], decisions.get(campaign), outcomes, last_round)
+    }
+  }
+}
+
 // The positions of the campaign's members among the lines.
 pub fn members(lines: [Line], campaign: Size) -> List<Size> {
+  claim result == members_of(lines, campaign)
+
   List
     .filled_by(lines.size, index => Size(index))
     .filter(index => lines[index].campaign == campaign)
@@ -20,7 +117,79 @@ pub fn members(lines: [Line], campaign: Size) -> List<Size> {
 // that news for one member doesn't mean going through all of the others' crossings again.
 pub data Poll { members: List<List<Size>>, estimates: List<Int?>, decisions: List<Decision> }
 
+pub spec fn Poll.is_for(self, lines: [Line]) -> Bool {
+  @estimates.size == lines.size
+    and @members.size == @decisions.size
+    and every campaign, voters in @members { voters == members_of(lines, campaign) }
+}
+
+pub spec fn Poll.is_waiting(self, line: Line) -> Bool {
+  line.campaign is some(campaign) and @decisions.get(campaign) is some(:undecided(_))
+}
+
+// No estimate that can still be a vote is stale.
+pub spec fn Poll.is_current(self, lines: [Line], known: [Int?]) -> Bool {
+  @estimates.size == lines.size and every index, line in lines {
+    if @is_waiting(line) {
+      @estimates[index] == calibration.estimate_of(lines, index, known)
+    }
+  }
+}
+
+pub spec fn Poll.is_collected(
+  self,
+  before: Poll,
+  lines: [Line],
+  candidates: [Size],
+  known: [Int?],
+) -> Bool {
+  @members == before.members
+    and @decisions == before.decisions
+    and @estimates.size == before.estimates.size
+    and every index, estimate in @estimates {
+      if candidates.has(index) and lines.get(index) is some(line) and before.is_waiting(line) {
+        estimate == calibration.estimate_of(lines, index, known)
+      } else {
+        estimate == before.estimates[index]
+      }
+    }
+}
+
+pub spec fn Poll.cast(self, voters: [Size]) -> [Int] {
+  voters.filter_map(index => @estimates.get(index) else none)
+}
+
+// The first `count` campaigns have voted, unless they had chosen already. `affected` has the
+// members of each whose decision changed.
+pub spec fn Poll.is_decided(
+  self,
+  before: Poll,
+  count: Int,
+  affected: [Size],
+  round: Int,
+  rules: Rules,
+) -> Bool {
+  @members == before.members
+    and @estimates == before.estimates
+    and @decisions.size == before.decisions.size
+    and every campaign, decision in @decisions {
+      if campaign < count
+          and before.decisions[campaign] is :undecided(_)
+          and @members.get(campaign) is some(voters) {
+        is_result(decision, before.cast(voters), round, rules)
+          and (decision == before.decisions[campaign]
+            or every index in voters { affected.has(index) })
+      } else {
+        decision == before.decisions[campaign]
+      }
+    }
+}
+
 pub fn Poll.new(lines: [Line], campaign_count: Size) -> Poll {
+  claim result.is_for(lines) and result.decisions.size == campaign_count
+  claim every estimate in result.estimates { estimate is none }
+  claim every decision in result.decisions { decision is :undecided(:no_chain) }
+
   Poll {
     members: List.filled_by(campaign_count, campaign => members(lines, campaign)),
     estimates: lines.map(_ => none),
@@ -36,7 +205,11 @@ pub fn Poll.collect(
   candidates: [Size],
   round: Size,
 ) {
-  for index in candidates {
+  claim @is_collected(old self, lines, candidates, known_before(outcomes, round))
+
+  for done, index in candidates {
+    invariant @is_collected(old self, lines, candidates[..done], known_before(outcomes, round))
+
     if lines[index].campaign is some(campaign) and @decisions[campaign] is :undecided(_) {
       @estimates[index] = calibration.estimate(lines, index, outcomes, round)
     }
@@ -45,12 +218,17 @@ pub fn Poll.collect(
 
 // Each undecided campaign votes. Returns the members of those whose decision or doubt this changes.
 pub fn Poll.decide(edit self, round: Size, rules: Rules) -> List<Size> {
+  require round > 0
+  claim @is_decided(old self, @members.size, result, round, rules)
+
   var affected = List<Size>()
   for campaign, voters in @members {
+    invariant @is_decided(old self, campaign, affected, round, rules)
+
     if @decisions[campaign] is :chosen(_, _) { continue }
-    decision: Decision = match rules.choose_by_middle(
-      voters.filter_map(index => @estimates[index])
-    ) {
+    cast = voters.filter_map(index => @estimates[index])
+    prove cast == (old self).cast(voters)
+    decision: Decision = match rules.choose_by_middle(cast) {
       :chosen(offset) => :chosen(offset, round)
       :undecided(doubt) => :undecided(doubt)
     }
@@ -62,14 +240,36 @@ pub fn Poll.decide(edit self, round: Size, rules: Rules) -> List<Size> {
   affected
 }
 
+pub spec fn is_followed(
+  outcome: Outcome,
+  decision: Decision,
+  is_reached: Bool,
+  round: Int,
+) -> Bool {
+  match outcome {
+    :trusted => false
+    :corrected(offset, settled) => is_reached
+      and settled == round
+      and decision is :chosen(shared_offset, _)
+      and offset == shared_offset
+    :unresolved(doubt) => if is_reached {
+      decision == :undecided(doubt)
+    } else {
+      doubt is :no_chain
+    }
+  }
+}
+
 // A member shares its campaign's offset or doubt once it has a usable crossing with a settled line,
 // whatever that crossing says.
 pub fn follow(member: Line, decision: Decision, outcomes: [Outcome], round: Size) -> Outcome {
-  has_chain = member.crossings.any(crossing => {
+  claim is_followed(result, decision, has_chain(member, known_before(outcomes, round)), round)
+
+  is_reached = member.crossings.any(crossing => {
     calibration.vote_in_round(crossing, outcomes[crossing.other], round) is not none
   })
 
-  if not has_chain { return :unresolved(:no_chain) }
+  if not is_reached { return :unresolved(:no_chain) }
   match decision {
     :chosen(offset, _) => :corrected(offset, round)
     :undecided(doubt) => :unresolved(doubt)

@@ -23,9 +23,17 @@ pub type Analysis {
 }
   claim @lines.size == @sources.size
     and every index, line in @lines { line.is_trusted == @sources[index].is_trusted }
+  claim @decisions.size == @campaign_names.size
   claim calibration.are_linked(@lines)
   claim calibration.all_justified(@lines, @outcomes, @rules)
-  claim calibration.all_follow_votes(@lines, @outcomes, @rules, calibration.final_round)
+  claim calibration.follows_rules(@lines, @outcomes, @decisions, @rules, calibration.final_round)
+
+spec fn is_filed_right(line: Line, source: Source, names: [Text]) -> Bool {
+  match source.campaign() {
+    some(name) => line.campaign is some(number) and names.find(name) == number
+    none => line.campaign is none
+  }
+}
 
 pub fn Analysis.new(
   take sources: List<Source>,
@@ -35,6 +43,12 @@ pub fn Analysis.new(
   campaign_names: [Text] = [],
 ) -> Analysis {
   claim result.sources == old sources and result.rules == rules
+  claim result.campaign_names == campaign_names
+
+  // Each line is a member of the campaign that its source is, if any.
+  claim every index, line in result.lines {
+    is_filed_right(line, result.sources[index], campaign_names)
+  }
 
   // The only evidence is what two of the sources recorded where they meet.
   claim every index, line in result.lines {
@@ -66,6 +80,7 @@ pub fn Analysis.new(
   for index, found in take all_found {
     invariant lines.size == index and every done, line in lines {
       line.is_trusted == sources[done].is_trusted
+        and is_filed_right(line, sources[done], campaign_names)
         and line.crossings == listed[done]
         and places.are_places_of(line.places, sources[done].samples, line.crossings, distance)
     }
@@ -191,6 +206,15 @@ fn has_voted(crossing: Crossing, own: Outcome, other: Outcome) -> Bool {
 
 // A member's last vote is its campaign's. Before that, none of its fellows was settled.
 fn Analysis.had_say(self, line: Size, crossing: Crossing) -> Bool {
+  claim if @lines[line].campaign is some(campaign) {
+    known = calibration.known_before(@outcomes, @decisions[campaign].last_vote())
+    result
+      == (calibration.ballot(crossing, calibration.known_outside(@lines, campaign, known))
+        is not none)
+  } else {
+    result == has_voted(crossing, @outcomes[line], @outcomes[crossing.other])
+  }
+
   other = @outcomes[crossing.other]
   campaign = @lines[line].campaign else return has_voted(crossing, @outcomes[line], other)
   calibration.vote_in_round(crossing, other, @decisions[campaign].last_vote()) is not none
@@ -204,6 +228,11 @@ fn Analysis.final_estimate(self, line: Size) -> Int? {
 data Standing { members: Size, corrected: Size, estimates: List<Int>, is_disputed: Bool }
 
 fn Analysis.standing(self, campaign: Size) -> Standing {
+  spec known = calibration.known_before(@outcomes, calibration.final_round)
+  claim result.estimates == campaigns.votes(@lines, campaign, known)
+  claim result.is_disputed
+    == (@decisions[campaign] is :chosen(offset, _) and not @rules.is_fit(result.estimates, offset))
+
   members = campaigns.members(@lines, campaign)
   estimates = members.filter_map(line => @final_estimate(line))
   Standing {

@@ -134,6 +134,12 @@ pub fn Rules.choose_by_middle(self, votes: [Int]) -> Choice {
   claim if result is :chosen(offset) { @offsets.has(offset) and @is_only_fit(votes, offset) }
   claim if result is :undecided(doubt) { @leaves_campaign_doubt(votes, doubt) }
 
+  // It takes more than half of the members to pull their campaign's offset up, or down.
+  claim if result is :chosen(offset) {
+    2 * votes.count(vote => vote < offset - @tolerance) < votes.size
+      and 2 * votes.count(vote => vote <= offset + @tolerance) > votes.size
+  }
+
   if votes.is_empty() { return :undecided(:no_chain) }
   if votes.size < @min_votes { return :undecided(:too_few) }
   fits = @fitting(votes)

@@ -11,19 +11,45 @@ spec fn is_result(outcome: Outcome, cast: [List<Int>], round: Int, rules: Rules)
   }
 }
 
+proof fn winner_is_vouched_for(line: Line, outcomes: [Outcome], round: Int, rules: Rules) {
+  spec known = known_before(outcomes, round)
+  claim every offset in rules.offsets {
+    if rules.wins(votes(line, known), offset) {
+      any crossing in line.crossings { vouches(crossing, outcomes, offset, round, rules.tolerance) }
+    }
+  } by {
+    prove any place in line.places {
+      rules.is_supported(usable(line.crossings_at(place), known), offset)
+    }
+
+    prove any crossing in line.crossings {
+      ballot(crossing, known) is some(implied) and (implied - offset).abs() <= rules.tolerance
+    }
+  }
+}
+
 // The unresolved candidates have voted, and no other outcome has changed.
 spec fn have_voted(
   lines: [Line],
   before: [Outcome],
   now: [Outcome],
+  decisions: [Decision],
   candidates: [Size],
   round: Int,
   rules: Rules,
 ) -> Bool {
   now.size == before.size and every index, outcome in now {
     if candidates.has(index) and before[index] is :unresolved(_) {
-      index < lines.size
-        and is_result(outcome, votes(lines[index], known_before(before, round)), round, rules)
+      lines.get(index) is some(line) and match line.campaign {
+        none => is_result(outcome, votes(line, known_before(before, round)), round, rules)
+        some(campaign) => decisions.get(campaign) is some(decision)
+          and campaigns.is_followed(
+            outcome,
+            decision,
+            has_chain(line, known_before(before, round)),
+            round,
+          )
+      }
     } else {
       outcome == before[index]
     }
@@ -46,11 +72,22 @@ spec fn is_news_covered(
   candidates: [Size],
   round: Int,
 ) -> Bool {
-  every index, line in lines {
+  every index in 0..lines.size {
     candidates.has(index)
-      or votes(line, known_before(outcomes, round))
-        == votes(line, known_before(outcomes, round - 1))
+      or sees_the_same(
+        lines,
+        index,
+        known_before(outcomes, round),
+        known_before(outcomes, round - 1),
+      )
   }
+}
+
+spec fn sees_the_same(lines: [Line], index: Int, first: [Int?], second: [Int?]) -> Bool {
+  lines.get(index) is some(line)
+    and votes(line, first) == votes(line, second)
+    and has_chain(line, first) == has_chain(line, second)
+    and estimate_of(lines, index, first) == estimate_of(lines, index, second)
 }
 
 proof fn same_votes(line: Line, first: [Int?], second: [Int?]) {
@@ -87,11 +124,20 @@ proof fn others_have_no_news(
   if not are_linked(lines) { return }
   (now, earlier) = (known_before(outcomes, round), known_before(outcomes, round - 1))
   prove every index, line in lines {
-    if not candidates.has(index) { votes(line, now) == votes(line, earlier) }
+    if not candidates.has(index) { sees_the_same(lines, index, now, earlier) }
   } by {
     // Had it crossed a newly settled line, that one would list it too, and it would be a candidate.
     prove every crossing in line.crossings { not settled.has(crossing.other) }
+    prove every crossing in line.crossings {
+      now.get(crossing.other) == earlier.get(crossing.other)
+    }
+
     same_votes(line, now, earlier)
+    same_votes(
+      line,
+      known_outside(lines, line.campaign, now),
+      known_outside(lines, line.campaign, earlier),
+    )
   }
 }
 
@@ -99,11 +145,12 @@ proof fn next_round(
   lines: [Line],
   before: [Outcome],
   now: [Outcome],
+  decisions: [Decision],
   candidates: [Size],
   rules: Rules,
   round: Int,
 ) {
-  require round > 0, have_voted(lines, before, now, candidates, round, rules)
+  require round > 0, have_voted(lines, before, now, decisions, candidates, round, rules)
   claim if all_follow_votes(lines, before, rules, round - 1)
       and is_news_covered(lines, before, candidates, round) {
     all_follow_votes(lines, now, rules, round)
@@ -112,159 +159,156 @@ proof fn next_round(
   prove every earlier in 0..=round { known_before(now, earlier) == known_before(before, earlier) }
 }
 
-proof fn last_round_is_final(lines: [Line], outcomes: [Outcome], rules: Rules, round: Size) {
+proof fn no_estimate(lines: [Line], index: Int, known: [Int?]) {
+  require every offset in known { offset is none }
+  claim estimate_of(lines, index, known) is none
+
+  line = lines.get(index) else return
+  outside = known_outside(lines, line.campaign, known)
+  prove every offset in outside { offset is none }
+  prove every implied in votes(line, outside) { implied.size == 0 }
+  prove every implied in votes(line, outside) { median.median_of(implied) is none }
+  prove votes(line, outside).filter_map(implied => median.median_of(implied)).size == 0
+}
+
+proof fn nothing_is_known_at_first(lines: [Line], outcomes: [Outcome], poll: Poll, rules: Rules) {
+  require poll.is_for(lines), outcomes.size == lines.size
+  require every estimate in poll.estimates { estimate is none }
+  require every decision in poll.decisions { decision is :undecided(:no_chain) }
+  claim poll.is_current(lines, known_before(outcomes, 0))
+  claim campaigns.all_follow_votes(lines, outcomes, poll.decisions, rules, 0)
+
+  known = known_before(outcomes, 0)
+  prove every index in 0..lines.size { estimate_of(lines, index, known) is none } by {
+    no_estimate(lines, index, known)
+  }
+
+  prove every campaign in 0..poll.decisions.size {
+    campaigns.votes(lines, campaign, known).size == 0
+  }
+}
+
+// A campaign's decision is new only if it was undecided, and then its members are candidates.
+spec fn are_changes_covered(
+  lines: [Line],
+  before: [Decision],
+  now: [Decision],
+  candidates: [Size],
+  round: Int,
+) -> Bool {
+  now.size == before.size and every index, line in lines {
+    if line.campaign is some(campaign)
+        and campaign < now.size
+        and now[campaign] != before[campaign] {
+      before[campaign] is :undecided(_)
+        and candidates.has(index)
+        and if now[campaign] is :chosen(_, taken) { taken == round }
+    }
+  }
+}
+
+proof fn poll_is_right(
+  lines: [Line],
+  outcomes: [Outcome],
+  before: Poll,
+  collected: Poll,
+  now: Poll,
+  crossed: [Size],
+  candidates: [Size],
+  rules: Rules,
+  round: Int,
+) {
+  require round > 0, before.is_for(lines), campaigns.are_listed(before.decisions, rules)
+  require collected.is_collected(before, lines, crossed, known_before(outcomes, round))
+  require now.is_decided(collected, now.members.size, candidates, round, rules)
+  claim now.is_for(lines) and campaigns.are_listed(now.decisions, rules)
+  claim are_changes_covered(lines, before.decisions, now.decisions, candidates, round)
+  claim if is_news_covered(lines, outcomes, crossed, round)
+      and before.is_current(lines, known_before(outcomes, round - 1))
+      and campaigns.all_follow_votes(lines, outcomes, before.decisions, rules, round - 1) {
+    now.is_current(lines, known_before(outcomes, round))
+      and campaigns.all_follow_votes(lines, outcomes, now.decisions, rules, round)
+  }
+
+  prove every index, line in lines {
+    if line.campaign is some(campaign) { campaigns.members_of(lines, campaign).has(index) }
+  }
+
+  if not is_news_covered(lines, outcomes, crossed, round) { return }
+  if not before.is_current(lines, known_before(outcomes, round - 1)) { return }
+  known = known_before(outcomes, round)
+  prove collected.is_current(lines, known)
+  prove every campaign, voters in collected.members {
+    if collected.decisions[campaign] is :undecided(_) {
+      collected.cast(voters) == campaigns.votes(lines, campaign, known)
+    }
+  } by {
+    prove every index in voters {
+      (collected.estimates.get(index) else none) == estimate_of(lines, index, known)
+    }
+  }
+}
+
+proof fn members_keep_up(
+  lines: [Line],
+  before: [Outcome],
+  now: [Outcome],
+  earlier: [Decision],
+  decisions: [Decision],
+  candidates: [Size],
+  rules: Rules,
+  round: Int,
+) {
+  require round > 0, have_voted(lines, before, now, decisions, candidates, round, rules)
+  require are_changes_covered(lines, earlier, decisions, candidates, round)
+  claim every past in 0..=round { known_before(now, past) == known_before(before, past) }
+  claim if campaigns.all_members_follow(lines, before, earlier, round - 1)
+      and is_news_covered(lines, before, candidates, round)
+      and (every decision in decisions {
+        if decision is :chosen(_, taken) { taken <= round }
+      }) {
+    campaigns.all_members_follow(lines, now, decisions, round)
+  }
+
+  prove every past in 0..=round { known_before(now, past) == known_before(before, past) }
+  prove every line in lines {
+    every past in 0..round {
+      if has_chain(line, known_before(before, past)) {
+        has_chain(line, known_before(before, round - 1))
+      }
+    }
+  }
+}
+
+// What's settled in a round changes no vote up to it.
+proof fn decisions_stand(
+  lines: [Line],
+  before: [Outcome],
+  now: [Outcome],
+  decisions: [Decision],
+  rules: Rules,
+  round: Int,
+) {
+  require round > 0,
+    every past in 0..=round { known_before(now, past) == known_before(before, past) }
+  claim if campaigns.all_follow_votes(lines, before, decisions, rules, round) {
+    campaigns.all_follow_votes(lines, now, decisions, rules, round)
+  }
+}
+
+proof fn last_round_is_final(
+  lines: [Line],
+  outcomes: [Outcome],
+  decisions: [Decision],
+  rules: Rules,
+  round: Size,
+) {
   require lists_round([], outcomes, round)
-  claim if all_follow_votes(lines, outcomes, rules, round) {
-    all_follow_votes(lines, outcomes, rules, final_round)
+  claim if follows_rules(lines, outcomes, decisions, rules, round) {
+    follows_rules(lines, outcomes, decisions, rules, final_round)
   }
 
   prove every later in round..=final_round {
     known_before(outcomes, later) == known_before(outcomes, round)
-  }
-}
-
-// The rest shows that two runs which both follow the votes agree, one round at a time.
-spec data Run { lines: [Line], rules: Rules, outcomes: [Outcome] }
-
-spec fn are_twins(first: Run, second: Run, position: [Size]) -> Bool {
-  are_linked(first.lines)
-    and is_reordering(first.lines, second.lines, position)
-    and are_same_rules(first.rules, second.rules)
-    and all_follow_votes(first.lines, first.outcomes, first.rules, final_round)
-    and all_follow_votes(second.lines, second.outcomes, second.rules, final_round)
-}
-
-spec fn agree_before(first: Run, second: Run, position: [Size], round: Int) -> Bool {
-  every index, outcome in first.outcomes {
-    position.get(index) is some(moved)
-      and second.outcomes.get(moved) is some(twin)
-      and offset_before(twin, round) == offset_before(outcome, round)
-  }
-}
-
-spec fn are_alike(
-  rules: Rules,
-  cast: [List<Int>],
-  twin_rules: Rules,
-  twin_cast: [List<Int>],
-) -> Bool {
-  (every offset in rules.offsets {
-    rules.wins(cast, offset) == twin_rules.wins(twin_cast, offset)
-  })
-    and rules.has_winner(cast) == twin_rules.has_winner(twin_cast)
-    and every doubt: Doubt {
-      rules.leaves_doubt(cast, doubt) == twin_rules.leaves_doubt(twin_cast, doubt)
-    }
-}
-
-// `matched` is `twin_cast` with its places in the order of `cast`.
-proof fn same_tally(
-  rules: Rules,
-  cast: [List<Int>],
-  twin_rules: Rules,
-  twin_cast: [List<Int>],
-  matched: [List<Int>],
-) {
-  require are_same_rules(rules, twin_rules), is_permutation(twin_cast, matched)
-  require matched.size == cast.size,
-    every index, implied in cast { is_permutation(matched[index], implied) }
-  claim are_alike(rules, cast, twin_rules, twin_cast)
-
-  prove every index, implied in cast { matched[index].size == implied.size }
-  prove vote.turnout(cast) == vote.turnout(matched)
-  prove vote.turnout(matched) == vote.turnout(twin_cast)
-  prove every offset in rules.offsets {
-    rules.votes_for(cast, offset) == twin_rules.votes_for(twin_cast, offset)
-  } by {
-    prove every index, implied in cast {
-      rules.is_supported(implied, offset) == twin_rules.is_supported(matched[index], offset)
-    }
-
-    prove rules.votes_for(cast, offset) == twin_rules.votes_for(matched, offset)
-  }
-}
-
-proof fn moved_votes(
-  listed: [Crossing],
-  twin: [Crossing],
-  position: [Size],
-  known: [Int?],
-  twin_known: [Int?],
-) {
-  require is_permutation(twin, listed.map(crossing => renumbered(crossing, position)))
-  require every crossing in listed {
-    ballot(renumbered(crossing, position), twin_known) == ballot(crossing, known)
-  }
-
-  claim is_permutation(usable(twin, twin_known), usable(listed, known))
-
-  moved = listed.map(crossing => renumbered(crossing, position))
-  prove ballots(moved, twin_known) == ballots(listed, known)
-  votes_are_cast_ballots(listed, known)
-}
-
-spec fn ballots(listed: [Crossing], known: [Int?]) -> [Int?] {
-  listed.map(crossing => ballot(crossing, known))
-}
-
-// std has lemmas on reordering a `filter` or a `map`, but not a `filter_map`.
-proof fn votes_are_cast_ballots(listed: [Crossing], known: [Int?]) {
-  claim usable(listed, known)
-    == ballots(listed, known).filter(cast => cast is not none).map(cast => cast else 0)
-}
-
-proof fn alike_in_round(first: Run, second: Run, position: [Size], round: Int, index: Int) {
-  require are_twins(first, second, position),
-    agree_before(first, second, position, round),
-    0 <= index < first.lines.size
-  claim are_alike(
-    first.rules,
-    votes(first.lines[index], known_before(first.outcomes, round)),
-    second.rules,
-    votes(second.lines[position[index]], known_before(second.outcomes, round)),
-  )
-
-  (line, twin) = (first.lines[index], second.lines[position[index]])
-  (known, twin_known) = (known_before(first.outcomes, round), known_before(second.outcomes, round))
-
-  prove every matched: List<Place> {
-    if are_matched(line, twin, matched, position) {
-      are_alike(first.rules, votes(line, known), second.rules, votes(twin, twin_known))
-    }
-  } by {
-    cast = matched.map(place => usable(twin.crossings_at(place), twin_known))
-    prove every at, implied in votes(line, known) { is_permutation(cast[at], implied) } by {
-      listed = line.crossings_at(line.places[at])
-      moved_votes(listed, twin.crossings_at(matched[at]), position, known, twin_known)
-    }
-
-    same_tally(first.rules, votes(line, known), second.rules, votes(twin, twin_known), cast)
-  }
-}
-
-proof fn agree_up_to(first: Run, second: Run, position: [Size], round: Int) {
-  require are_twins(first, second, position), 0 <= round <= final_round
-  claim agree_before(first, second, position, round)
-  decreases round
-
-  if round == 0 { return }
-  agree_up_to(first, second, position, round - 1)
-  prove every index, outcome in first.outcomes {
-    offset_before(second.outcomes[position[index]], round) == offset_before(outcome, round)
-  } by {
-    alike_in_round(first, second, position, round - 1, index)
-  }
-}
-
-proof fn same_outcomes(first: Run, second: Run, position: [Size]) {
-  require are_twins(first, second, position)
-  claim every index, outcome in first.outcomes { second.outcomes[position[index]] == outcome }
-
-  prove every index, outcome in first.outcomes { second.outcomes[position[index]] == outcome } by {
-    alike_in_round(first, second, position, final_round, index)
-    if outcome is :corrected(_, round) {
-      agree_up_to(first, second, position, round)
-      agree_up_to(first, second, position, round + 1)
-    }
   }
 }
