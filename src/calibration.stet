@@ -292,8 +292,6 @@ pub fn calibrate(lines: [Line], rules: Rules, campaign_count: Size = 0) -> Calib
   while not newly_settled.is_empty() {
     // No line is ahead of this round, and all that were settled in it are listed.
     invariant lists_round(newly_settled, outcomes, round)
-    invariant poll.is_for(lines) and poll.decisions.size == campaign_count
-    invariant all_justified(lines, outcomes, rules) and campaigns.are_listed(poll.decisions, rules)
     invariant if are_linked(lines) {
       follows_rules(lines, outcomes, poll.decisions, rules, round)
         and poll.is_current(lines, known_before(outcomes, round))
@@ -316,7 +314,6 @@ pub fn calibrate(lines: [Line], rules: Rules, campaign_count: Size = 0) -> Calib
     proof members_keep_up(
       lines, before, outcomes, earlier_poll.decisions, poll.decisions, candidates, rules, round,
     )
-    proof decisions_stand(lines, before, outcomes, poll.decisions, rules, round)
   }
 
   proof last_round_is_final(lines, outcomes, poll.decisions, rules, round)
@@ -382,7 +379,6 @@ fn decide(lines: [Line], line: Line, outcomes: [Outcome], round: Size, rules: Ru
 
   implied = line.places.map(place => implied_at(lines, line, place, outcomes, round))
   prove known_outside(lines, none, known_before(outcomes, round)) == known_before(outcomes, round)
-  prove implied == votes(line, known_before(outcomes, round))
   proof winner_is_vouched_for(line, outcomes, round, rules)
   match rules.choose(implied) {
     :chosen(offset) => :corrected(offset, round)

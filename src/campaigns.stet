@@ -207,9 +207,7 @@ pub fn Poll.collect(
 ) {
   claim @is_collected(old self, lines, candidates, known_before(outcomes, round))
 
-  for done, index in candidates {
-    invariant @is_collected(old self, lines, candidates[..done], known_before(outcomes, round))
-
+  for index in candidates {
     if lines[index].campaign is some(campaign) and @decisions[campaign] is :undecided(_) {
       @estimates[index] = calibration.estimate(lines, index, outcomes, round)
     }
@@ -227,7 +225,6 @@ pub fn Poll.decide(edit self, round: Size, rules: Rules) -> List<Size> {
 
     if @decisions[campaign] is :chosen(_, _) { continue }
     cast = voters.filter_map(index => @estimates[index])
-    prove cast == (old self).cast(voters)
     decision: Decision = match rules.choose_by_middle(cast) {
       :chosen(offset) => :chosen(offset, round)
       :undecided(doubt) => :undecided(doubt)

@@ -38,7 +38,11 @@ pub fn middle(take values: List<Int>) -> (Int, Int)? {
   if values.is_empty() { return none }
   values.sort()
   (low, high) = ((values.size - 1) / 2, values.size / 2)
+
+  // Sorting has put the lower one at its rank.
   proof sorting_ranks(old values, values, low)
+
+  // And the higher one.
   proof sorting_ranks(old values, values, high)
   (values[low], values[high])
 }
@@ -53,16 +57,6 @@ pub fn of(take values: List<Int>) -> Int? {
 proof fn only_one_has_rank(values: [Int], rank: Int, value: Int) {
   require values.has(value), has_rank(values, rank, value)
   claim ranked(values, rank) == value
-
-  prove ranked(values, rank) is not none
-
-  found = ranked(values, rank) else return
-  prove has_rank(values, rank, found)
-  if found < value {
-    prove values.count(other => other <= found) <= values.count(other => other < value)
-  } else if value < found {
-    prove values.count(other => other <= value) <= values.count(other => other < found)
-  }
 }
 
 proof fn sorting_ranks(values: [Int], ordered: [Int], rank: Int) {
@@ -74,9 +68,6 @@ proof fn sorting_ranks(values: [Int], ordered: [Int], rank: Int) {
   claim ranked(values, rank) == ordered[rank]
 
   value = ordered[rank]
-  prove ordered[rank..].count(other => other < value) == 0
-  prove ordered[..rank + 1].count(other => other <= value) == rank + 1
-  prove has_rank(ordered, rank, value)
   only_one_has_rank(values, rank, value)
 }
 
@@ -85,7 +76,6 @@ proof fn same_rank(values: [Int], shuffled: [Int], rank: Int) {
   claim if ranked(values, rank) is some(value) { ranked(shuffled, rank) == value }
 
   value = ranked(values, rank) else return
-  prove values.has(value) and has_rank(values, rank, value)
   only_one_has_rank(shuffled, rank, value)
 }
 

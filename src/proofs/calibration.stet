@@ -128,9 +128,6 @@ proof fn others_have_no_news(
   } by {
     // Had it crossed a newly settled line, that one would list it too, and it would be a candidate.
     prove every crossing in line.crossings { not settled.has(crossing.other) }
-    prove every crossing in line.crossings {
-      now.get(crossing.other) == earlier.get(crossing.other)
-    }
 
     same_votes(line, now, earlier)
     same_votes(
@@ -162,13 +159,6 @@ proof fn next_round(
 proof fn no_estimate(lines: [Line], index: Int, known: [Int?]) {
   require every offset in known { offset is none }
   claim estimate_of(lines, index, known) is none
-
-  line = lines.get(index) else return
-  outside = known_outside(lines, line.campaign, known)
-  prove every offset in outside { offset is none }
-  prove every implied in votes(line, outside) { implied.size == 0 }
-  prove every implied in votes(line, outside) { median.median_of(implied) is none }
-  prove votes(line, outside).filter_map(implied => median.median_of(implied)).size == 0
 }
 
 proof fn nothing_is_known_at_first(lines: [Line], outcomes: [Outcome], poll: Poll, rules: Rules) {
@@ -181,10 +171,6 @@ proof fn nothing_is_known_at_first(lines: [Line], outcomes: [Outcome], poll: Pol
   known = known_before(outcomes, 0)
   prove every index in 0..lines.size { estimate_of(lines, index, known) is none } by {
     no_estimate(lines, index, known)
-  }
-
-  prove every campaign in 0..poll.decisions.size {
-    campaigns.votes(lines, campaign, known).size == 0
   }
 }
 
@@ -242,10 +228,6 @@ proof fn poll_is_right(
     if collected.decisions[campaign] is :undecided(_) {
       collected.cast(voters) == campaigns.votes(lines, campaign, known)
     }
-  } by {
-    prove every index in voters {
-      (collected.estimates.get(index) else none) == estimate_of(lines, index, known)
-    }
   }
 }
 
@@ -270,29 +252,13 @@ proof fn members_keep_up(
     campaigns.all_members_follow(lines, now, decisions, round)
   }
 
-  prove every past in 0..=round { known_before(now, past) == known_before(before, past) }
+  // A chain is never lost, so a member that had none in the last round never had one.
   prove every line in lines {
     every past in 0..round {
       if has_chain(line, known_before(before, past)) {
         has_chain(line, known_before(before, round - 1))
       }
     }
-  }
-}
-
-// What's settled in a round changes no vote up to it.
-proof fn decisions_stand(
-  lines: [Line],
-  before: [Outcome],
-  now: [Outcome],
-  decisions: [Decision],
-  rules: Rules,
-  round: Int,
-) {
-  require round > 0,
-    every past in 0..=round { known_before(now, past) == known_before(before, past) }
-  claim if campaigns.all_follow_votes(lines, before, decisions, rules, round) {
-    campaigns.all_follow_votes(lines, now, decisions, rules, round)
   }
 }
 

@@ -130,9 +130,10 @@ proof fn same_results<T: Exact>(
   claim is_permutation(twins.filter_map(g), items.filter_map(f))
 
   prove matched.map(g) == items.map(f)
-  prove is_permutation(twins.map(g), items.map(f))
 
   filter_map_in_steps(items, f)
+
+  // Both sides are then the same filter and map, of lists that are permutations of each other.
   filter_map_in_steps(twins, g)
 }
 
@@ -152,7 +153,6 @@ proof fn alike_in_round(twins: Twins, round: Int, index: Int) {
 
   (line, twin) = (first.lines[index], second.lines[position[index]])
   (known, twin_known) = (first.known(round), second.known(round))
-  prove are_same_ballots(line, position, known, twin_known)
 
   prove every matched: List<Place> {
     if are_matched(line, twin, matched, position) {
@@ -213,10 +213,6 @@ proof fn same_median_by_place(cast: [List<Int>], twin_cast: [List<Int>], matched
     matched,
     implied => median.median_of(implied),
   )
-  median.order_is_ignored(
-    twin_cast.filter_map(implied => median.median_of(implied)),
-    cast.filter_map(implied => median.median_of(implied)),
-  )
 }
 
 proof fn same_estimate(twins: Twins, round: Int, index: Int) {
@@ -232,8 +228,6 @@ proof fn same_estimate(twins: Twins, round: Int, index: Int) {
   (line, twin) = (first.lines[index], second.lines[position[index]])
   known = known_outside(first.lines, line.campaign, first.known(round))
   twin_known = known_outside(second.lines, twin.campaign, second.known(round))
-  prove every other in 0..first.lines.size { twin_known[position[other]] == known[other] }
-  prove are_same_ballots(line, position, known, twin_known)
 
   prove every matched: List<Place> {
     if are_matched(line, twin, matched, position) {
@@ -261,9 +255,6 @@ proof fn same_chain(twins: Twins, round: Int, index: Int) {
   if line.campaign is none { return }
   (known, twin_known) = (twins.first.known(round), twins.second.known(round))
   prove are_same_ballots(line, twins.position, known, twin_known)
-  moved_votes(line.crossings, twin.crossings, twins.position, known, twin_known)
-  prove has_chain(line, known) == (usable(line.crossings, known).size > 0)
-  prove has_chain(twin, twin_known) == (usable(twin.crossings, twin_known).size > 0)
 }
 
 spec fn fit_alike(rules: Rules, cast: [Int], twin_rules: Rules, twin_cast: [Int]) -> Bool {
@@ -280,10 +271,6 @@ proof fn same_fit(rules: Rules, cast: [Int], twin_rules: Rules, twin_cast: [Int]
   require are_same_rules(rules, twin_rules)
   require cast.size == twin_cast.size, median.middle_of(cast) == median.middle_of(twin_cast)
   claim fit_alike(rules, cast, twin_rules, twin_cast)
-
-  prove every offset in rules.offsets {
-    rules.is_fit(cast, offset) == twin_rules.is_fit(twin_cast, offset)
-  }
 }
 
 proof fn campaigns_alike_in_round(twins: Twins, round: Int, campaign: Int) {
@@ -346,10 +333,6 @@ proof fn member_step(run: Run, round: Int, index: Int, campaign: Size) {
       } else {
         none
       })
-
-  prove if has_chain(run.lines[index], run.known(round)) {
-    has_chain(run.lines[index], run.known(final_round))
-  }
 }
 
 proof fn line_agrees_next(twins: Twins, round: Int, index: Int) {
@@ -413,7 +396,6 @@ proof fn same_outcome(twins: Twins, index: Int) {
     0 <= index < twins.first.lines.size
   claim twins.second.outcomes[twins.position[index]] == twins.first.outcomes[index]
 
-  agree_up_to(twins, final_round)
   if twins.first.outcomes[index] is :corrected(_, round) {
     agree_up_to(twins, round)
     agree_up_to(twins, round + 1)
