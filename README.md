@@ -25,11 +25,11 @@ The last prints:
 | `pack` | Packs a CSV with the C module. Positions are on a flat grid, to 0.1 m. A blank delay is a missing echo. |
 | `dump` | Prints a file's raw values, with the new reader alone. |
 | `compare` | Reads each file with both readers, and reports any difference or damage. |
-| `correct` | Makes the same comparison, chooses the offsets and writes three reports. |
+| `correct` | Makes the same comparison, chooses the offsets and writes four reports. |
 
-One file is one line, and legacy/icr.h gives its layout. In `correct`, files with exactly the same samples in the same order are one line, which goes under the first name and is trusted if any of them is. Each later one is named as a copy in what's printed, between the counts and the disputes.
+One file is one line, and legacy/icr.h gives its layout. In `correct`, files with exactly the same samples in the same order are one line, which goes under the first name and is trusted if any of them is. Each later one is named as a copy in what's printed, after the counts. A line for each campaign comes next, and then the disputes.
 
-The exit code is 1 for a damaged file or a difference between the readers, 2 for a wrong command line or a file that can't be read, and 3 if output couldn't be written, though `dump` ends quietly with 141 if its pipe is closed. Unresolved lines aren't an error.
+The exit code is 1 for a damaged file or a difference between the readers, 2 for a wrong command line, a line in two campaigns or a file that can't be read, and 3 if output couldn't be written, though `dump` ends quietly with 141 if its pipe is closed. Unresolved lines aren't an error.
 
 ## How an offset is chosen
 At a crossing, each line's delay is interpolated between its two samples there. If either has no echo, or they're more than `--max-gap` meters apart, the crossing is no evidence. Otherwise it supports an offset if the two corrected delays are within `--tolerance` nanoseconds.
@@ -42,13 +42,26 @@ A place has one vote if any of its crossings is evidence. It supports an offset 
 
 Trusted lines are settled in round 0. In each later round, a line's places with the lines that were settled before vote. An offset wins if more than half of those that vote support it, and every other offset has fewer. So one place can settle a line, unless you set `--min-votes N`: a line with fewer than N voting places isn't decided in that round. Only the offsets that you list can win, so list 0 if a line may need no correction. Keep the tolerance under half of the distance between two offsets, or they may tie.
 
-A place's *value* is the median of the offsets that its usable crossings imply. A line's *estimate* is the median of the values of its places with settled lines. The median of an even count is the mean of the middle two, with a half going up.
+A place's *value* is the median of the offsets that its usable crossings imply. A line's *estimate* is the median of the values of its places with settled lines, apart from any in its own campaign. The median of an even count is the mean of the middle two, with a half going up.
 
 The thickness is (delay − offset) × speed / 2. `--speed` is 168.5 m/µs unless you set it.
 
+## Campaigns
+Files that were recorded with one instrument share one offset, and together can show it where each alone is too noisy:
+
+    tmp/main correct --offset 0 --offset 400 --offset -250 --tolerance 50 \
+      --reports tmp/reports --trusted tmp/2019.icr --campaign old tmp/1998.icr tmp/1967.icr
+
+`--campaign NAME` covers the files after it, as `--others` does, and makes them its *members*. Repeat a name to add to that campaign. A trusted line is never a member, and a member that's also named under `--others` stays one. An untrusted line can't be in two campaigns, even through a copy.
+
+Members aren't decided alone. In each round, a member's estimate from the lines that were settled before is its one vote. An offset *fits* if it's within the tolerance of the middle vote, or of both middle ones. If there are at least `--min-votes` votes and exactly one listed offset fits, the campaign takes it for good. Otherwise it tries again in the next round.
+
+From then on, a member gets that offset as soon as it has a usable crossing with a line that was settled in an earlier round, even one that disagrees or is a fellow member. It's then evidence like any other line. So a misfiled line gets the wrong offset, and can pass that error on. Look for one whose `estimate_ns` is far from its `offset_ns`.
+
 ## The reports
-- **lines.csv** has each line's offset. Its note says why there's none: `no_chain` (no usable crossing with a settled line), `too_few`, `no_majority` or `tied`. `disputed` marks a settled line, even a trusted one, that in the end has at least as many places against it as for it. `crossings` counts crossings, and `supporting` and `contradicting` count places. `estimate_ns` is the line's estimate after the last round, if it has one.
-- **crossings.csv** lists each crossing under both of its lines. `implied_offset_ns` would make this line agree exactly, so it can reveal an offset that you didn't list. The verdict is the crossing's own, and is `supports`, `contradicts`, `no_echo` or `unresolved`. `voted` says whether the crossing had a say in this line's choice. `place` is numbered from 1 along the line, afresh for each other line.
+- **lines.csv** has each line's offset. Its note says why there's none: `no_chain` (no usable crossing with a settled line), `too_few`, `no_majority` or `tied`. A member with such a crossing has its campaign's note. `disputed` marks a settled line, even a trusted one, that in the end has at least as many places against it as for it. `crossings` counts crossings, and `supporting` and `contradicting` count places. `campaign` is the one that it's a member of, and `estimate_ns` is its estimate after the last round. Either may be blank.
+- **crossings.csv** lists each crossing under both of its lines. `implied_offset_ns` would make this line agree exactly, so it can reveal an offset that you didn't list. The verdict is the crossing's own, and is `supports`, `contradicts`, `no_echo` or `unresolved`. `voted` says whether the crossing had a say in this line's choice, or for a member, in its campaign's last vote. `place` is numbered from 1 along the line, afresh for each other line.
+- **campaigns.csv** has each campaign's offset, in the order first named. `votes` and `median_ns` are the count and median of its members' final estimates. Its note says why there's no offset: `no_chain` (no votes), `too_few`, `no_fit` or `tied`. `disputed` marks an offset that's kept, but no longer fits those estimates.
 - **thickness.csv** has every sample. The thickness is blank unless the status is `ok`. The others are `no_echo`, `unresolved` and `negative`, for a delay that's less than the offset.
 
 An archive of 4,000 lines and 20 million samples took 7 seconds and 0.9 GB. Memory grows with the samples and the crossings. Where two radars were parked at one spot and their positions wandered, the time grows with the product of their samples there, and so may the crossings: 4,000 samples each gave 3.6 million, in 0.6 GB.
@@ -71,20 +84,24 @@ Unless it says otherwise, each proof is about the calls that return. None rules 
 
 **Copies**
 - No two of the lines that `correct` works on have the same samples.
-- Merging the files keeps each one's samples, under the name of the first that has them, and makes a line trusted exactly if one of its files is. That the reports equal those for naming the file again is only tested, and so are the printed lines.
+- Merging the files keeps each one's samples, under the name of the first that has them, and makes a line trusted exactly if one of its files is. It keeps the campaigns that each was named in, and `correct` never goes on with an untrusted line that's in two. That the reports equal those for naming the file again is only tested, and so are the printed lines.
 
-**Offsets,** given the crossings and places that were found, and which lines are trusted
+**Offsets,** given the crossings and places that were found, and which lines are trusted or in each campaign
 - A trusted line is never adjusted. Any other gets at most one offset, which is one that you listed.
-- That offset won the line's vote as described above, in the first round in which any did. A line stays unresolved only if none won in any round, and its reason is the right one for its votes at the end.
-- A line with no chain of echoes to a trusted one stays unresolved.
-- The order of the lines, of their places and crossings, and of the offsets changes no line's offset, round or reason. That the same crossings and places are found in any order of the files is only tested.
+- For a line in no campaign, that offset won its vote as described above, in the first round in which any did. Such a line stays unresolved only if none won in any round, and its reason is the right one for its votes at the end.
+- A campaign takes the only offset that fits, in the first round in which it has enough votes and there is one. Otherwise its reason is the right one for its votes at the end. Each member has at most one vote, which is its estimate, and crossings between fellow members are no part of that.
+- No campaign takes an offset if half or more of its votes in that round are over the tolerance above it, or half or more are that far below.
+- A member gets its campaign's offset in the first round that the rule above allows, and otherwise has the right reason. All corrected members of a campaign have the same offset.
+- A line with no chain of echoes to a trusted one stays unresolved, whatever its campaign chose.
+- The order of the lines, of their places and crossings, of the campaigns and of the offsets changes no line's or campaign's offset, round or reason. That the same crossings and places are found in any order of the files is only tested.
 
 **Reports,** as far as the functions that work out these values. Calling them for each row, looking up the number of its place, and writing the CSV are only tested.
 - Whether a crossing supports or contradicts an offset, whether it voted, how many places are for and against, and whether a line is disputed are as described above.
+- So are each line's estimate, the estimates that a campaign ends with, and whether it's disputed. Its counts of members and of corrected ones are only tested.
 - A missing echo or an unresolved line gets no thickness, and nor does a delay that's less than its offset. Any other sample's is the formula's, to the nearest centimeter.
 
 ## What's only tested or checked
 - The search for crossings is tested against a slow model, which includes lines that run along each other or stand still. That memory grows only with the samples and crossings is tested on drawn lines.
-- Drawn surveys are tested from their samples to the reports. Shuffling the files and offsets has to give the same rows, and every place, choice, verdict and thickness is worked out again from the CSV. Crossing more often at one place, with the same echo, has to change no offset or vote.
-- The C module, `pack`, `dump`, `compare`, the command line (including which files are trusted) and saving the reports are tested, and so is a made-up archive with known offsets.
+- Drawn surveys are tested from their samples to the reports. Shuffling the files and offsets has to give the same rows, and every place, estimate, choice, verdict and thickness is worked out again from the CSV. Crossing more often at one place, with the same echo, has to change no offset or vote.
+- The C module, `pack`, `dump`, `compare`, the command line (including which files are trusted, or named in each campaign) and saving the reports are tested, and so is a made-up archive with known offsets.
 - Nothing is proved about the C reader. That the two readers agree is tested, and is checked on every file that `compare` or `correct` reads.
