@@ -1,7 +1,7 @@
 # Notes
 
 ## Open questions
-None.
+- Does one of your tools need a marker such as `0` or `9999`? The ticket for `--no-data` allows any number, but those would turn a missing echo or an unresolved line into a thickness, against rules 3 and 4. So they're refused, as the last of the other rules says.
 
 ## Rules that must always hold
 1. A trusted line is never adjusted.
@@ -15,6 +15,8 @@ None.
 9. Naming a copy of a file gives the same four reports as naming that file again.
 10. All corrected members of a campaign have the same offset.
 11. A member has at most one vote in its campaign, and crossings between fellow members never count towards it.
+12. Without `--no-data`, no report has a marker, and nothing is printed about one.
+13. The marker changes no offset, no status and no row whose status is `ok`.
 
 ## Other rules
 - A trusted line's delays are taken as true, and every offset is relative to them.
@@ -41,3 +43,4 @@ None.
 - No output may replace an input.
 - `pack` refuses a value that the format can't hold exactly, and doesn't round it.
 - `--speed` has to be from 30 to 300, to catch a wrong unit.
+- `--no-data` refuses a number that could be a thickness in any run, which is one from 0 to 5033164.2. It's judged as a tool would read it, as a 64-bit float, so `-0` and `-0.0` are refused too.
