@@ -9,6 +9,9 @@ pub type Speed = Decimal(2) where 30 <= it <= 300, "has to be from 30 to 300"
 
 pub type Meters = Decimal(2)
 
+// What the longest delay gives, with the lowest offset and the highest speed.
+pub const greatest: Meters = 5_033_164.20
+
 // :negative means that the echo was recorded before the offset had passed, which no bed can cause.
 pub type Thickness = measured(Meters) | no_echo | unresolved | negative
 
@@ -31,6 +34,8 @@ pub fn of(delay: Delay?, outcome: Outcome, speed: Speed) -> Thickness {
   claim if result is :measured(meters) {
     meters.units > 0 or (meters.units == 0 and delay is some(raw) and outcome.offset() == Int(raw))
   }
+
+  claim if result is :measured(meters) { meters <= greatest }
 
   raw = delay else return :no_echo
   offset = outcome.offset() else return :unresolved

@@ -13,3 +13,7 @@ test "no ice, no echo and an impossible echo are told apart" {
 test "an unresolved line has no thickness" {
   expect of(10_000, :unresolved(:tied), 168.5) == :unresolved
 }
+
+test "the greatest thickness can be reached" {
+  expect of(16_777_214, :corrected(-16_777_214, 1), 300) == :measured(greatest)
+}
