@@ -4,6 +4,7 @@ import io
 import system
 import ./archive { Archive, Listing, Source }
 import ./comparison
+import ./no_data { Marker }
 import ./old_format { OldFormat }
 import ./places { VoteDistance }
 import ./raw_csv
@@ -34,6 +35,7 @@ data Correct {
   vote_distance: VoteDistance = places.default_distance,  // crossings this close share one vote
   min_votes: MinVotes = 1,  // choose no offset on fewer votes than this
   speed: Speed = 168.5,  // of radio waves in the ice, in meters a microsecond
+  no_data: Marker?,  // fill thickness.csv's empty cells with this, such as -9999 or NaN
   reports: cli.File,  // the folder for the reports
 } where not offsets.is_empty(), "--offset is needed"
 
@@ -56,6 +58,7 @@ Correct is cli.Cli {
   max_gap as "--max-gap METERS",
   vote_distance as "--vote-distance METERS",
   min_votes as "--min-votes N",
+  no_data as "--no-data MARKER",
   reports as "--reports FOLDER"
 }
 
@@ -224,12 +227,12 @@ const report_names: List<Text> = ["lines.csv", "crossings.csv", "thickness.csv",
 
 // The old reports are removed first and lines.csv is saved last, so the folder never mixes two
 // runs, and has all of the reports if it has that one.
-fn save_reports(analysis: Analysis, speed: Speed, path: Path) {
+fn save_reports(analysis: Analysis, speed: Speed, marker: Marker?, path: Path) {
   folder = io.Folder.open_or_create(path)
   _lock = folder.lock()
   for name in report_names { folder.remove(name) }
 
-  folder.save_with("thickness.csv", add => analysis.write_thicknesses(speed, add))
+  folder.save_with("thickness.csv", add => analysis.write_thicknesses(speed, marker, add))
   folder.save_with("crossings.csv", add => analysis.write_crossings(add))
   folder.save_with("campaigns.csv", add => analysis.write_campaigns(add))
   folder.save_with("lines.csv", add => analysis.write_lines(add))
@@ -263,7 +266,7 @@ fn correct(options: Correct) {
     }
   }
 
-  claim before save_reports(saved, _, _) {
+  claim before save_reports(saved, _, _, _) {
     comparison.read_with_both never failed
       and any Analysis.new returned made { identical(made, saved) }
   }
@@ -289,8 +292,10 @@ fn correct(options: Correct) {
   refuse_two_campaigns(lines)
   campaigns = campaign_names(options.lines)
   analysis = Analysis.new(lines, rules, options.max_gap, options.vote_distance, campaigns)
-  save_reports(analysis, options.speed, folder) catch e { fail lost_output(e) }
-  io.write_stdout(analysis.summary(copies)) catch e { fail lost_output(e) }
+  save_reports(analysis, options.speed, options.no_data, folder) catch e { fail lost_output(e) }
+  var summary = analysis.summary(copies)
+  if options.no_data is some(marker) { summary.add(analysis.marker_summary(options.speed, marker)) }
+  io.write_stdout(summary) catch e { fail lost_output(e) }
 }
 
 fn run(command: Command) {

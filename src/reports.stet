@@ -6,8 +6,10 @@ import ./calibration { Calibration, Line, Outcome }
 import ./campaigns { Decision }
 import ./crossings { Crossing }
 import ./median
+import ./no_data { Marker }
 import ./places { Place, VoteDistance }
 import ./raw_csv { delay_cell, point_cells }
+import ./survey { Delay }
 import ./thickness { Speed }
 import ./track { MaxGap }
 import ./vote { Rules }
@@ -302,18 +304,24 @@ pub fn Analysis.write_crossings<E>(self, add: fn([u8]) fails E) {
   }
 }
 
-pub fn Analysis.write_thicknesses<E>(self, speed: Speed, add: fn([u8]) fails E) {
+// The last three cells of a row of thickness.csv. `blank` goes where there's no value.
+fn thickness_cells(delay: Delay?, outcome: Outcome, speed: Speed, blank: Str) -> Text {
+  match thickness.of(delay, outcome, speed) {
+    :measured(meters) => "{delay_cell(delay)},{meters},ok"
+    :no_echo => "{blank},{blank},no_echo"
+    :unresolved => "{delay_cell(delay)},{blank},unresolved"
+    :negative => "{delay_cell(delay)},{blank},negative"
+  }
+}
+
+pub fn Analysis.write_thicknesses<E>(self, speed: Speed, marker: Marker?, add: fn([u8]) fails E) {
   add("file,sample,x_m,y_m,delay_ns,thickness_m,status\n")
+  blank = marker else ""
   for line, source in @sources {
     name = name_cell(source.name)
     for index, sample in source.samples {
-      add("{name},{index + 1},{point_cells(sample.at)},{delay_cell(sample.delay)},")
-      match thickness.of(sample.delay, @outcomes[line], speed) {
-        :measured(meters) => add("{meters},ok\n")
-        :no_echo => add(",no_echo\n")
-        :unresolved => add(",unresolved\n")
-        :negative => add(",negative\n")
-      }
+      cells = thickness_cells(sample.delay, @outcomes[line], speed, blank)
+      add("{name},{index + 1},{point_cells(sample.at)},{cells}\n")
     }
   }
 }
@@ -351,4 +359,16 @@ pub fn Analysis.summary(self, copies: [Duplicate] = []) -> Text {
   }
 
   text
+}
+
+// Counts the rows of thickness.csv that have the marker, which are those with no thickness.
+pub fn Analysis.marker_summary(self, speed: Speed, marker: Marker) -> Text {
+  var marked = 0
+  for line, source in @sources {
+    marked += source.samples.count(
+      sample => thickness.of(sample.delay, @outcomes[line], speed) is not :measured(_)
+    )
+  }
+
+  "no data: {marked} of {@sources.sum(source => source.samples.size)} marked {marker}\n"
 }

@@ -33,9 +33,9 @@ fn crossings_report(analysis: Analysis) -> List<Text> {
   rows_of(out)
 }
 
-fn thickness_report(analysis: Analysis) -> List<Text> {
+fn thickness_report(analysis: Analysis, marker: Marker? = none) -> List<Text> {
   var out = List<u8>()
-  analysis.write_thicknesses(168.5, bytes => out.extend(bytes))
+  analysis.write_thicknesses(168.5, marker, bytes => out.extend(bytes))
   rows_of(out)
 }
 
@@ -474,6 +474,21 @@ test "a reader can work out every choice, verdict and thickness from the reports
       == input.samples.map(one => one.delay.map(ns => Int(ns)))
     for row in samples { audit_thickness(row, line) }
   }
+}
+
+test "a marker fills the empty cells, is counted by rows, and changes nothing else" (seed: u64) {
+  var rng = random.new(seed)
+  analysis = random_survey(edit rng, each(0, 3)).analysis()
+  marker = Marker(each("NaN", "-9999.0"))
+  plain = thickness_report(analysis)
+  filled = plain.map(
+    row => row.split(',').map(cell => Text(if cell == "" { marker } else { cell })).join(",")
+  )
+
+  expect thickness_report(analysis, marker) == filled
+  marked = filled.count(row => row.contains(marker))
+  expect analysis.marker_summary(168.5, marker)
+    == "no data: {marked} of {plain.size - 1} marked {marker}\n"
 }
 
 // Jumps up and down a diagonal lane, so that most of its legs are close to most of the next lane's.
