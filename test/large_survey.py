@@ -4,6 +4,7 @@
 It has a million samples. For a larger one, pass the number of lines as an argument.
 """
 import csv
+import itertools
 import math
 import os
 import random
@@ -80,6 +81,17 @@ for row in rows("thickness.csv"):
         meters = (int(row["delay_ns"]) - offsets[row["file"]]) * 0.1685 / 2
         assert abs(float(row["thickness_m"]) - meters) < 0.00501, row
 assert count == LINES * SAMPLES
+
+# A marker goes in each empty cell, and the rest of thickness.csv stays as it was.
+os.rename("reports/thickness.csv", "plain.csv")
+marking = correct + ["--no-data", "-9999", "--trusted", names[0], "--others", *names[1:]]
+printed = subprocess.check_output(marking, text=True)
+marked = 0
+with open("plain.csv") as plain, open("reports/thickness.csv") as filled:
+    for before, after in itertools.zip_longest(plain, filled):
+        assert after.split(",") == [cell or "-9999" for cell in before.split(",")], after
+        marked += after != before
+assert printed.endswith(f"\nno data: {marked} of {count} marked -9999\n"), printed
 
 # The same archive, as one campaign for each instrument. The first line is filed under one too, but
 # is trusted. The lines that are cut off get no offset, though their campaigns do.
