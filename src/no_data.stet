@@ -1,5 +1,7 @@
 // The marker that fills thickness.csv's empty cells, for tools that can't read those.
-import ./thickness
+import ./calibration { Outcome }
+import ./survey { Delay }
+import ./thickness { Speed }
 
 // It's kept as text, so that it's written just as it was given.
 pub type Marker = Text
@@ -18,4 +20,14 @@ fn is_number(text: Str) -> Bool {
 // Tools read a cell as a float, so to them "-0" is no ice, just as "0.00" is.
 fn could_be_thickness(text: Str) -> Bool {
   text.to_float() is some(meters) and 0 <= meters <= F64(thickness.greatest.units) / 100
+}
+
+// A tool never reads a marker as zero, or as a thickness that some sample could have.
+pub proof fn marker_is_no_thickness(marker: Marker, delay: Delay, outcome: Outcome, speed: Speed) {
+  claim if marker.to_float() is some(number) {
+    number != 0
+      and if thickness.of(delay, outcome, speed) is :measured(meters) {
+        number != F64(meters.units) / 100
+      }
+  }
 }

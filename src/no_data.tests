@@ -1,5 +1,3 @@
-import ./survey { Delay }
-import ./thickness { Speed }
 import ./vote { Offset }
 
 test "a marker is NaN or a plain number, and keeps its spelling" {

@@ -314,6 +314,18 @@ fn thickness_cells(delay: Delay?, outcome: Outcome, speed: Speed, blank: Str) ->
   }
 }
 
+// A row that has a thickness is the same with any marker, or none. Any other keeps its status.
+pub proof fn marker_only_fills_gaps(delay: Delay?, outcome: Outcome, speed: Speed, marker: Marker) {
+  spec plain = thickness_cells(delay, outcome, speed, "")
+  spec filled = thickness_cells(delay, outcome, speed, marker)
+  claim match thickness.of(delay, outcome, speed) {
+    :measured(_) => filled == plain
+    :no_echo => filled == "{marker},{marker},no_echo"
+    :unresolved => filled == "{delay_cell(delay)},{marker},unresolved"
+    :negative => filled == "{delay_cell(delay)},{marker},negative"
+  }
+}
+
 pub fn Analysis.write_thicknesses<E>(self, speed: Speed, marker: Marker?, add: fn([u8]) fails E) {
   add("file,sample,x_m,y_m,delay_ns,thickness_m,status\n")
   blank = marker else ""
