@@ -64,6 +64,8 @@ From then on, a member gets that offset as soon as it has a usable crossing with
 - **campaigns.csv** has each campaign's offset, in the order first named. `votes` and `median_ns` are the count and median of its members' final estimates. Its note says why there's no offset: `no_chain` (no votes), `too_few`, `no_fit` or `tied`. `disputed` marks an offset that's kept, but no longer fits those estimates.
 - **thickness.csv** has every sample. The thickness is blank unless the status is `ok`. The others are `no_echo`, `unresolved` and `negative`, for a delay that's less than the offset.
 
+For a tool that can't read an empty cell, `--no-data MARKER` fills those in thickness.csv: the thickness wherever the status isn't `ok`, and the delay too for `no_echo`. The other reports keep theirs. The marker is written just as you give it. It's `NaN`, or digits with an optional minus sign and decimals, such as `-9999` or `-9999.0`. A number from 0 to 5033164.2 is refused, since that could be a real thickness. The last line that's printed then counts the rows, as in `no data: 4 of 9 marked -9999`.
+
 An archive of 4,000 lines and 20 million samples took 7 seconds and 0.9 GB. Memory grows with the samples and the crossings. Where two radars were parked at one spot and their positions wandered, the time grows with the product of their samples there, and so may the crossings: 4,000 samples each gave 3.6 million, in 0.6 GB.
 
 ## What's proved
@@ -99,6 +101,7 @@ Unless it says otherwise, each proof is about the calls that return. None rules 
 - Whether a crossing supports or contradicts an offset, whether it voted, how many places are for and against, and whether a line is disputed are as described above.
 - So are each line's estimate, the estimates that a campaign ends with, and whether it's disputed. Its counts of members and of corrected ones are only tested.
 - A missing echo or an unresolved line gets no thickness, and nor does a delay that's less than its offset. Any other sample's is the formula's, to the nearest centimeter.
+- A marker, read as a 64-bit float, is never zero or a thickness that any sample could have. It doesn't change the delay, thickness or status in a row that's `ok`. In any other it fills the cells described above, and the status stays. Which spellings are accepted, the count of marked rows and that the other reports stay the same are only tested.
 
 ## What's only tested or checked
 - The search for crossings is tested against a slow model, which includes lines that run along each other or stand still. That memory grows only with the samples and crossings is tested on drawn lines.
