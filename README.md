@@ -56,7 +56,7 @@ Files that were recorded with one instrument share one offset, and together can 
 
 Members aren't decided alone. In each round, a member's estimate from the lines that were settled before is its one vote. An offset *fits* if it's within the tolerance of the middle vote, or of both middle ones. If there are at least `--min-votes` votes and exactly one listed offset fits, the campaign takes it for good. Otherwise it tries again in the next round.
 
-From then on, a member gets that offset as soon as it has a usable crossing with a line that was settled in an earlier round, even one that disagrees or is a fellow member. It's then evidence like any other line. So a misfiled line gets the wrong offset, and can pass that error on. Look for one whose `estimate_ns` is far from its `offset_ns`.
+From then on, a member gets that offset as soon as it has a usable crossing with a line that was settled in an earlier round, even one that disagrees or is a fellow member. It's then evidence like any other line. So a misfiled line gets the wrong offset, and can pass that error on. Look for one whose `estimate_ns` is far from its `offset_ns`. The lines that it misled count towards that estimate and can hide the error, so also look in crossings.csv for a member's crossing that `contradicts` and has `voted` = `yes`.
 
 ## The reports
 - **lines.csv** has each line's offset. Its note says why there's none: `no_chain` (no usable crossing with a settled line), `too_few`, `no_majority` or `tied`. A member with such a crossing has its campaign's note. `disputed` marks a settled line, even a trusted one, that in the end has at least as many places against it as for it. `crossings` counts crossings, and `supporting` and `contradicting` count places. `campaign` is the one that it's a member of, and `estimate_ns` is its estimate after the last round. Either may be blank.
@@ -69,39 +69,43 @@ For a tool that can't read an empty cell, `--no-data MARKER` fills those in thic
 An archive of 4,000 lines and 20 million samples took 7 seconds and 0.9 GB. Memory grows with the samples and the crossings. Where two radars were parked at one spot and their positions wandered, the time grows with the product of their samples there, and so may the crossings: 4,000 samples each gave 3.6 million, in 0.6 GB.
 
 ## What's proved
-Unless it says otherwise, each proof is about the calls that return. None rules out running out of memory.
+The proofs are about the answers that the program gives. Unless it says so, none rules out a crash, and none rules out running out of memory. They show that the rules above are followed, and not that the offset which those choose is the instrument's true one.
+
+Two jobs are only tested, and all of the rules below rely on them. One is reading the command line, which includes which files are trusted or in each campaign, and passing on `--speed` and `--no-data`. The other is putting each result in the right row and cell of a report, or printing it.
 
 **Reading**
-- The new reader never panics. It refuses a file exactly when its mark, size or checksum is wrong, and otherwise gives every sample, with the position and the delay or missing echo that its bits hold.
+- The new reader never crashes. It refuses a file exactly when its first four bytes, its size or its checksum is wrong. Otherwise it gives every sample, with the position and the delay or missing echo that the file holds.
 - `correct` uses only samples for which both readers gave the same values, and writes no file if a comparison fails.
 
 **Crossings**
 - Each crossing that's found is a point that two different lines pass through, with its position to the nearest 0.1 m, and is listed under both.
 - Each line's delay there is its sample's, or else is interpolated to the nearest nanosecond. It has none exactly when an echo that it needs is missing, or the gap is longer than `--max-gap`. A crossing that lacks a delay has no vote, and is neither for nor against an offset.
-- Wherever the straight legs of two lines cross at any angle, a crossing is found. A leg runs from one sample to just short of the next. That none is listed twice is only tested, and so is finding those at a line's last sample, or where lines run along each other.
+- Wherever two lines cross at an angle, however slight, a crossing is found. Finding those at a line's last sample, or where lines run along each other, is only tested.
+- That no crossing is listed twice is only tested, and so is that only the last sample counts where the radar stood still.
 
 **Places**
 - Each of a line's crossings is in exactly one of its places, and those are formed and numbered as described above, with the `--vote-distance` that you gave. Rounding the positions doesn't change their order along the path.
 - A place has at most one vote, however many crossings it has.
 
 **Copies**
-- No two of the lines that `correct` works on have the same samples.
-- Merging the files keeps each one's samples, under the name of the first that has them, and makes a line trusted exactly if one of its files is. It keeps the campaigns that each was named in, and `correct` never goes on with an untrusted line that's in two. That the reports equal those for naming the file again is only tested, and so are the printed lines.
+- No two of the lines that `correct` works on have exactly the same samples in the same order. A trimmed or reversed copy is a line of its own, and has its own votes.
+- Exact copies become one line, under the first one's name. It's trusted exactly if one of them is, and keeps the campaigns that each was named in. That this gives the same reports as naming one file twice is only tested.
+- `correct` never goes on with an untrusted line that's in two campaigns.
 
-**Offsets,** given the crossings and places that were found, and which lines are trusted or in each campaign
+**Offsets,** given the crossings and places that were found
 - A trusted line is never adjusted. Any other gets at most one offset, which is one that you listed.
-- For a line in no campaign, that offset won its vote as described above, in the first round in which any did. Such a line stays unresolved only if none won in any round, and its reason is the right one for its votes at the end.
-- A campaign takes the only offset that fits, in the first round in which it has enough votes and there is one. Otherwise its reason is the right one for its votes at the end. Each member has at most one vote, which is its estimate, and crossings between fellow members are no part of that.
-- No campaign takes an offset if half or more of its votes in that round are over the tolerance above it, or half or more are that far below.
-- A member gets its campaign's offset in the first round that the rule above allows, and otherwise has the right reason. All corrected members of a campaign have the same offset.
-- A line with no chain of echoes to a trusted one stays unresolved, whatever its campaign chose.
+- For a line in no campaign, that offset won its vote as described above, in the first round in which any did. Such a line stays unresolved only if none won in any round, and its note gives the right reason.
+- A campaign takes an offset in the first round in which it has enough votes and exactly one fits. If that never happens, its note gives the right reason. Each member has at most one vote, which is its estimate, and crossings between fellow members are no part of that.
+- No campaign takes an offset if half or more of its votes in that round are too high for it by more than the tolerance, or half or more are that much too low.
+- Once its campaign has an offset, a member gets it in the first round in which it has a usable crossing with a line that was settled before. If it never does, its note gives the right reason. All corrected members of a campaign have the same offset.
+- A line with no chain of usable crossings to a trusted one stays unresolved, whatever its campaign chose.
 - The order of the lines, of their places and crossings, of the campaigns and of the offsets changes no line's or campaign's offset, round or reason. That the same crossings and places are found in any order of the files is only tested.
 
-**Reports,** as far as the functions that work out these values. Calling them for each row, looking up the number of its place, and writing the CSV are only tested.
-- Whether a crossing supports or contradicts an offset, whether it voted, how many places are for and against, and whether a line is disputed are as described above.
-- So are each line's estimate, the estimates that a campaign ends with, and whether it's disputed. Its counts of members and of corrected ones are only tested.
+**Values in the reports**
+- These are worked out as described above: whether a crossing supports or contradicts an offset, whether it voted, how many of a line's places are for and against, each line's estimate, a campaign's final votes, and whether a line or a campaign is disputed. A campaign's counts of members and of corrected ones are only tested.
 - A missing echo or an unresolved line gets no thickness, and nor does a delay that's less than its offset. Any other sample's is the formula's, to the nearest centimeter.
-- A marker, read as a 64-bit float, is never zero or a thickness that any sample could have. It doesn't change the delay, thickness or status in a row that's `ok`. In any other it fills the cells described above, and the status stays. Which spellings are accepted, the count of marked rows and that the other reports stay the same are only tested.
+- A `--no-data` marker, read as a 64-bit float, is never zero or a thickness that any sample could have. A large one such as `9999999` could still equal a real `delay_ns`.
+- The marker doesn't change the delay, thickness or status in a row that's `ok`. In any other it fills the cells described above, and the status stays. Which markers are accepted, the count of marked rows and that the other reports stay the same are only tested.
 
 ## What's only tested or checked
 - The search for crossings is tested against a slow model, which includes lines that run along each other or stand still. That memory grows only with the samples and crossings is tested on drawn lines.
