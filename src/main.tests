@@ -808,3 +808,30 @@ test "a marker that's misspelled, or could be a thickness, writes nothing" with 
     expect not io.exists("r")
   })
 }
+
+// t.icr and a.icr each begin with a lost fix, and a.icr is 400 ns late. m.icr crosses only a.icr,
+// and d.icr crosses only m.icr, twice.
+fn pack_lost_fixes() {
+  pack_line("t.icr", "0,0,10000 500000,800000,10000 509000,800000,10000")
+  pack_line("a.icr", "0,0,10400 501000,799950,10400 501000,803000,10400")
+  pack_line("m.icr", "500900,801000,10000 504000,801000,10000")
+  pack_line(
+    "d.icr",
+    "502000,800900,10000 502000,801100,10000 503000,801100,10000 503000,800900,10000",
+  )
+}
+
+const correct_from_t = "correct --offset 0 --offset 400 --tolerance 50 --reports r --trusted t.icr"
+
+test "with --max-gap, a lost fix is no evidence, but keeps its row" with scenarios {
+  with_tool(() => {
+    pack_lost_fixes()
+    expect run_command("{correct_from_t} --max-gap 100 --others a.icr")
+      == CommandResult { stdout: "1 trusted, 0 corrected, 1 unresolved\n" }
+    expect report_rows("crossings.csv")[0] == "t.icr,1,a.icr,1,0.0,0.0,,,,no_echo,no,1"
+    expect report_rows("thickness.csv")[0] == "t.icr,1,0.0,0.0,10000,842.50,ok"
+
+    expect run_command("{correct_from_t} --others a.icr").exit_code == 0
+    expect report_rows("crossings.csv")[0] == "t.icr,1,a.icr,1,0.0,0.0,10000,10400,0,supports,no,1"
+  })
+}
