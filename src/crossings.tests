@@ -92,15 +92,25 @@ fn blocks(point: Point, place: Place) -> Int {
   (place.x - point.x * place.scale).abs() + (place.y - point.y * place.scale).abs()
 }
 
+fn is_long_gap(from: Point, to: Point, max_gap: MaxGap?) -> Bool {
+  squared_gap = Int(to.x - from.x).pow(2) + Int(to.y - from.y).pow(2)
+  max_gap is some(meters) and squared_gap > (10 * meters).pow(2)
+}
+
 fn model_reading(line: [Sample], index: Size, place: Place, max_gap: MaxGap?) -> Reading {
   from = line[index]
-  if blocks(from.at, place) == 0 { return Reading { sample: index, delay: from.delay } }
+  no_echo = Reading { sample: index, delay: none }
+  if blocks(from.at, place) == 0 {
+    earlier = line[..index].filter(other => other.at != from.at)
+    later = line[index + 1..].filter(other => other.at != from.at)
+    around = earlier.last_items(1) + later.first_items(1)
+    is_lost = not around.is_empty() and around.all(other => is_long_gap(from.at, other.at, max_gap))
+    return if is_lost { no_echo } else { Reading { sample: index, delay: from.delay } }
+  }
 
   to = line[index + 1]
-  no_echo = Reading { sample: index, delay: none }
   (some(first), some(second)) = (from.delay, to.delay) else return no_echo
-  squared_gap = Int(to.at.x - from.at.x).pow(2) + Int(to.at.y - from.at.y).pow(2)
-  if max_gap is some(meters) and squared_gap > (10 * meters).pow(2) { return no_echo }
+  if is_long_gap(from.at, to.at, max_gap) { return no_echo }
 
   (behind, ahead) = (blocks(from.at, place), blocks(to.at, place))
   Reading { sample: index, delay: Delay(nearest(first * ahead + second * behind, behind + ahead)) }

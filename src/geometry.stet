@@ -71,6 +71,12 @@ pub spec fn is_shared(first: Leg, second: Leg, meeting: Meeting) -> Bool {
 pub fn meetings(first: Leg, second: Leg) -> List<Meeting> {
   claim every meeting in result { is_shared(first, second, meeting) }
 
+  // There's no going along a leg that's just a point.
+  claim every meeting in result {
+    (first.from != first.to or meeting.along_first.part == 0)
+      and (second.from != second.to or meeting.along_second.part == 0)
+  }
+
   first_direction = vector(first.from, first.to)
   second_direction = vector(second.from, second.to)
   turn = cross(first_direction, second_direction)

@@ -26,17 +26,33 @@ spec fn leg_at(samples: [Sample], index: Int) -> Leg? {
   Leg { from: from.at, to: (samples.get(index + 1) else from).at }
 }
 
-// Right on a sample, the delay is that sample's. Between two, it's interpolated if both have an
-// echo and the gap isn't too long, and otherwise there's none.
+spec fn are_far_apart(from: Point, to: Point, max_gap: MaxGap?) -> Bool {
+  max_gap is some(meters) and Leg { from, to }.squared_length() > 100 * meters * meters
+}
+
+// The line came to this sample's position from another, or left it for another, and each of those
+// is too far away. That's how a lost GPS fix looks.
+spec fn is_stray(samples: [Sample], index: Int, max_gap: MaxGap?) -> Bool {
+  at = samples.get(index)?.at else return false
+  before = samples[..index].last_where(sample => sample.at != at)
+  after = samples[index..].first_where(sample => sample.at != at)
+  (before is not none or after is not none)
+    and (if before is some(sample) { are_far_apart(sample.at, at, max_gap) })
+    and (if after is some(sample) { are_far_apart(at, sample.at, max_gap) })
+}
+
+// Right on a sample, the delay is that sample's, unless it's a stray. Between two, it's
+// interpolated if both have an echo and the gap isn't too long. Otherwise there's none.
 spec fn is_reading(reading: Reading, samples: [Sample], max_gap: MaxGap?, along: Fraction) -> Bool {
   from = samples.get(reading.sample) else return false
-  if along.part == 0 { return reading.delay == from.delay }
+  if along.part == 0 {
+    return reading.delay
+      == if is_stray(samples, reading.sample, max_gap) { none } else { from.delay }
+  }
 
   to = samples.get(reading.sample + 1) else from
-  is_too_long = max_gap is some(meters)
-    and Leg { from: from.at, to: to.at }.squared_length() > 100 * meters * meters
-  match (from.delay, to.delay) {
-    (some(first), some(second)) if not is_too_long =>
+  to.at != from.at and match (from.delay, to.delay) {
+    (some(first), some(second)) if not are_far_apart(from.at, to.at, max_gap) =>
       reading.delay is some(delay) and geometry.is_interpolated(delay, first, second, along)
     else => reading.delay is none
   }
@@ -82,6 +98,22 @@ pub proof fn meeting_is_mutual(
 ) {
   require is_meeting(ours, theirs, max_gap, at, here, there)
   claim is_meeting(theirs, ours, max_gap, at, there, here)
+}
+
+// A position that's far from all of its line's others is never evidence.
+pub proof fn lone_position_has_no_delay(
+  ours: [Sample],
+  theirs: [Sample],
+  max_gap: MaxGap?,
+  at: Point,
+  here: Reading,
+  there: Reading,
+) {
+  spec lone = ours[here.sample].at
+  require here.sample < ours.size, is_meeting(ours, theirs, max_gap, at, here, there)
+  require any sample in ours { sample.at != lone }
+  require every sample in ours { sample.at == lone or are_far_apart(lone, sample.at, max_gap) }
+  claim here.delay is none
 }
 
 const legs_per_stretch = 8
@@ -261,6 +293,7 @@ pub fn Track.readings_at(
 }
 
 fn Track.reading(self, leg: Size, along: Fraction) -> Reading {
+  proved require along.part == 0 or moves(@samples, leg)
   claim result.sample == leg and is_reading(result, @samples, @max_gap, along)
 
   if along.part > 0 and @max_gap is some(meters) and path_of(@samples, leg).is_longer_than(meters) {
