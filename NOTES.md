@@ -23,11 +23,11 @@
 - A choice that lines which are settled later contradict is kept, and marked as disputed.
 - Lines that only touch count as crossing. Lines that run along each other cross at every sample of one that lies on the other.
 - A line's crossings with itself are left out, since its offset cancels there.
-- A crossing right on a sample needs only that sample's echo.
+- A crossing right on a sample needs no other sample's echo.
 - A crossing's delays are rounded to the nanosecond, and its position to 0.1 m, with halves going up.
 - Samples are numbered from 1. A crossing names the sample that it's on, or the one before it.
 - Crossings on one leg are listed in the other line's order, so the `place` column may count down there.
-- A crossing in a gap that's longer than `--max-gap` is listed as `no_echo`. By default no gap is too long.
+- A crossing in a gap that's longer than `--max-gap`, or on a stray sample, is listed as `no_echo`. By default no gap is too long.
 - A delay that equals its offset is a thickness of 0. One below it has no thickness, but is still evidence.
 - A file that's named twice is one line, under its first name, and is trusted if either mention is. It isn't called a copy, even if one name is a link.
 - Files with no samples are copies of each other.

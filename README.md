@@ -34,6 +34,8 @@ The exit code is 1 for a damaged file or a difference between the readers, 2 for
 ## How an offset is chosen
 At a crossing, each line's delay is interpolated between its two samples there. If either has no echo, or they're more than `--max-gap` meters apart, the crossing is no evidence. Otherwise it supports an offset if the two corrected delays are within `--tolerance` nanoseconds.
 
+Right on a sample, the delay is that sample's, unless it's a *stray*, such as a lost GPS fix that was logged as `0,0`. Take the line's last sample before it at another position, and its first after it at another. If there's at least one, and each is more than `--max-gap` away, the line has no delay at that crossing. The sample keeps its row in thickness.csv. So a lost fix still counts if you don't set `--max-gap`, if its line has no other position, or if the next or the previous position is a lost fix near it.
+
 Where the radar stood still, only its last sample speaks for the spot. So nine good echoes and then a missing one are no evidence, which can leave a line unresolved, and nine and then a wrong one count as wrong.
 
 Take a line's crossings with one other line, in order along its own path. Each that's at most `--vote-distance` meters from the one before it, in a straight line between the reported positions, is at the same *place*, with an echo or without. Any other starts a new place. The distance is 500 unless you set it. So a camp is one place, and so is a stretch that two lines share, if its crossings are that close. Each line forms its own places.
@@ -79,7 +81,7 @@ Two jobs are only tested, and all of the rules below rely on them. One is readin
 
 **Crossings**
 - Each crossing that's found is a point that two different lines pass through, with its position to the nearest 0.1 m, and is listed under both.
-- Each line's delay there is its sample's, or else is interpolated to the nearest nanosecond. It has none exactly when an echo that it needs is missing, or the gap is longer than `--max-gap`. A crossing that lacks a delay has no vote, and is neither for nor against an offset.
+- Each line's delay there is its sample's, or else is interpolated to the nearest nanosecond. It has none exactly when an echo that it needs is missing, the gap is longer than `--max-gap`, or the sample that it's on is a stray. So a line that moves has none on a position that's more than `--max-gap` from all of its others. A crossing that lacks a delay has no vote, and is neither for nor against an offset.
 - Wherever two lines cross at an angle, however slight, a crossing is found. Finding those at a line's last sample, or where lines run along each other, is only tested.
 - That no crossing is listed twice is only tested, and so is that only the last sample counts where the radar stood still.
 

@@ -42,7 +42,34 @@ test "no delay is interpolated over more than the longest gap" {
   five_meters: List<Sample> = [sample(0, 0, 100), sample(40, 30, 500)]
   expect delays_at_ten(five_meters, max_gap: each(5, Int.max_value())) == [200]
   expect delays_at_ten(five_meters, max_gap: 4) == [none]
-  expect delays_at_ten([sample(10, 0, 100), sample(900, 0, 500)], max_gap: 4) == [100]
+}
+
+// A line along y = 0 with these values of x, whose delays are all 100.
+fn east_through(xs: [Coordinate]) -> List<Sample> { xs.map(x => sample(x, 0, 100)) }
+
+test "a sample has no delay at a crossing if the positions on both sides are too far" {
+  line = each(
+    east_through([10, 51]),
+    east_through([-31, 10]),
+    east_through([-31, 10, 51]),
+    east_through([-31, 10, 10, 10, 51]),
+    east_through([-31, 10, 10]),
+  )
+
+  expect delays_at_ten(line, max_gap: 4) == [none]
+  expect delays_at_ten(line) == [100]
+}
+
+test "a sample keeps its delay if one side is near enough, or its line never moves" {
+  line = each(
+    east_through([-900, 10, 50]),
+    east_through([-30, 10, 900]),
+    east_through([-30, 10, 10, 10, 900]),
+    east_through([10]),
+    east_through([10, 10]),
+  )
+
+  expect delays_at_ten(line, max_gap: 4) == [100]
 }
 
 test "a radar that stands on a crossing counts once" {

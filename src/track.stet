@@ -7,7 +7,15 @@ import ./survey { Delay, Point, Sample }
 // The longest distance between two samples, in meters, over which a delay is interpolated.
 pub type MaxGap = Int where it >= 0, "can't be negative"
 
-pub type Track { pub readonly samples: [Sample], pub readonly max_gap: MaxGap?, whole: Stretch? }
+// `strays` says of each sample whether it's one, so that no crossing has to search a long stop.
+pub type Track {
+  pub readonly samples: [Sample],
+  pub readonly max_gap: MaxGap?,
+  whole: Stretch?,
+  strays: List<Bool>,
+}
+  claim @strays.size == @samples.size
+    and every index, flag in @strays { flag == is_stray(@samples, index, @max_gap) }
   claim every leg in 0..@samples.size {
     if moves(@samples, leg) { @whole is some(all) and all.holds(@samples, leg) }
   }
@@ -110,9 +118,11 @@ pub proof fn lone_position_has_no_delay(
   there: Reading,
 ) {
   spec lone = ours[here.sample].at
+
   require here.sample < ours.size, is_meeting(ours, theirs, max_gap, at, here, there)
   require any sample in ours { sample.at != lone }
   require every sample in ours { sample.at == lone or are_far_apart(lone, sample.at, max_gap) }
+
   claim here.delay is none
 }
 
@@ -131,7 +141,48 @@ pub fn Track.new(samples: [Sample], max_gap: MaxGap?) -> Track {
     if samples.get(index + 1)?.at != sample.at { legs.push(index) }
   }
 
-  Track { samples, max_gap, whole: if legs.is_empty() { none } else { Stretch.new(samples, legs) } }
+  whole = if legs.is_empty() { none } else { some(Stretch.new(samples, legs)) }
+  Track { samples, max_gap, whole, strays: find_strays(samples, max_gap) }
+}
+
+fn find_strays(samples: [Sample], max_gap: MaxGap?) -> List<Bool> {
+  claim result.size == samples.size
+  claim every index, flag in result { flag == is_stray(samples, index, max_gap) }
+
+  meters = max_gap else return List.filled(samples.size, false)
+  var strays = List<Bool>()
+  for index, sample in samples {
+    // The samples that are still to be judged are those of the stop that the line is at.
+    spec start = strays.size
+
+    invariant start <= index and (index < samples.size or start == index)
+    invariant every done, flag in strays { flag == is_stray(samples, done, max_gap) }
+    invariant every waiting in start..index { samples[waiting].at == samples[index].at }
+    invariant if 0 < start < samples.size { samples[start - 1].at != samples[start].at }
+
+    if samples.get(index + 1)?.at == sample.at { continue }
+    strays.grow_to(index + 1, is_stray_stop(samples, strays.size, index, meters))
+  }
+
+  strays
+}
+
+// The samples from `first` to `last` are at one position, and those on either side aren't.
+fn is_stray_stop(samples: [Sample], first: Size, last: Size, meters: MaxGap) -> Bool {
+  proved require first <= last < samples.size
+  proved require every index in 0..samples.size {
+    if first <= index <= last { samples[index].at == samples[last].at }
+  }
+
+  proved require samples.get(first - 1)?.at != samples[last].at
+  proved require samples.get(last + 1)?.at != samples[last].at
+  claim every index in first..=last { result == is_stray(samples, index, meters) }
+
+  at = samples[last].at
+  (before, after) = (samples.get(first - 1)?.at, samples.get(last + 1)?.at)
+  if before is some(from) and not Leg { from, to: at }.is_longer_than(meters) { return false }
+  if after is some(to) and not Leg { from: at, to }.is_longer_than(meters) { return false }
+  before is not none or after is not none
 }
 
 // The last sample has a leg too, which is a single point.
@@ -296,10 +347,13 @@ fn Track.reading(self, leg: Size, along: Fraction) -> Reading {
   proved require along.part == 0 or moves(@samples, leg)
   claim result.sample == leg and is_reading(result, @samples, @max_gap, along)
 
-  if along.part > 0 and @max_gap is some(meters) and path_of(@samples, leg).is_longer_than(meters) {
-    return Reading { sample: leg, delay: none }
+  is_in_gap = if along.part == 0 {
+    @strays[leg]
+  } else {
+    @max_gap is some(meters) and path_of(@samples, leg).is_longer_than(meters)
   }
 
+  if is_in_gap { return Reading { sample: leg, delay: none } }
   Reading { sample: leg, delay: delay_between(@samples[leg], leg_end(@samples, leg), along) }
 }
 
