@@ -835,3 +835,22 @@ test "with --max-gap, a lost fix is no evidence, but keeps its row" with scenari
     expect report_rows("crossings.csv")[0] == "t.icr,1,a.icr,1,0.0,0.0,10000,10400,0,supports,no,1"
   })
 }
+
+test "a misfiled member is disputed, though the line that it misled agrees with it" with scenarios {
+  with_tool(() => {
+    pack_lost_fixes()
+    expect run_command("{correct_from_t} --campaign old a.icr m.icr --others d.icr")
+      == CommandResult {
+        stdout: """
+          1 trusted, 3 corrected, 0 unresolved
+          campaign old: offset 400, 2 of 2 corrected
+          m.icr is disputed: earlier lines give it 0
+
+          """,
+      }
+
+    expect report_rows("lines.csv")[2..]
+      == ["m.icr,corrected,400,2,3,2,1,disputed,old,400", "d.icr,corrected,400,3,2,2,0,,,400"]
+    expect column("thickness.csv", 5)[6..] == List.filled(6, Text("808.80"))
+  })
+}
