@@ -191,14 +191,18 @@ fn all_rows(analysis: Analysis) -> List<Text> {
     + summary
 }
 
-test "the order of the files and offsets changes only the order of the rows" (seed: u64) {
-  var rng = random.new(seed), drawn = random_survey(edit rng, each(0, 1, 3))
+fn expect_any_order_to_agree(edit rng: random.Rng, take drawn: Survey) {
   before = all_rows(drawn.analysis())
-
   rng.shuffle(edit drawn.sources)
   rng.shuffle(edit drawn.rules.offsets)
   rng.shuffle(edit drawn.campaign_names)
   expect all_rows(drawn.analysis()).sorted() == before.sorted()
+}
+
+test "the order of the files and offsets changes only the order of the rows" (seed: u64) {
+  var rng = random.new(seed)
+  drawn = random_survey(edit rng, each(0, 1, 3))
+  expect_any_order_to_agree(edit rng, drawn)
 }
 
 data LineRow {
@@ -314,21 +318,47 @@ fn estimate_of(rows: [CrossingRow]) -> Int? {
   plain_median(implied.filter_map(values => plain_median(values)))
 }
 
+// How many of the places support each of the offsets.
+fn tally_of(votes: [List<CrossingRow>], rules: Rules) -> List<Size> {
+  rules.offsets.map(offset => majorities(votes, row => {
+    row.implied_offset_ns is some(implied) and (implied - offset).abs() <= rules.tolerance
+  }))
+}
+
+// Why the line should be disputed, in the words that are printed.
+fn dispute_of(line: LineRow, lines: [LineRow], rows: [CrossingRow], rules: Rules) -> Text? {
+  if line.contradicting > 0 and line.supporting <= line.contradicting {
+    return "its places are {line.supporting} for and {line.contradicting} against"
+  }
+
+  if line.campaign == "" { return none }
+  votes = by_place(usable_rows(line, lines, rows, try line.round))
+  tally = tally_of(votes, rules)
+  winner = try tally.find_where(count => {
+    2 * count > votes.size and tally.count(other => other >= count) == 1
+  })
+
+  offset = rules.offsets[winner]
+  if line.offset_ns == Int(offset) { none } else { "earlier lines give it {offset}" }
+}
+
 // Takes the line's vote again, from the rows that say they had a part in it.
-fn audit_line(line: LineRow, is_trusted: Bool, rows: [CrossingRow], rules: Rules) {
+fn audit_line(
+  line: LineRow,
+  is_trusted: Bool,
+  is_disputed: Bool,
+  rows: [CrossingRow],
+  rules: Rules,
+) {
   expect line.crossings == rows.size
   judged = by_place(rows.filter(row => row.verdict is "supports" | "contradicts"))
   expect line.supporting == majorities(judged, row => row.verdict == "supports")
   expect line.contradicting == judged.size - line.supporting
 
   votes = by_place(rows.filter(row => row.voted))
-  tally = rules.offsets.map(offset => majorities(votes, row => {
-    row.implied_offset_ns is some(implied) and (implied - offset).abs() <= rules.tolerance
-  }))
-
+  tally = tally_of(votes, rules)
   most = tally.max() else 0
-  lacks_majority = line.contradicting > 0 and line.supporting <= line.contradicting
-  dispute = if lacks_majority { "disputed" } else { "" }
+  dispute = if is_disputed { "disputed" } else { "" }
   choice = "{line.status},{line.offset_ns.map(offset => "{offset}") else ""},{line.note}"
   if is_trusted {
     expect choice == "trusted,0,{dispute}"
@@ -440,9 +470,7 @@ fn audit_thickness(row: ThicknessRow, line: LineRow) {
   }
 }
 
-test "a reader can work out every choice, verdict and thickness from the reports" (seed: u64) {
-  var rng = random.new(seed)
-  drawn = random_survey(edit rng, each(0, 1, 3))
+fn audit(drawn: Survey) {
   analysis = drawn.analysis()
   lines = csv.decode<LineRow>(lines_report(analysis).join("\n"), ',')
   crossing_rows = csv.decode<CrossingRow>(crossings_report(analysis).join("\n"), ',')
@@ -456,13 +484,16 @@ test "a reader can work out every choice, verdict and thickness from the reports
     decided_in[name] = audit_campaign(name, campaign_rows[index], lines, crossing_rows, drawn.rules)
   }
 
+  var disputes = List<Text>()
   for index, line in lines {
     input = drawn.sources[index]
     expect line.campaign
       == if input.is_trusted { "" } else { input.listings.first()?.campaign else "" }
     rows = crossing_rows.filter(row => row.file == line.file)
     audit_places(rows, input.samples, drawn.distance)
-    audit_line(line, input.is_trusted, rows, drawn.rules)
+    dispute = dispute_of(line, lines, rows, drawn.rules)
+    if dispute is some(reason) { disputes.push("{line.file} is disputed: {reason}") }
+    audit_line(line, input.is_trusted, dispute is not none, rows, drawn.rules)
     expect line.estimate_ns == estimate_in(line, lines, rows, lines.size)
     last_vote = if line.campaign == "" { line.round } else { decided_in[line.campaign] }
     for row in rows {
@@ -474,6 +505,62 @@ test "a reader can work out every choice, verdict and thickness from the reports
       == input.samples.map(one => one.delay.map(ns => Int(ns)))
     for row in samples { audit_thickness(row, line) }
   }
+
+  expect rows_of(analysis.summary())[1 + campaign_rows.size..] == disputes
+}
+
+test "a reader can work out every choice, verdict and thickness from the reports" (seed: u64) {
+  var rng = random.new(seed)
+  audit(random_survey(edit rng, each(0, 1, 3)))
+}
+
+// Lines with exact echoes, each of which crosses an earlier one at up to three sites. Line 0 is
+// trusted, and any of the rest may be filed in the one campaign. Also returns their true offsets.
+fn random_tree(edit rng: random.Rng) -> (Survey, List<Int>) {
+  min_votes = vote.MinVotes(1 + rng.below(2))
+  rules = Rules { offsets: [0, 500, -300], tolerance: 40, min_votes }
+  offsets =
+    List.filled_by(9, index => if index == 0 { 0 } else { Int(rules.offsets[rng.below(3)]) })
+  var sources = List.filled_by(offsets.size, index => {
+    name = "line{index}"
+    var listings = List<archive.Listing>()
+    if rng.below(2) == 0 {
+      listings.push(archive.Listing { campaign: "old", file: name })
+    }
+
+    Source { name, is_trusted: index == 0, samples: [], listings }
+  })
+
+  // A line has no echo on its way between sites, so it only compares with another at those.
+  for line in 1..sources.size {
+    earlier = rng.below(line)
+    for site in 0..1 + rng.below(3) {
+      for visitor in [earlier, line] {
+        at = Point { x: Coordinate(100 * line), y: Coordinate(100 * site) }
+        sources[visitor].samples.extend([
+          Sample { at, delay: Delay(1000 + offsets[visitor]) },
+          Sample { at: Point { x: 0, y: Coordinate(-100 * visitor) }, delay: none },
+        ])
+      }
+    }
+  }
+
+  (Survey { sources, rules, max_gap: none, distance: 0, campaign_names: ["old"] }, offsets)
+}
+
+test "with exact echoes, the first line to get a wrong offset is disputed" (seed: u64) {
+  var rng = random.new(seed)
+  (drawn, offsets) = random_tree(edit rng)
+  lines = csv.decode<LineRow>(lines_report(drawn.analysis()).join("\n"), ',')
+  var wrong = List<LineRow>()
+  for index, line in lines {
+    if line.offset_ns is some(offset) and offset != offsets[index] { wrong.push(line) }
+  }
+
+  first_round = wrong.filter_map(line => line.round).min()
+  expect wrong.all(line => line.round != first_round or line.note == "disputed")
+  audit(drawn)
+  expect_any_order_to_agree(edit rng, drawn)
 }
 
 test "a marker fills the empty cells, is counted by rows, and changes nothing else" (seed: u64) {
