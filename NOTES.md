@@ -10,13 +10,14 @@
 4. A missing echo never becomes a thickness, not even zero.
 5. A missing echo is never evidence for or against an offset.
 6. The new reader gives the same raw values as the old one, and refuses the same files.
-7. The order in which I name the files or the offsets doesn't change any choice.
+7. The order in which I name the files or the offsets changes no choice, and no line's being disputed.
 8. However many crossings a place has, it has at most one vote.
 9. Naming a copy of a file gives the same four reports as naming that file again.
 10. All corrected members of a campaign have the same offset.
 11. A member has at most one vote in its campaign, and crossings between fellow members never count towards it.
 12. Without `--no-data`, no report has a marker, and nothing is printed about one.
 13. The marker changes no offset, no status and no row whose status is `ok`.
+14. A member's dispute changes no offset and no thickness.
 
 ## Other rules
 - A trusted line's delays are taken as true, and every offset is relative to them.

@@ -58,10 +58,20 @@ Files that were recorded with one instrument share one offset, and together can 
 
 Members aren't decided alone. In each round, a member's estimate from the lines that were settled before is its one vote. An offset *fits* if it's within the tolerance of the middle vote, or of both middle ones. If there are at least `--min-votes` votes and exactly one listed offset fits, the campaign takes it for good. Otherwise it tries again in the next round.
 
-From then on, a member gets that offset as soon as it has a usable crossing with a line that was settled in an earlier round, even one that disagrees or is a fellow member. It's then evidence like any other line. So a misfiled line gets the wrong offset, and can pass that error on. Look for one whose `estimate_ns` is far from its `offset_ns`. The lines that it misled count towards that estimate and can hide the error, so also look in crossings.csv for a member's crossing that `contradicts` and has `voted` = `yes`.
+From then on, a member gets that offset as soon as it has a usable crossing with a line that was settled in an earlier round, even one that disagrees or is a fellow member. It's then evidence like any other line. So a misfiled line gets the wrong offset, and can pass that error on.
+
+The lines that it misled then agree with it, so each corrected member is also checked without them. Its places with the lines that were settled in earlier rounds, fellow members included, vote as for a line in no campaign, whatever `--min-votes` is. If another offset wins, the member is `disputed`, which is printed as `m.icr is disputed: earlier lines give it 0`. If it also has at least as many places against it as for it, only that is printed. A dispute changes no offset, count, estimate or thickness, and the lines that were misled aren't marked.
+
+That check can't catch a misfiled line:
+- whose earlier lines have the same error, as when it's reached only through a fellow that was misfiled the same way, or through a line that such a fellow misled.
+- whose true offset you didn't list, or is so near the campaign's that the tolerance covers both.
+- whose places with earlier lines are too noisy or too split for any offset to win.
+- that decided its campaign's offset, as the only voter or with others like it. The campaign then has the misfiled line's offset, and it's the rightly filed members that are disputed.
+
+So also look for a member whose `estimate_ns` is far from its `offset_ns`, and in crossings.csv for a member's crossing that `contradicts`.
 
 ## The reports
-- **lines.csv** has each line's offset. Its note says why there's none: `no_chain` (no usable crossing with a settled line), `too_few`, `no_majority` or `tied`. A member with such a crossing has its campaign's note. `disputed` marks a settled line, even a trusted one, that in the end has at least as many places against it as for it. `crossings` counts crossings, and `supporting` and `contradicting` count places. `campaign` is the one that it's a member of, and `estimate_ns` is its estimate after the last round. Either may be blank.
+- **lines.csv** has each line's offset. Its note says why there's none: `no_chain` (no usable crossing with a settled line), `too_few`, `no_majority` or `tied`. A member with such a crossing has its campaign's note. `disputed` marks a settled line, even a trusted one, that in the end has at least as many places against it as for it, and a member to which earlier lines give another offset. `crossings` counts crossings, and `supporting` and `contradicting` count places. `campaign` is the one that it's a member of, and `estimate_ns` is its estimate after the last round. Either may be blank.
 - **crossings.csv** lists each crossing under both of its lines. `implied_offset_ns` would make this line agree exactly, so it can reveal an offset that you didn't list. The verdict is the crossing's own, and is `supports`, `contradicts`, `no_echo` or `unresolved`. `voted` says whether the crossing had a say in this line's choice, or for a member, in its campaign's last vote. `place` is numbered from 1 along the line, afresh for each other line.
 - **campaigns.csv** has each campaign's offset, in the order first named. `votes` and `median_ns` are the count and median of its members' final estimates. Its note says why there's no offset: `no_chain` (no votes), `too_few`, `no_fit` or `tied`. `disputed` marks an offset that's kept, but no longer fits those estimates.
 - **thickness.csv** has every sample. The thickness is blank unless the status is `ok`. The others are `no_echo`, `unresolved` and `negative`, for a delay that's less than the offset.
@@ -104,13 +114,13 @@ Two jobs are only tested, and all of the rules below rely on them. One is readin
 - The order of the lines, of their places and crossings, of the campaigns and of the offsets changes no line's or campaign's offset, round or reason. That the same crossings and places are found in any order of the files is only tested.
 
 **Values in the reports**
-- These are worked out as described above: whether a crossing supports or contradicts an offset, whether it voted, how many of a line's places are for and against, each line's estimate, a campaign's final votes, and whether a line or a campaign is disputed. A campaign's counts of members and of corrected ones are only tested.
+- These are worked out as described above: whether a crossing supports or contradicts an offset, whether it voted, how many of a line's places are for and against, each line's estimate, a campaign's final votes, whether a line or a campaign is disputed, and the offset that earlier lines give a disputed member. A campaign's counts of members and of corrected ones are only tested, and so is that the order of the files and offsets changes no dispute.
 - A missing echo or an unresolved line gets no thickness, and nor does a delay that's less than its offset. Any other sample's is the formula's, to the nearest centimeter.
 - A `--no-data` marker, read as a 64-bit float, is never zero or a thickness that any sample could have. A large one such as `9999999` could still equal a real `delay_ns`.
 - The marker doesn't change the delay, thickness or status in a row that's `ok`. In any other it fills the cells described above, and the status stays. Which markers are accepted, the count of marked rows and that the other reports stay the same are only tested.
 
 ## What's only tested or checked
 - The search for crossings is tested against a slow model, which includes lines that run along each other or stand still. That memory grows only with the samples and crossings is tested on drawn lines.
-- Drawn surveys are tested from their samples to the reports. Shuffling the files and offsets has to give the same rows, and every place, estimate, choice, verdict and thickness is worked out again from the CSV. Crossing more often at one place, with the same echo, has to change no offset or vote.
+- Drawn surveys are tested from their samples to the reports. Shuffling the files and offsets has to give the same rows, and every place, estimate, choice, verdict and thickness is worked out again from the CSV. Crossing more often at one place, with the same echo, has to change no offset or vote. With exact echoes and misfiled lines, the first line to get a wrong offset has to be disputed.
 - The C module, `pack`, `dump`, `compare`, the command line (including which files are trusted, or named in each campaign) and saving the reports are tested, and so is a made-up archive with known offsets.
 - Nothing is proved about the C reader. That the two readers agree is tested, and is checked on every file that `compare` or `correct` reads.

@@ -21,10 +21,6 @@ pub spec fn Line.crossings_at(self, place: Place) -> [Crossing] {
   place.members.filter_map(member => @crossings.get(member))
 }
 
-fn Line.is_fellow(self, other: Line) -> Bool {
-  @campaign is not none and @campaign == other.campaign
-}
-
 // A line that's trusted or corrected is called settled.
 pub type Outcome = trusted | corrected(offset: Offset, round: Size) | unresolved(Doubt)
 
@@ -125,7 +121,7 @@ spec fn usable(listed: [Crossing], known: [Int?]) -> [Int] {
   listed.filter_map(crossing => ballot(crossing, known))
 }
 
-spec fn votes(line: Line, known: [Int?]) -> [List<Int>] {
+pub spec fn votes(line: Line, known: [Int?]) -> [List<Int>] {
   line.places.map(place => usable(line.crossings_at(place), known))
 }
 
@@ -164,23 +160,23 @@ pub fn estimate(lines: [Line], index: Size, outcomes: [Outcome], round: Int) -> 
   for done, place in line.places {
     invariant values == cast[..done].filter_map(implied => median.median_of(implied))
 
-    if median.of(implied_at(lines, line, place, outcomes, round)) is some(value) {
-      values.push(value)
-    }
+    implied = implied_at(lines, line, place, outcomes, round, left_out: line.campaign)
+    if median.of(implied) is some(value) { values.push(value) }
   }
 
   median.of(values)
 }
 
-// The offsets that a place's usable crossings imply. Those with a fellow member imply nothing.
+// The offsets that a place's usable crossings imply, apart from any with a member of `left_out`.
 fn implied_at(
   lines: [Line],
   line: Line,
   place: Place,
   outcomes: [Outcome],
   round: Int,
+  left_out: Size?,
 ) -> List<Int> {
-  spec known = known_outside(lines, line.campaign, known_before(outcomes, round))
+  spec known = known_outside(lines, left_out, known_before(outcomes, round))
   claim result == usable(line.crossings_at(place), known)
 
   var implied = List<Int>()
@@ -189,7 +185,7 @@ fn implied_at(
       == usable(place.members[..done].filter_map(at => line.crossings.get(at)), known)
 
     crossing = line.crossings[member]
-    if line.is_fellow(lines[crossing.other]) { continue }
+    if left_out is not none and lines[crossing.other].campaign == left_out { continue }
     if vote_in_round(crossing, outcomes[crossing.other], round) is some(offset) {
       implied.push(offset)
     }
@@ -371,13 +367,22 @@ fn hold_round(
   newly_settled
 }
 
-fn decide(lines: [Line], line: Line, outcomes: [Outcome], round: Size, rules: Rules) -> Outcome {
-  require line.campaign is none
-  claim if not line.is_trusted { is_justified(line, result, outcomes, rules) }
+// The line's own vote, which takes no notice of campaigns.
+pub fn decide(
+  lines: [Line],
+  line: Line,
+  outcomes: [Outcome],
+  round: Size,
+  rules: Rules,
+) -> Outcome {
+  claim if not line.is_trusted and line.campaign is none {
+    is_justified(line, result, outcomes, rules)
+  }
 
   claim is_result(result, votes(line, known_before(outcomes, round)), round, rules)
 
-  implied = line.places.map(place => implied_at(lines, line, place, outcomes, round))
+  implied =
+    line.places.map(place => implied_at(lines, line, place, outcomes, round, left_out: none))
   prove known_outside(lines, none, known_before(outcomes, round)) == known_before(outcomes, round)
   proof winner_is_vouched_for(line, outcomes, round, rules)
   match rules.choose(implied) {

@@ -12,7 +12,7 @@ import ./raw_csv { delay_cell, point_cells }
 import ./survey { Delay }
 import ./thickness { Speed }
 import ./track { MaxGap }
-import ./vote { Rules }
+import ./vote { Offset, Rules }
 
 // The first three lists are in the order of the lines, and the next two in that of the campaigns.
 pub type Analysis {
@@ -173,7 +173,7 @@ fn Analysis.count(self, line: Size, verdict: Verdict) -> Size {
 }
 
 // The line is settled, but now that every line is, its offset lacks a majority.
-fn Analysis.is_disputed(self, line: Size) -> Bool {
+fn Analysis.is_outvoted(self, line: Size) -> Bool {
   spec listed = @lines[line].places
   spec within = listed.count(place => @fits_at(line, place) == true)
   spec beyond = listed.count(place => @fits_at(line, place) == false)
@@ -181,6 +181,40 @@ fn Analysis.is_disputed(self, line: Size) -> Bool {
 
   against = @count(line, :contradicts)
   against > 0 and against >= @count(line, :supports)
+}
+
+// The offset that the lines which were settled before a corrected member give it, if that isn't its
+// own. The lines that it went on to mislead have no say in this, so they can't hide a misfile.
+fn Analysis.rival_offset(self, line: Size) -> Offset? {
+  claim every rival: Offset {
+    (result == rival)
+      == (@lines[line].campaign is not none
+        and @outcomes[line] is :corrected(own, round)
+        and rival != own
+        and @rules.offsets.has(rival)
+        and Rules { ..@rules, min_votes: 1 }.wins(
+          calibration.votes(@lines[line], calibration.known_before(@outcomes, round)),
+          rival,
+        ))
+  }
+
+  if @lines[line].campaign is none { return none }
+  :corrected(own, round) = @outcomes[line] else return none
+  alone =
+    calibration.decide(@lines, @lines[line], @outcomes, round, Rules { ..@rules, min_votes: 1 })
+  if alone is :corrected(winner, _) and winner != own { winner } else { none }
+}
+
+// Why a settled line's offset is in doubt.
+type Dispute = outvoted | rival(Offset)
+
+fn Analysis.dispute(self, line: Size) -> Dispute? {
+  claim (result == Dispute.outvoted) == @is_outvoted(line)
+  claim if not @is_outvoted(line) {
+    result == @rival_offset(line).map(offset => Dispute.rival(offset))
+  }
+
+  if @is_outvoted(line) { :outvoted } else { :rival(try @rival_offset(line)) }
 }
 
 // Whether the crossing took part in the line's last vote. A line that stays unresolved has voted
@@ -257,7 +291,7 @@ fn name_cell(name: Str) -> Text {
 pub fn Analysis.write_lines<E>(self, add: fn([u8]) fails E) {
   add("file,status,offset_ns,round,crossings,supporting,contradicting,note,campaign,estimate_ns\n")
   for line, source in @sources {
-    dispute = if @is_disputed(line) { "disputed" } else { "" }
+    dispute = if @dispute(line) is not none { "disputed" } else { "" }
     (choice, note) = match @outcomes[line] {
       :trusted => ("trusted,0,0", dispute)
       :corrected(offset, round) => ("corrected,{offset},{round}", dispute)
@@ -365,9 +399,14 @@ pub fn Analysis.summary(self, copies: [Duplicate] = []) -> Text {
   }
 
   for line, source in @sources {
-    if not @is_disputed(line) { continue }
-    votes = "{@count(line, :supports)} for and {@count(line, :contradicts)} against"
-    text.add("{system.unquoted_line(source.name)} is disputed: its places are {votes}\n")
+    dispute = @dispute(line) else continue
+    reason = match dispute {
+      :outvoted =>
+        "its places are {@count(line, :supports)} for and {@count(line, :contradicts)} against"
+      :rival(offset) => "earlier lines give it {offset}"
+    }
+
+    text.add("{system.unquoted_line(source.name)} is disputed: {reason}\n")
   }
 
   text

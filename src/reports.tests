@@ -639,3 +639,32 @@ test "lingering anywhere changes no offset, estimate, count of votes or dispute"
   expect conclusions(weaving_line(delays, times), is_trusted)
     == conclusions(weaving_line(delays, delays.map(_ => 1)), is_trusted)
 }
+
+// "late" and "later" give their campaign 500. "misfiled" is filed with them but needs no offset,
+// and is reached only through "late". It then misleads "led", which crosses it at three places.
+fn with_misfiled_line(min_votes: vote.MinVotes) -> Analysis {
+  var members: List<Source> = [
+    source("late", false, "0,-5,1500 0,50,1500"),
+    source("later", false, "-20,-5,1500 -20,5,1500"),
+    source("misfiled", false, "-5,40,1000 9000,40,1000"),
+  ]
+
+  for edit member in members {
+    member.listings.push(archive.Listing { campaign: "old", file: member.name })
+  }
+
+  others: List<Source> = [
+    source("base", true, "-50,0,1000 50,0,1000"),
+    source("led", false, "6000,40,1000 7000,40,1000 8000,40,1000"),
+  ]
+
+  rules = Rules { offsets: [0, 500], tolerance: 50, min_votes }
+  Analysis.new(members + others, rules, campaign_names: ["old"])
+}
+
+test "a fellow's one place is enough to dispute a member, whatever --min-votes is" {
+  expect with_misfiled_line(min_votes: each(1, 2)).summary().lines()[2..] == [
+    "late is disputed: its places are 1 for and 1 against",
+    "misfiled is disputed: earlier lines give it 0",
+  ]
+}
