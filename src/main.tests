@@ -854,3 +854,15 @@ test "a misfiled member is disputed, though the line that it misled agrees with 
     expect column("thickness.csv", 5)[6..] == List.filled(6, Text("808.80"))
   })
 }
+
+fn file_as_campaign(name: Str) -> CommandResult {
+  refusal(2, "--campaign: {name} is a file, so put the campaign's name before it")
+}
+
+test "a campaign whose name was forgotten doesn't swallow its first file" with scenarios {
+  with_tool(() => {
+    pack_lost_fixes()
+    expect run_command("{correct_from_t} --campaign m.icr a.icr") == file_as_campaign("m.icr")
+    expect not io.exists("r")
+  })
+}
