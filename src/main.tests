@@ -866,3 +866,62 @@ test "a campaign whose name was forgotten doesn't swallow its first file" with s
     expect not io.exists("r")
   })
 }
+
+test "a run either reports on every file that's named, or writes nothing" (seed: u64)
+    with scenarios {
+  var rng = random.new(seed), words = List<Text>()
+  files: List<Text> = ["a.icr", "m.icr", "d.icr"]
+  headings: List<Text> = ["--others", "--campaign", "--campaign old", "--campaign", ""]
+  for file in files { words.push("{headings[rng.below(headings.size)]} {file}") }
+  rng.shuffle(edit words)
+
+  with_tool(() => {
+    pack_lost_fixes()
+    ended = run_command("{correct_from_t} {words.join(" ")}")
+    if ended.exit_code == 0 {
+      expect files.all(file => column("thickness.csv", 0).has(file))
+    } else {
+      expect ended.exit_code == 2 and not io.exists("r")
+      expect files.any(file => words.has("--campaign {file}"))
+    }
+  })
+}
+
+// Adds a path of each kind to the lines of `pack_lost_fixes`.
+fn make_odd_paths() {
+  pack_lost_fixes()
+  io.make_folders("old")
+  io.make_folders("shut")
+  write_file("old/empty", "")
+  file_details.chmod("shut", 0)
+  file_details.make_symlink("m.icr", "to_file")
+  file_details.make_symlink("old", "to_folder")
+  file_details.make_symlink("gone", "to_nothing")
+  file_details.make_symlink("loop", "loop")
+}
+
+test "a campaign can't be named after any kind of file" with scenarios {
+  with_tool(() => {
+    make_odd_paths()
+    for name in ["t.icr", "./m.icr", "rows.csv", "old/empty", "old/../m.icr", "to_file"] {
+      for option in ["--campaign {name} a.icr", "--campaign x a.icr --campaign={name}"] {
+        expect run_command("{correct_from_t} {option}") == file_as_campaign(name)
+      }
+    }
+
+    expect not io.exists("r")
+  })
+}
+
+test "a campaign can be named after a folder, or a path that leads nowhere" with scenarios {
+  with_tool(() => {
+    make_odd_paths()
+    folders: List<Text> = ["old", "old/", ".", "to_folder", "shut"]
+    nowhere: List<Text> = ["-", "-x", "1998/99", "m.icr/a", "shut/a", "to_nothing", "loop"]
+    for name in folders + nowhere + ["a".repeat(300)] {
+      expect run_command("{correct_from_t} --campaign={name} a.icr") == CommandResult {
+        stdout: "1 trusted, 1 corrected, 0 unresolved\ncampaign {name}: offset 400, 1 of 1 corrected\n",
+      }
+    }
+  })
+}
