@@ -34,6 +34,7 @@
 - Files with no samples are copies of each other.
 - A line that's trusted under any name may be named in several campaigns, and is a member of none.
 - Campaigns' names are compared exactly, so `Old` and `old` are two campaigns.
+- Links are followed to see whether a campaign's name is a file's. So a link to a folder or to nothing is allowed, and so is a path that can't be looked up.
 - A median's halves go up even below zero, so that of -3 and -2 is -2.
 - An offset that's listed twice isn't tied with itself, for a line or a campaign.
 - A campaign isn't disputed just because another offset fits its final estimates too.

@@ -54,7 +54,7 @@ Files that were recorded with one instrument share one offset, and together can 
     tmp/main correct --offset 0 --offset 400 --offset -250 --tolerance 50 \
       --reports tmp/reports --trusted tmp/2019.icr --campaign old tmp/1998.icr tmp/1967.icr
 
-`--campaign NAME` covers the files after it, as `--others` does, and makes them its *members*. Repeat a name to add to that campaign. A trusted line is never a member, and a member that's also named under `--others` stays one. An untrusted line can't be in two campaigns, even through a copy.
+`--campaign NAME` covers the files after it, as `--others` does, and makes them its *members*. Repeat a name to add to that campaign. A name is refused if it's the path of anything but a folder, since `--campaign old/*.icr` would otherwise lose its first file. A trusted line is never a member, and a member that's also named under `--others` stays one. An untrusted line can't be in two campaigns, even through a copy.
 
 Members aren't decided alone. In each round, a member's estimate from the lines that were settled before is its one vote. An offset *fits* if it's within the tolerance of the middle vote, or of both middle ones. If there are at least `--min-votes` votes and exactly one listed offset fits, the campaign takes it for good. Otherwise it tries again in the next round.
 

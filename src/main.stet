@@ -47,7 +47,8 @@ type LineArgument =
   | campaign(CampaignName)  // the files after this share one offset
   | file(cli.File)          // a survey file
 
-type CampaignName = Text where not it.is_empty(), "can't be empty"
+// It's a Setting so that it can be looked up as a path.
+type CampaignName = cli.Setting where not it.text().is_empty(), "can't be empty"
 
 Command is cli.Cli
 Pack is cli.Cli { out as "--out FILE" }
@@ -163,7 +164,7 @@ fn distinct_inputs(arguments: [LineArgument]) -> List<Input> {
           by_identity.get_or_insert((stat.device, stat.inode), Input { file, is_trusted })
         if is_trusted { input.is_trusted = true }
         if arguments[at] is :campaign(campaign) {
-          input.listings.push(Listing { campaign, file: file.text() })
+          input.listings.push(Listing { campaign: campaign.text(), file: file.text() })
         }
       }
     }
@@ -172,11 +173,24 @@ fn distinct_inputs(arguments: [LineArgument]) -> List<Input> {
   by_identity.values()
 }
 
+// `--campaign old/*.icr` would take the first file as the name, and leave it out of the reports.
+fn refuse_files_as_names(arguments: [LineArgument]) {
+  for argument in arguments {
+    :campaign(name) = argument else continue
+
+    // A name needn't be a usable path. It may be too long for one, or lead into a closed folder.
+    found = io.stat("{name.setting()}") catch _ { none }
+    if found is some(stat) and stat.kind is not :folder {
+      fail bad_request("--campaign: {name.text()} is a file, so put the campaign's name before it")
+    }
+  }
+}
+
 // In the order in which they were first named.
 fn campaign_names(arguments: [LineArgument]) -> List<Text> {
   var names = Set<Text>()
   for argument in arguments {
-    if argument is :campaign(name) { names.add(name) }
+    if argument is :campaign(name) { names.add(name.text()) }
   }
 
   names.keys()
@@ -274,6 +288,7 @@ fn correct(options: Correct) {
   claim before comparison.read_with_both(_) { save_reports never called }
   claim never uses files except [files.read, save_reports]
 
+  refuse_files_as_names(options.lines)
   inputs = distinct_inputs(options.lines)
   if not inputs.any(input => input.is_trusted) { fail bad_request("--trusted needs a file") }
 
