@@ -925,3 +925,23 @@ test "a campaign can be named after a folder, or a path that leads nowhere" with
     }
   })
 }
+
+test "ditto marks don't make pack drop the rows between them" with scenarios {
+  with_tool(() => {
+    write_file(
+      "notes.csv",
+      """
+        x_m,y_m,delay_ns,note
+        0,0,9000,crevasse
+        10,0,9010,"
+        20,0,9020,
+        30,0,9030,"
+        40,0,9040,
+
+        """,
+    )
+    expect run_command("pack notes.csv --out notes.icr")
+      == refusal(1, "notes.csv: a quote opens a cell that has a line break in it, on line 3")
+    expect not io.exists("notes.icr")
+  })
+}
