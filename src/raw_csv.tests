@@ -17,3 +17,51 @@ test "a value that a file can't hold is refused, and not rounded" {
 test "a misspelled delay column doesn't make every echo missing" {
   expect parse("x_m,y_m,delay\n0,0,5\n") fails csv.RecordError { column: "delay_ns", .. }
 }
+
+// What people and spreadsheets put in a column that `parse` doesn't need.
+table Note  | cell: Str        | is_on_one_line: Bool {
+  blank     | ""               | true
+  word      | "crevasse"       | true
+  quoted    | `"firn, wet"`    | true
+  escaped   | `"2"" of snow"`  | true
+  ditto     | `"`              | false
+  two_lines | "\"up\ndown\""   | false
+  windows   | "\"up\r\ndown\"" | false
+  old_mac   | "\"up\rdown\""   | false
+}
+
+data NotedRow { sample: Sample, note: Note, has_gap_before: Bool }
+
+test "each line that holds a value is one sample, or else the first bad row is named" (
+  heading: Note,
+  rows: List<NotedRow>,
+) {
+  ending = each("\n", "\r\n")
+  is_note_first = each(false, true)
+  var lines: List<(Text, Note)> = [(header, heading)]
+  for one in rows {
+    if one.has_gap_before { lines.push((",,", :blank)) }
+    lines.push((row(one.sample), one.note))
+  }
+
+  text = lines
+    .map(((cells, note)) => {
+      if is_note_first {
+        "{note.cell},{cells.trim_end()}"
+      } else {
+        "{cells.trim_end()},{note.cell}"
+      }
+    })
+    .join(ending)
+
+  if lines.find_where(((_, note)) => not note.is_on_one_line) is some(index) {
+    expect refusal_of(text)?.ends_with(", on line {index + 1}") == true
+  } else {
+    expect parse(text) == rows.map(one => one.sample)
+  }
+}
+
+fn refusal_of(text: Str) -> Text? {
+  _ = parse(text) catch e { return "{e}" }
+  none
+}
