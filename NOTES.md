@@ -18,6 +18,7 @@
 12. Without `--no-data`, no report has a marker, and nothing is printed about one.
 13. The marker changes no offset, no status and no row whose status is `ok`.
 14. A member's dispute changes no offset and no thickness.
+15. When `pack` succeeds, each line after the header that holds a value is one sample.
 
 ## Other rules
 - A trusted line's delays are taken as true, and every offset is relative to them.
@@ -44,5 +45,6 @@
 - Control characters in a file's or a campaign's name are escaped when it's printed. The reports keep them, and are always UTF-8, with a private-use character for each byte of a name that isn't.
 - No output may replace an input.
 - `pack` refuses a value that the format can't hold exactly, and doesn't round it.
+- `pack` takes a lone CR in a cell for a line break too. It skips blank lines, and rows whose cells are all empty.
 - `--speed` has to be from 30 to 300, to catch a wrong unit.
 - `--no-data` refuses a number that could be a thickness in any run, which is one from 0 to 5033164.2. It's judged as a tool would read it, as a 64-bit float, so `-0` and `-0.0` are refused too.

@@ -22,7 +22,7 @@ The last prints:
 
 | Command | What it does |
 |-|-|
-| `pack` | Packs a CSV with the C module. Positions are on a flat grid, to 0.1 m. A blank delay is a missing echo. |
+| `pack` | Packs a CSV with the C module. Positions are on a flat grid, to 0.1 m. A blank delay is a missing echo. A cell with a line break is refused, in any column or the header, since two ditto marks (`"`) would make one cell of the rows between them. |
 | `dump` | Prints a file's raw values, with the new reader alone. |
 | `compare` | Reads each file with both readers, and reports any difference or damage. |
 | `correct` | Makes the same comparison, chooses the offsets and writes four reports. |
@@ -122,5 +122,6 @@ Two jobs are only tested, and all of the rules below rely on them. One is readin
 ## What's only tested or checked
 - The search for crossings is tested against a slow model, which includes lines that run along each other or stand still. That memory grows only with the samples and crossings is tested on drawn lines.
 - Drawn surveys are tested from their samples to the reports. Shuffling the files and offsets has to give the same rows, and every place, estimate, choice, verdict and thickness is worked out again from the CSV. Crossing more often at one place, with the same echo, has to change no offset or vote. With exact echoes and misfiled lines, the first line to get a wrong offset has to be disputed.
+- That `pack` makes one sample of each line that holds a value is tested on drawn CSVs.
 - The C module, `pack`, `dump`, `compare`, the command line (including which files are trusted, or named in each campaign) and saving the reports are tested, and so is a made-up archive with known offsets.
 - Nothing is proved about the C reader. That the two readers agree is tested, and is checked on every file that `compare` or `correct` reads.

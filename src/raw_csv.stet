@@ -15,7 +15,35 @@ type Nanoseconds = Int
 data Row { x_m: Position, y_m: Position, delay_ns: Nanoseconds? }
 Row is csv.Csv
 
+// The row that begins on this line doesn't end on it.
+pub data LineBreak { line: Size }
+
+LineBreak is Shown {
+  fn text(self) -> LogLine {
+    "a quote opens a cell that has a line break in it, on line {@line}"
+  }
+}
+
+// CSV allows a line break between quotes, but then two ditto marks swallow the rows between them.
+fn refuse_line_breaks(text: Str) {
+  if not text.has('"') { return }
+  var reader = csv.reader(text, ',')
+  loop {
+    has_row = reader.next() catch e {
+      // A mistake that's on the row's own line is left for `decode` to describe.
+      if e.line > reader.line { fail LineBreak { line: reader.line } }
+      return
+    }
+
+    if not has_row { return }
+    if reader.row.any(cell => cell.has('\n') or cell.has('\r')) {
+      fail LineBreak { line: reader.line }
+    }
+  }
+}
+
 pub fn parse(text: Str) -> List<Sample> {
+  refuse_line_breaks(text)
   csv.decode<Row>(text, ',').map(row => Sample {
     at: Point { x: Coordinate(row.x_m.units), y: Coordinate(row.y_m.units) },
     delay: row.delay_ns.map(delay => Delay(delay)),

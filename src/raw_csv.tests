@@ -65,3 +65,13 @@ fn refusal_of(text: Str) -> Text? {
   _ = parse(text) catch e { return "{e}" }
   none
 }
+
+test "a line break is named at its row, and other mistakes with quotes keep their own reason" {
+  (note, reason) = each(
+    ("\"\n2,0,7,\"firn\"", "a quote opens a cell that has a line break in it, on line 3"),
+    ("\"\n2,0,7,", "a quote isn't closed, on line 3"),
+    ("2\" of snow", "an unquoted cell contains a quote, on line 3"),
+  )
+
+  expect refusal_of("x_m,y_m,delay_ns,note\n0,0,7,\n1,0,7,{note}\n")?.starts_with(reason) == true
+}
