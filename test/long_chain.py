@@ -5,6 +5,7 @@ Each piece takes a round to settle, and the line back crosses them all. For a la
 the number of pieces and of samples in each as arguments.
 """
 import os
+import random
 import resource
 import struct
 import subprocess
@@ -13,6 +14,7 @@ import zlib
 
 PIECES, LENGTH = map(int, sys.argv[1:]) if len(sys.argv) > 1 else (2000, 200)
 LAST = PIECES * LENGTH
+NO_ECHO = 0xFFFFFF
 
 
 def save(name, numbers, delay_at):
@@ -24,7 +26,7 @@ def save(name, numbers, delay_at):
 
 
 def correct(arguments):
-    """Returns what's printed, and the processor time, which other work on the machine hardly moves."""
+    """Returns what's printed, and the processor time, which other work hardly changes."""
     command = [os.environ["PROGRAM"], "correct", "--tolerance", "50", "--reports", "reports"]
     command += ["--offset=0", "--offset=400", "--offset=-250", "--trusted", "0.icr", *arguments]
     before = resource.getrusage(resource.RUSAGE_CHILDREN).ru_utime
@@ -36,10 +38,31 @@ for piece in range(PIECES):
     save(f"{piece}.icr", range(LENGTH * piece, LENGTH * (piece + 1) + 1), lambda i: 20000)
 pieces = [f"{piece}.icr" for piece in range(1, PIECES)]
 counts = f"1 trusted, {PIECES - 1} corrected, 1 unresolved\n"
+rng, slow = random.Random(1), []
 
-save("back.icr", range(LAST, -1, -1), lambda i: 20700)
-_, settled = correct(["--offset=700", "--others", *pieces, "back.icr"])
-for heading in [], ["--campaign", "back"]:
-    printed, seconds = correct(["--others", *pieces, *heading, "back.icr"])
-    assert printed.startswith(counts), printed
-    assert seconds < 3 * settled, f"{heading}: {seconds:.1f} s, and {settled:.1f} s with its offset"
+# Ways to keep the line back waiting through every round, with its note alone and in a campaign.
+REASONS = [
+    ([], lambda i: 20700, "no_majority", "no_fit"),
+    ([], lambda i: 20700 + rng.randint(-200, 200), "no_majority", "no_fit"),
+    (["--offset=690", "--offset=710"], lambda i: 20700, "tied", "tied"),
+    ([], lambda i: NO_ECHO, "no_chain", "no_chain"),
+]
+
+for options, delay_at, alone, as_member in REASONS:
+    save("back.icr", range(LAST, -1, -1), delay_at)
+
+    # At a distance of 0, each crossing is a place. With every line trusted, there are no rounds.
+    for distance in "--vote-distance=500", "--vote-distance=0":
+        _, at_once = correct([distance, *pieces, "back.icr"])
+        for heading, note in ([], alone), (["--campaign", "back"], as_member):
+            files = ["--others", *pieces, *heading, "back.icr"]
+            printed, seconds = correct([distance, *options, *files])
+            with open("reports/lines.csv") as report:
+                assert printed.startswith(counts) and f",{note}," in report.readlines()[-1], printed
+
+            case = f"{note} with {[distance, *options, *heading]}"
+            print(f"{case}: {seconds:.1f} s, or {at_once:.1f} s with no rounds")
+            if seconds > 3 * at_once:
+                slow.append(case)
+
+assert not slow, slow
