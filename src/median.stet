@@ -51,7 +51,61 @@ pub fn of(take values: List<Int>) -> Int? {
   claim result == median_of(old values)
 
   (low, high) = try middle(values)
-  Int((i128(low) + i128(high) + 1) >> 1)
+  mean(low, high)
+}
+
+fn mean(low: Int, high: Int) -> Int { Int((i128(low) + i128(high) + 1) >> 1) }
+
+// The median of values that arrive one at a time. Each heap has its half's middlemost value on top,
+// and the lower one has the extra value if the count is odd.
+pub type Running { lower: Heap<Int> = Heap(), upper: Heap<Int> = Heap() }
+  claim is_heap(@lower.items(), (a, b) => a > b) and is_heap(@upper.items(), (a, b) => a < b)
+  claim @upper.size <= @lower.size <= @upper.size + 1
+  claim every low in @lower.items() {
+    every high in @upper.items() { low <= high }
+  }
+
+pub spec fn Running.values(self) -> [Int] { @lower.items() + @upper.items() }
+
+pub fn Running.new() -> Running {
+  claim result.values().size == 0
+
+  Running {}
+}
+
+pub fn Running.add(edit self, value: Int) {
+  claim is_permutation(@values(), (old self).values() + [value])
+
+  // The value goes through the other half, which passes on whichever of its values belongs here.
+  if @lower.size == @upper.size {
+    @upper.push(value, (a, b) => a < b)
+    @lower.push(@upper.pop((a, b) => a < b) else never, (a, b) => a > b)
+  } else {
+    @lower.push(value, (a, b) => a > b)
+    @upper.push(@lower.pop((a, b) => a > b) else never, (a, b) => a < b)
+  }
+}
+
+pub fn Running.median(self) -> Int? {
+  claim result == median_of(@values())
+
+  low = try @lower.peek()
+  high = if @upper.size == @lower.size { try @upper.peek() } else { low }
+  proof heap_root_is_minimum(@lower.items(), (a, b) => a > b)
+  proof heap_root_is_minimum(@upper.items(), (a, b) => a < b)
+  proof halves_meet_in_the_middle(@lower.items(), @upper.items(), low, high)
+  mean(low, high)
+}
+
+proof fn halves_meet_in_the_middle(lower: [Int], upper: [Int], low: Int, high: Int) {
+  require lower.has(low), low <= high
+  require (every value in lower { value <= low }), every value in upper { high <= value }
+  require (lower.size == upper.size and upper.has(high))
+    or (lower.size == upper.size + 1 and high == low)
+  claim middle_of(lower + upper) == (low, high)
+
+  only_one_has_rank(lower + upper, lower.size - 1, low)
+  only_one_has_rank(lower + upper, upper.size, high)
 }
 
 proof fn only_one_has_rank(values: [Int], rank: Int, value: Int) {

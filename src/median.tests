@@ -18,3 +18,12 @@ test "no more than half of the numbers are on either side of the median" (values
   expect 2 * values.count(value => value < found) <= values.size
   expect 2 * values.count(value => value > found) <= values.size
 }
+
+test "a running median is the median of the values so far" (values: List<Int>) {
+  var running = Running()
+  expect running.median() is none
+  for index, value in values {
+    running.add(value)
+    expect running.median() == of(values[..index + 1])
+  }
+}
