@@ -39,12 +39,6 @@ pub spec fn Rules.votes_for(self, places: [List<Int>], offset: Int) -> Int {
 // A place has one vote if any of its crossings is usable.
 pub spec fn turnout(places: [List<Int>]) -> Int { places.count(implied => implied.size > 0) }
 
-pub fn Rules.support(self, places: [List<Int>], offset: Offset) -> Size {
-  claim result == @votes_for(places, offset)
-
-  places.count(implied => 2 * implied.count(each_one => @agrees(each_one, offset)) > implied.size)
-}
-
 pub spec fn Rules.has_majority(self, places: [List<Int>], offset: Int) -> Bool {
   2 * @votes_for(places, offset) > turnout(places)
 }
@@ -72,22 +66,82 @@ pub spec fn Rules.leaves_doubt(self, places: [List<Int>], doubt: Doubt) -> Bool 
   }
 }
 
+// How many places have voted so far, and how many of those support each of the listed offsets.
+pub type Tally { pub readonly voters: Size, pub readonly support: List<Size> }
+  claim every count in @support { count <= @voters }
+
+pub spec fn Rules.is_tally_of(self, places: [List<Int>], tally: Tally) -> Bool {
+  tally.voters == turnout(places)
+    and tally.support.size == @offsets.size
+    and every index, offset in @offsets { tally.support[index] == @votes_for(places, offset) }
+}
+
+pub fn Tally.new(rules: Rules) -> Tally {
+  claim result.voters == 0 and result.support == List.filled(rules.offsets.size, Size(0))
+
+  Tally { voters: 0, support: List.filled(rules.offsets.size, Size(0)) }
+}
+
+// Counts a place whose usable crossings imply these offsets.
+pub fn Tally.add(edit self, rules: Rules, implied: [Int]) {
+  require @support.size == rules.offsets.size, @voters < Size.max_items()
+  claim @voters == old @voters + Int(implied.size > 0)
+  claim @support.size == old @support.size
+  claim every index, offset in rules.offsets {
+    @support[index] == (old @support)[index] + Int(rules.is_supported(implied, offset))
+  }
+
+  if implied.is_empty() { return }
+  @voters += 1
+  for index, offset in rules.offsets {
+    if 2 * implied.count(each_one => rules.agrees(each_one, offset)) > implied.size {
+      @support[index] += 1
+    }
+  }
+}
+
+// What the places' vote comes to.
+pub spec fn Rules.is_choice(self, places: [List<Int>], choice: Choice) -> Bool {
+  match choice {
+    :chosen(offset) => @offsets.has(offset) and @wins(places, offset)
+    :undecided(doubt) => @leaves_doubt(places, doubt)
+  }
+}
+
+pub fn Rules.choose_by_tally(self, tally: Tally) -> Choice {
+  require tally.support.size == @offsets.size
+  claim every places: [List<Int>] {
+    if @is_tally_of(places, tally) { @is_choice(places, result) }
+  }
+
+  if tally.voters == 0 { return :undecided(:no_chain) }
+  if tally.voters < @min_votes { return :undecided(:too_few) }
+  best = tally.support.find_max_by(count => count) else return :undecided(:no_majority)
+  if 2 * tally.support[best] <= tally.voters { return :undecided(:no_majority) }
+
+  for index, offset in @offsets {
+    if offset != @offsets[best] and tally.support[index] == tally.support[best] {
+      return :undecided(:tied)
+    }
+  }
+
+  :chosen(@offsets[best])
+}
+
 pub fn Rules.choose(self, places: [List<Int>]) -> Choice {
-  claim if result is :chosen(offset) { @offsets.has(offset) and @wins(places, offset) }
-  claim if result is :undecided(doubt) { @leaves_doubt(places, doubt) }
+  claim @is_choice(places, result)
   claim every offset in @offsets {
     if @wins(places, offset) { result == :chosen(offset) }
   }
 
-  voters = places.count(implied => not implied.is_empty())
-  if voters == 0 { return :undecided(:no_chain) }
-  if voters < @min_votes { return :undecided(:too_few) }
-  best = @offsets.max_by(offset => @support(places, offset)) else return :undecided(:no_majority)
-  support = @support(places, best)
-  if 2 * support <= voters { return :undecided(:no_majority) }
+  var tally = Tally(self)
+  for done, implied in places {
+    invariant @is_tally_of(places[..done], tally)
 
-  is_tied = @offsets.any(other => other != best and @support(places, other) == support)
-  if is_tied { :undecided(:tied) } else { :chosen(best) }
+    tally.add(self, implied)
+  }
+
+  @choose_by_tally(tally)
 }
 
 // The offset is within the tolerance of the middle vote, or of both middle ones.
