@@ -3,9 +3,10 @@ part proofs/calibration, proofs/order
 
 import ./campaigns { Decision, Poll }
 import ./crossings { Crossing }
+import ./evidence { Evidence, Ledger }
 import ./median
 import ./places { Place }
-import ./vote { Doubt, Offset, Rules }
+import ./vote { Choice, Doubt, Offset, Rules }
 
 pub data Line {
   is_trusted: Bool,
@@ -14,7 +15,9 @@ pub data Line {
   campaign: Size? = none,  // the one that it's a member of
 }
   where (campaign is none or not is_trusted) and every place in places {
-    every member in place.members { member < crossings.size }
+    every member in place.members {
+      member < crossings.size and crossings[member].other == place.other
+    }
   }
 
 pub spec fn Line.crossings_at(self, place: Place) -> [Crossing] {
@@ -168,7 +171,7 @@ pub fn estimate(lines: [Line], index: Size, outcomes: [Outcome], round: Int) -> 
 }
 
 // The offsets that a place's usable crossings imply, apart from any with a member of `left_out`.
-fn implied_at(
+pub fn implied_at(
   lines: [Line],
   line: Line,
   place: Place,
@@ -283,7 +286,7 @@ pub fn calibrate(lines: [Line], rules: Rules, campaign_count: Size = 0) -> Calib
     if line.is_trusted { newly_settled.push(index) }
   }
 
-  var round: Size = 0, poll = Poll.new(lines, campaign_count)
+  var round: Size = 0, ledger = Ledger(lines, rules), poll = Poll.new(lines, campaign_count)
   proof nothing_is_known_at_first(lines, outcomes, poll, rules)
   while not newly_settled.is_empty() {
     // No line is ahead of this round, and all that were settled in it are listed.
@@ -296,16 +299,17 @@ pub fn calibrate(lines: [Line], rules: Rules, campaign_count: Size = 0) -> Calib
     spec before = outcomes
     spec earlier_poll = poll
     round += 1
-    var candidates = neighbors(lines, newly_settled)
+    var candidates = ledger.count_news(lines, outcomes, newly_settled, round, rules)
     proof others_have_no_news(lines, outcomes, newly_settled, candidates, round)
-    poll.collect(lines, outcomes, candidates, round)
+    poll.collect(lines, ledger.by_line, candidates)
     spec collected = poll
     spec crossed = candidates
     candidates.append(poll.decide(round, rules))
     proof poll_is_right(
       lines, before, earlier_poll, collected, poll, crossed, candidates, rules, round,
     )
-    newly_settled = hold_round(lines, edit outcomes, poll.decisions, candidates, round, rules)
+    newly_settled =
+      hold_round(lines, edit outcomes, ledger.by_line, poll.decisions, candidates, round, rules)
     proof next_round(lines, before, outcomes, poll.decisions, candidates, rules, round)
     proof members_keep_up(
       lines, before, outcomes, earlier_poll.decisions, poll.decisions, candidates, rules, round,
@@ -316,25 +320,12 @@ pub fn calibrate(lines: [Line], rules: Rules, campaign_count: Size = 0) -> Calib
   Calibration { outcomes, decisions: poll.decisions }
 }
 
-// Only these lines have new evidence once the others are settled.
-fn neighbors(lines: [Line], settled: [Size]) -> List<Size> {
-  claim every index in settled {
-    index < lines.size and every crossing in lines[index].crossings { result.has(crossing.other) }
-  }
-
-  var found = Set<Size>()
-  for index in settled {
-    for crossing in lines[index].crossings { found.add(crossing.other) }
-  }
-
-  found.keys()
-}
-
 // Each candidate that's still unresolved votes, or follows its campaign. Returns those that this
 // settles.
 fn hold_round(
   lines: [Line],
   edit outcomes: [Outcome],
+  counts: [Evidence],
   decisions: [Decision],
   candidates: [Size],
   round: Size,
@@ -355,9 +346,14 @@ fn hold_round(
     invariant known_before(outcomes, round) == known_before(old outcomes, round)
 
     if outcomes[index] is not :unresolved(_) { continue }
-    outcome = match lines[index].campaign {
-      some(campaign) => campaigns.follow(lines[index], decisions[campaign], outcomes, round)
-      none => decide(lines, lines[index], outcomes, round, rules)
+    tally = counts[index].tally
+    outcome: Outcome = match lines[index].campaign {
+      some(campaign) =>
+        campaigns.follow(decisions[campaign], is_reached: tally.voters > 0, round: round)
+      none => match rules.choose_by_tally(tally) {
+        :chosen(offset) => :corrected(offset, round)
+        :undecided(doubt) => :unresolved(doubt)
+      }
     }
 
     outcomes[index] = outcome
@@ -367,28 +363,20 @@ fn hold_round(
   newly_settled
 }
 
-// The line's own vote, which takes no notice of campaigns.
-pub fn decide(
+// The line's vote in this round, taken afresh, as if it were in no campaign.
+pub fn vote_alone(
   lines: [Line],
   line: Line,
   outcomes: [Outcome],
   round: Size,
   rules: Rules,
-) -> Outcome {
-  claim if not line.is_trusted and line.campaign is none {
-    is_justified(line, result, outcomes, rules)
-  }
+) -> Choice {
+  claim rules.is_choice(votes(line, known_before(outcomes, round)), result)
 
-  claim is_result(result, votes(line, known_before(outcomes, round)), round, rules)
-
-  implied =
-    line.places.map(place => implied_at(lines, line, place, outcomes, round, left_out: none))
   prove known_outside(lines, none, known_before(outcomes, round)) == known_before(outcomes, round)
-  proof winner_is_vouched_for(line, outcomes, round, rules)
-  match rules.choose(implied) {
-    :chosen(offset) => :corrected(offset, round)
-    :undecided(doubt) => :unresolved(doubt)
-  }
+  rules.choose(
+    line.places.map(place => implied_at(lines, line, place, outcomes, round, left_out: none))
+  )
 }
 
 // However their own crossings differ, two corrected members of a campaign have the same offset.

@@ -19,7 +19,7 @@ fn add_place(edit line: Line, other: Size, delays: [(Delay?, Delay?)]) {
     line.crossings.push(Crossing { other, at: Point { x: 0, y: 0 }, here, there })
   }
 
-  line.places.push(Place { number: 1, members })
+  line.places.push(Place { other, number: 1, members })
 }
 
 // Lines past the end of `member_of` are in no campaign.

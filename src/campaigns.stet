@@ -1,5 +1,6 @@
 // Decides each campaign by one vote from each of its members. Campaigns are numbered from 0.
 import ./calibration { Line, Outcome, has_chain, known_before }
+import ./evidence { Evidence }
 import ./vote { Doubt, Offset, Rules }
 
 pub type Decision = chosen(offset: Offset, round: Size) | undecided(Doubt)
@@ -113,8 +114,7 @@ pub fn members(lines: [Line], campaign: Size) -> List<Size> {
     .filter(index => lines[index].campaign == campaign)
 }
 
-// The campaigns' votes so far. `estimates` has each line's, and is kept from round to round, so
-// that news for one member doesn't mean going through all of the others' crossings again.
+// The campaigns' votes so far. `estimates` has each line's, and is kept from round to round.
 pub data Poll { members: List<List<Size>>, estimates: List<Int?>, decisions: List<Decision> }
 
 pub spec fn Poll.is_for(self, lines: [Line]) -> Bool {
@@ -198,18 +198,10 @@ pub fn Poll.new(lines: [Line], campaign_count: Size) -> Poll {
 }
 
 // Takes a new estimate from each candidate whose campaign is still undecided.
-pub fn Poll.collect(
-  edit self,
-  lines: [Line],
-  outcomes: [Outcome],
-  candidates: [Size],
-  round: Size,
-) {
-  claim @is_collected(old self, lines, candidates, known_before(outcomes, round))
-
+pub fn Poll.collect(edit self, lines: [Line], counts: [Evidence], candidates: [Size]) {
   for index in candidates {
     if lines[index].campaign is some(campaign) and @decisions[campaign] is :undecided(_) {
-      @estimates[index] = calibration.estimate(lines, index, outcomes, round)
+      @estimates[index] = counts[index].values.median()
     }
   }
 }
@@ -259,12 +251,8 @@ pub spec fn is_followed(
 
 // A member shares its campaign's offset or doubt once it has a usable crossing with a settled line,
 // whatever that crossing says.
-pub fn follow(member: Line, decision: Decision, outcomes: [Outcome], round: Size) -> Outcome {
-  claim is_followed(result, decision, has_chain(member, known_before(outcomes, round)), round)
-
-  is_reached = member.crossings.any(crossing => {
-    calibration.vote_in_round(crossing, outcomes[crossing.other], round) is not none
-  })
+pub fn follow(decision: Decision, is_reached: Bool, round: Size) -> Outcome {
+  claim is_followed(result, decision, is_reached, round)
 
   if not is_reached { return :unresolved(:no_chain) }
   match decision {

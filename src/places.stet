@@ -8,9 +8,9 @@ pub type VoteDistance = Int where it >= 0, "can't be negative"
 
 pub const default_distance: VoteDistance = 500
 
-// A run of crossings with one other line. `members` are their positions in the line's list, and
+// A run of crossings with the line `other`. `members` are their positions in the line's list, and
 // `number` counts from 1 along the line, afresh for each other line.
-pub data Place { number: Size, members: List<Size> }
+pub data Place { other: Size, number: Size, members: List<Size> }
 
 // The places' crossings, one place after another.
 spec fn walk(places: [Place]) -> [Size] { places.flat_map(place => place.members) }
@@ -122,7 +122,7 @@ fn join_or_start(
     }
   }
 
-  places.push(Place { number, members: [member] })
+  places.push(Place { other: found[member].other, number, members: [member] })
 }
 
 // The number of each crossing's place, in the order of the line's list.

@@ -200,9 +200,9 @@ fn Analysis.rival_offset(self, line: Size) -> Offset? {
 
   if @lines[line].campaign is none { return none }
   :corrected(own, round) = @outcomes[line] else return none
-  alone =
-    calibration.decide(@lines, @lines[line], @outcomes, round, Rules { ..@rules, min_votes: 1 })
-  if alone is :corrected(winner, _) and winner != own { winner } else { none }
+  rules = Rules { ..@rules, min_votes: 1 }
+  choice = calibration.vote_alone(@lines, @lines[line], @outcomes, round, rules)
+  if choice is :chosen(winner) and winner != own { winner } else { none }
 }
 
 // Why a settled line's offset is in doubt.
