@@ -78,7 +78,7 @@ So also look for a member whose `estimate_ns` is far from its `offset_ns`, and i
 
 For a tool that can't read an empty cell, `--no-data MARKER` fills those in thickness.csv: the thickness wherever the status isn't `ok`, and the delay too for `no_echo`. The other reports keep theirs. The marker is written just as you give it. It's `NaN`, or digits with an optional minus sign and decimals, such as `-9999` or `-9999.0`. A number from 0 to 5033164.2 is refused, since that could be a real thickness. The last line that's printed then counts the rows, as in `no data: 4 of 9 marked -9999`.
 
-An archive of 4,000 lines and 20 million samples took 7 seconds and 0.9 GB. Memory grows with the samples and the crossings. Where two radars were parked at one spot and their positions wandered, the time grows with the product of their samples there, and so may the crossings: 4,000 samples each gave 3.6 million, in 0.6 GB.
+An archive of 4,000 lines and 20 million samples took 7 seconds and 0.9 GB. Memory grows with the samples and the crossings. Each place is counted once, so a long line that stays unresolved through thousands of rounds takes no longer than one that's settled. Where two radars were parked at one spot and their positions wandered, the time grows with the product of their samples there, and so may the crossings: 4,000 samples each gave 3.6 million, in 0.6 GB.
 
 ## What's proved
 The proofs are about the answers that the program gives. Unless it says so, none rules out a crash, and none rules out running out of memory. They show that the rules above are followed, and not that the offset which those choose is the instrument's true one.
@@ -97,7 +97,7 @@ Two jobs are only tested, and all of the rules below rely on them. One is readin
 
 **Places**
 - Each of a line's crossings is in exactly one of its places, and those are formed and numbered as described above, with the `--vote-distance` that you gave. Rounding the positions doesn't change their order along the path.
-- A place has at most one vote, however many crossings it has.
+- A place has at most one vote, however many crossings it has. That it's added to its line's count only once is checked on every call.
 
 **Copies**
 - No two of the lines that `correct` works on have exactly the same samples in the same order. A trimmed or reversed copy is a line of its own, and has its own votes.
@@ -124,4 +124,5 @@ Two jobs are only tested, and all of the rules below rely on them. One is readin
 - Drawn surveys are tested from their samples to the reports. Shuffling the files and offsets has to give the same rows, and every place, estimate, choice, verdict and thickness is worked out again from the CSV. Crossing more often at one place, with the same echo, has to change no offset or vote. With exact echoes and misfiled lines, the first line to get a wrong offset has to be disputed.
 - That `pack` makes one sample of each line that holds a value is tested on drawn CSVs.
 - The C module, `pack`, `dump`, `compare`, the command line (including which files are trusted, or named in each campaign) and saving the reports are tested, and so is a made-up archive with known offsets.
+- That a line which stays unresolved doesn't slow a run is tested, by timing the built program.
 - Nothing is proved about the C reader. That the two readers agree is tested, and is checked on every file that `compare` or `correct` reads.

@@ -6,7 +6,7 @@ import ./crossings { Crossing }
 import ./evidence { Evidence, Ledger }
 import ./median
 import ./places { Place }
-import ./vote { Choice, Doubt, Offset, Rules }
+import ./vote { Choice, Doubt, Offset, Rules, Tally }
 
 pub data Line {
   is_trusted: Bool,
@@ -120,7 +120,7 @@ pub spec fn ballot(crossing: Crossing, known: [Int?]) -> Int? {
   here - (there - other_offset)
 }
 
-spec fn usable(listed: [Crossing], known: [Int?]) -> [Int] {
+pub spec fn usable(listed: [Crossing], known: [Int?]) -> [Int] {
   listed.filter_map(crossing => ballot(crossing, known))
 }
 
@@ -242,12 +242,11 @@ pub spec fn all_follow_votes(
 // This is later than any round that a Size can hold, so every settled line has a vote in it.
 pub const final_round = 1 << 57
 
-// If one line lists a crossing with another, that one lists a crossing with it.
-pub spec fn are_linked(lines: [Line]) -> Bool {
-  every index, line in lines {
-    every crossing in line.crossings {
-      crossing.other < lines.size
-        and any back in lines[crossing.other].crossings { back.other == index }
+// Each of a line's crossings is with one of the lines, and is in one of its places.
+pub spec fn are_placed(lines: [Line]) -> Bool {
+  every line in lines {
+    every member, crossing in line.crossings {
+      crossing.other < lines.size and any place in line.places { place.members.has(member) }
     }
   }
 }
@@ -271,7 +270,7 @@ pub spec fn follows_rules(
 pub fn calibrate(lines: [Line], rules: Rules, campaign_count: Size = 0) -> Calibration {
   claim all_justified(lines, result.outcomes, rules)
   claim result.decisions.size == campaign_count
-  claim if are_linked(lines) {
+  claim if are_placed(lines) {
     follows_rules(lines, result.outcomes, result.decisions, rules, final_round)
   }
 
@@ -283,15 +282,18 @@ pub fn calibrate(lines: [Line], rules: Rules, campaign_count: Size = 0) -> Calib
       if lines[done].is_trusted { newly_settled.has(done) }
     }
 
+    invariant every listed in newly_settled { listed < index and lines[listed].is_trusted }
+
     if line.is_trusted { newly_settled.push(index) }
   }
 
   var round: Size = 0, ledger = Ledger(lines, rules), poll = Poll.new(lines, campaign_count)
   proof nothing_is_known_at_first(lines, outcomes, poll, rules)
   while not newly_settled.is_empty() {
-    // No line is ahead of this round, and all that were settled in it are listed.
+    // No line is ahead of this round, and just those that were settled in it are listed.
     invariant lists_round(newly_settled, outcomes, round)
-    invariant if are_linked(lines) {
+    invariant ledger.is_current(lines, known_before(outcomes, round), rules)
+    invariant if are_placed(lines) {
       follows_rules(lines, outcomes, poll.decisions, rules, round)
         and poll.is_current(lines, known_before(outcomes, round))
     }
@@ -300,6 +302,7 @@ pub fn calibrate(lines: [Line], rules: Rules, campaign_count: Size = 0) -> Calib
     spec earlier_poll = poll
     round += 1
     var candidates = ledger.count_news(lines, outcomes, newly_settled, round, rules)
+    proof evidence.current_is_exact(ledger, lines, known_before(outcomes, round), rules)
     proof others_have_no_news(lines, outcomes, newly_settled, candidates, round)
     poll.collect(lines, ledger.by_line, candidates)
     spec collected = poll
@@ -331,6 +334,7 @@ fn hold_round(
   round: Size,
   rules: Rules,
 ) -> List<Size> {
+  proved require evidence.are_exact(counts, lines, known_before(outcomes, round), rules)
   claim if all_justified(lines, old outcomes, rules) and campaigns.are_listed(decisions, rules) {
     all_justified(lines, outcomes, rules)
   }
@@ -340,27 +344,47 @@ fn hold_round(
     outcome == (old outcomes)[index] or outcome is :unresolved(_) or result.has(index)
   }
 
+  claim every index in result { index < outcomes.size and outcomes[index].round() == round }
+
   var newly_settled = List<Size>()
   for index in candidates {
     // What's settled in this round has no vote in it, so the order of the candidates can't matter.
     invariant known_before(outcomes, round) == known_before(old outcomes, round)
 
     if outcomes[index] is not :unresolved(_) { continue }
-    tally = counts[index].tally
-    outcome: Outcome = match lines[index].campaign {
-      some(campaign) =>
-        campaigns.follow(decisions[campaign], is_reached: tally.voters > 0, round: round)
-      none => match rules.choose_by_tally(tally) {
-        :chosen(offset) => :corrected(offset, round)
-        :undecided(doubt) => :unresolved(doubt)
-      }
-    }
-
+    outcome = decide(lines[index], counts[index].tally, decisions, outcomes, round, rules)
     outcomes[index] = outcome
     if outcome is :corrected(_, _) { newly_settled.push(index) }
   }
 
   newly_settled
+}
+
+fn decide(
+  line: Line,
+  tally: Tally,
+  decisions: [Decision],
+  outcomes: [Outcome],
+  round: Size,
+  rules: Rules,
+) -> Outcome {
+  spec known = known_before(outcomes, round)
+  proved require rules.is_tally_of(votes(line, known), tally)
+  claim is_decided(line, result, decisions, known, round, rules)
+  claim if not line.is_trusted and campaigns.are_listed(decisions, rules) {
+    is_justified(line, result, outcomes, rules)
+  }
+
+  if line.campaign is some(campaign) {
+    proof voter_has_chain(line, known)
+    return campaigns.follow(decisions[campaign], is_reached: tally.voters > 0, round: round)
+  }
+
+  proof winner_is_vouched_for(line, outcomes, round, rules)
+  match rules.choose_by_tally(tally) {
+    :chosen(offset) => :corrected(offset, round)
+    :undecided(doubt) => :unresolved(doubt)
+  }
 }
 
 // The line's vote in this round, taken afresh, as if it were in no campaign.
@@ -388,7 +412,7 @@ pub proof fn fellows_share_one_offset(
   first: Size,
   second: Size,
 ) {
-  require are_linked(lines), first < lines.size, second < lines.size
+  require are_placed(lines), first < lines.size, second < lines.size
   require lines[first].campaign is not none, lines[first].campaign == lines[second].campaign
   require outcomes == calibrate(lines, rules, campaign_count).outcomes
   claim if outcomes[first].offset() is some(one) and outcomes[second].offset() is some(other) {
@@ -522,7 +546,7 @@ pub proof fn order_changes_nothing(
   numbering: [Size],
   campaign_count: Size,
 ) {
-  require are_linked(lines), are_linked(moved)
+  require are_placed(lines), are_placed(moved)
   require is_reordering(lines, moved, position), are_same_rules(rules, moved_rules)
   require numbering.size == campaign_count, are_same_campaigns(lines, moved, position, numbering)
   require found == calibrate(lines, rules, campaign_count)

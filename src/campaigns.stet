@@ -199,6 +199,14 @@ pub fn Poll.new(lines: [Line], campaign_count: Size) -> Poll {
 
 // Takes a new estimate from each candidate whose campaign is still undecided.
 pub fn Poll.collect(edit self, lines: [Line], counts: [Evidence], candidates: [Size]) {
+  claim every known: [Int?] {
+    every rules: Rules {
+      if evidence.are_exact(counts, lines, known, rules) {
+        @is_collected(old self, lines, candidates, known)
+      }
+    }
+  }
+
   for index in candidates {
     if lines[index].campaign is some(campaign) and @decisions[campaign] is :undecided(_) {
       @estimates[index] = counts[index].values.median()

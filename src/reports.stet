@@ -26,7 +26,7 @@ pub type Analysis {
   claim @lines.size == @sources.size
     and every index, line in @lines { line.is_trusted == @sources[index].is_trusted }
   claim @decisions.size == @campaign_names.size
-  claim calibration.are_linked(@lines)
+  claim calibration.are_placed(@lines)
   claim calibration.all_justified(@lines, @outcomes, @rules)
   claim calibration.follows_rules(@lines, @outcomes, @decisions, @rules, calibration.final_round)
 
@@ -98,7 +98,7 @@ pub fn Analysis.new(
     })
   }
 
-  prove calibration.are_linked(lines)
+  prove calibration.are_placed(lines)
   Calibration { outcomes, decisions } = calibration.calibrate(lines, rules, campaign_names.size)
   Analysis { sources, lines, outcomes, campaign_names, decisions, rules }
 }

@@ -28,6 +28,39 @@ proof fn winner_is_vouched_for(line: Line, outcomes: [Outcome], round: Int, rule
   }
 }
 
+proof fn voter_has_chain(line: Line, known: [Int?]) {
+  claim if vote.turnout(votes(line, known)) > 0 { has_chain(line, known) }
+}
+
+proof fn chain_has_voter(lines: [Line], index: Int, known: [Int?]) {
+  spec line = lines[index]
+
+  require are_placed(lines), 0 <= index < lines.size
+
+  claim has_chain(line, known) == (vote.turnout(votes(line, known)) > 0)
+
+  voter_has_chain(line, known)
+  prove every crossing in line.crossings {
+    any place in line.places { line.crossings_at(place).has(crossing) }
+  }
+}
+
+// The line has voted, or followed its campaign.
+spec fn is_decided(
+  line: Line,
+  outcome: Outcome,
+  decisions: [Decision],
+  known: [Int?],
+  round: Int,
+  rules: Rules,
+) -> Bool {
+  match line.campaign {
+    none => is_result(outcome, votes(line, known), round, rules)
+    some(campaign) => decisions.get(campaign) is some(decision)
+      and campaigns.is_followed(outcome, decision, vote.turnout(votes(line, known)) > 0, round)
+  }
+}
+
 // The unresolved candidates have voted, and no other outcome has changed.
 spec fn have_voted(
   lines: [Line],
@@ -40,28 +73,19 @@ spec fn have_voted(
 ) -> Bool {
   now.size == before.size and every index, outcome in now {
     if candidates.has(index) and before[index] is :unresolved(_) {
-      lines.get(index) is some(line) and match line.campaign {
-        none => is_result(outcome, votes(line, known_before(before, round)), round, rules)
-        some(campaign) => decisions.get(campaign) is some(decision)
-          and campaigns.is_followed(
-            outcome,
-            decision,
-            has_chain(line, known_before(before, round)),
-            round,
-          )
-      }
+      lines.get(index) is some(line)
+        and is_decided(line, outcome, decisions, known_before(before, round), round, rules)
     } else {
       outcome == before[index]
     }
   }
 }
 
-// No line was settled after this round, and `listed` has all that were settled in it.
+// No line was settled after this round, and `listed` has just those that were settled in it.
 spec fn lists_round(listed: [Size], outcomes: [Outcome], round: Int) -> Bool {
   every index, outcome in outcomes {
-    if outcome.round() is some(settled) {
-      settled < round or (settled == round and listed.has(index))
-    }
+    listed.has(index) == (outcome.round() == round)
+      and if outcome.round() is some(settled) { settled <= round }
   }
 }
 
@@ -114,19 +138,20 @@ proof fn others_have_no_news(
   round: Int,
 ) {
   require outcomes.size == lines.size, lists_round(settled, outcomes, round - 1)
-  require every index in settled {
-    index < lines.size
-      and every crossing in lines[index].crossings { candidates.has(crossing.other) }
+  require every index, line in lines {
+    every place in line.places {
+      if settled.has(place.other) { candidates.has(index) }
+    }
   }
 
-  claim if are_linked(lines) { is_news_covered(lines, outcomes, candidates, round) }
+  claim if are_placed(lines) { is_news_covered(lines, outcomes, candidates, round) }
 
-  if not are_linked(lines) { return }
+  if not are_placed(lines) { return }
   (now, earlier) = (known_before(outcomes, round), known_before(outcomes, round - 1))
   prove every index, line in lines {
     if not candidates.has(index) { sees_the_same(lines, index, now, earlier) }
   } by {
-    // Had it crossed a newly settled line, that one would list it too, and it would be a candidate.
+    // Had it crossed a newly settled line, it would have a place with that one, and be a candidate.
     prove every crossing in line.crossings { not settled.has(crossing.other) }
 
     same_votes(line, now, earlier)
@@ -244,12 +269,21 @@ proof fn members_keep_up(
   require round > 0, have_voted(lines, before, now, decisions, candidates, round, rules)
   require are_changes_covered(lines, earlier, decisions, candidates, round)
   claim every past in 0..=round { known_before(now, past) == known_before(before, past) }
-  claim if campaigns.all_members_follow(lines, before, earlier, round - 1)
+  claim if are_placed(lines)
+      and campaigns.all_members_follow(lines, before, earlier, round - 1)
       and is_news_covered(lines, before, candidates, round)
       and (every decision in decisions {
         if decision is :chosen(_, taken) { taken <= round }
       }) {
     campaigns.all_members_follow(lines, now, decisions, round)
+  }
+
+  if not are_placed(lines) { return }
+  known = known_before(before, round)
+  prove every index, line in lines {
+    has_chain(line, known) == (vote.turnout(votes(line, known)) > 0)
+  } by {
+    chain_has_voter(lines, index, known)
   }
 
   // A chain is never lost, so a member that had none in the last round never had one.

@@ -13,7 +13,7 @@ spec fn Run.is_sound(self) -> Bool {
 spec fn Run.known(self, round: Int) -> [Int?] { known_before(@outcomes, round) }
 
 spec fn Twins.are_reordered(self) -> Bool {
-  are_linked(@first.lines)
+  are_placed(@first.lines)
     and is_reordering(@first.lines, @second.lines, @position)
     and are_same_campaigns(@first.lines, @second.lines, @position, @numbering)
     and are_same_rules(@first.rules, @second.rules)
