@@ -292,6 +292,8 @@ pub fn calibrate(lines: [Line], rules: Rules, campaign_count: Size = 0) -> Calib
   while not newly_settled.is_empty() {
     // No line is ahead of this round, and just those that were settled in it are listed.
     invariant lists_round(newly_settled, outcomes, round)
+
+    // The places with lines from earlier rounds have been counted, and no others.
     invariant ledger.is_current(lines, known_before(outcomes, round), rules)
     invariant if are_placed(lines) {
       follows_rules(lines, outcomes, poll.decisions, rules, round)
@@ -376,7 +378,6 @@ fn decide(
   }
 
   if line.campaign is some(campaign) {
-    proof voter_has_chain(line, known)
     return campaigns.follow(decisions[campaign], is_reached: tally.voters > 0, round: round)
   }
 

@@ -108,7 +108,6 @@ pub fn Ledger.count_news(
   var informed = Set<Size>()
   spec before = self
   for done, other in settled {
-    invariant @places_with == before.places_with and @is_sound(lines, known, rules)
     invariant every index, line in lines {
       every at, place in line.places {
         is_new = settled[..done].has(place.other)

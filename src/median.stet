@@ -91,8 +91,6 @@ pub fn Running.median(self) -> Int? {
 
   low = try @lower.peek()
   high = if @upper.size == @lower.size { try @upper.peek() } else { low }
-  proof heap_root_is_minimum(@lower.items(), (a, b) => a > b)
-  proof heap_root_is_minimum(@upper.items(), (a, b) => a < b)
   proof halves_meet_in_the_middle(@lower.items(), @upper.items(), low, high)
   mean(low, high)
 }

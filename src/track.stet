@@ -152,11 +152,9 @@ fn find_strays(samples: [Sample], max_gap: MaxGap?) -> List<Bool> {
   meters = max_gap else return List.filled(samples.size, false)
   var strays = List<Bool>()
   for index, sample in samples {
-    // The samples that are still to be judged are those of the stop that the line is at.
     spec start = strays.size
 
-    invariant start <= index and (index < samples.size or start == index)
-    invariant every done, flag in strays { flag == is_stray(samples, done, max_gap) }
+    // The samples that are still to be judged are those of the stop that the line is at.
     invariant every waiting in start..index { samples[waiting].at == samples[index].at }
     invariant if 0 < start < samples.size { samples[start - 1].at != samples[start].at }
 

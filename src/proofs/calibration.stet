@@ -21,15 +21,7 @@ proof fn winner_is_vouched_for(line: Line, outcomes: [Outcome], round: Int, rule
     prove any place in line.places {
       rules.is_supported(usable(line.crossings_at(place), known), offset)
     }
-
-    prove any crossing in line.crossings {
-      ballot(crossing, known) is some(implied) and (implied - offset).abs() <= rules.tolerance
-    }
   }
-}
-
-proof fn voter_has_chain(line: Line, known: [Int?]) {
-  claim if vote.turnout(votes(line, known)) > 0 { has_chain(line, known) }
 }
 
 proof fn chain_has_voter(lines: [Line], index: Int, known: [Int?]) {
@@ -38,11 +30,6 @@ proof fn chain_has_voter(lines: [Line], index: Int, known: [Int?]) {
   require are_placed(lines), 0 <= index < lines.size
 
   claim has_chain(line, known) == (vote.turnout(votes(line, known)) > 0)
-
-  voter_has_chain(line, known)
-  prove every crossing in line.crossings {
-    any place in line.places { line.crossings_at(place).has(crossing) }
-  }
 }
 
 // The line has voted, or followed its campaign.

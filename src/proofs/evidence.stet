@@ -94,7 +94,6 @@ proof fn values_grow(cast: [List<Int>], at: Int, implied: [Int]) {
   )
 
   (before, after) = (cast[..at], cast[at + 1..])
-  prove cast == before + [cast[at]] + after
   prove cast.with_item_at(at, implied) == before + [implied] + after
   prove values_of(cast) == values_of(before) + values_of(after)
   prove values_of(cast.with_item_at(at, implied))
@@ -108,11 +107,6 @@ proof fn same_vote(line: Line, at: Int, first: [Int?], second: [Int?]) {
   require 0 <= at < line.places.size, first.get(place.other) == second.get(place.other)
 
   claim votes(line, first)[at] == votes(line, second)[at]
-
-  prove every crossing in line.crossings_at(place) { crossing.other == place.other }
-  prove every crossing in line.crossings_at(place) {
-    ballot(crossing, first) == ballot(crossing, second)
-  }
 
   prove calibration.usable(line.crossings_at(place), first)
     == calibration.usable(line.crossings_at(place), second)
@@ -141,13 +135,6 @@ proof fn nothing_is_masked(line: Line, is_counted: [Bool], known: [Int?]) {
   }
 
   claim masked(votes(line, known), is_counted) == votes(line, known)
-
-  prove every at, place in line.places {
-    if not is_counted[at] { votes(line, known)[at].size == 0 }
-  } by {
-    prove every crossing in line.crossings_at(place) { crossing.other == place.other }
-    prove every crossing in line.crossings_at(place) { ballot(crossing, known) is none }
-  }
 }
 
 // What was counted stays right as more lines are settled.
@@ -182,7 +169,6 @@ proof fn line_is_exact(count: Evidence, lines: [Line], index: Int, known: [Int?]
   }
 
   outside = known_outside(lines, line.campaign, known)
-  nothing_is_masked(line, count.is_counted, known)
   nothing_is_masked(line, count.is_counted, outside)
   if line.campaign is not none {
     median.order_is_ignored(count.values.values(), values_of(votes(line, outside)))
