@@ -1,7 +1,7 @@
 # Notes
 
 ## Open questions
-- Does one of your tools need a marker such as `0` or `9999`? The ticket for `--no-data` allows any number, but those would turn a missing echo or an unresolved line into a thickness, against rules 3 and 4. So they're refused, as the last of the other rules says.
+None.
 
 ## Rules that must always hold
 1. A trusted line is never adjusted.
