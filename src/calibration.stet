@@ -388,7 +388,8 @@ fn decide(
   }
 }
 
-// The line's vote in this round, taken afresh, as if it were in no campaign.
+// The line's vote in this round, as if it were in no campaign. This goes through all of its
+// crossings, as `estimate` does, so both are for the reports and not for the rounds.
 pub fn vote_alone(
   lines: [Line],
   line: Line,

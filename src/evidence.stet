@@ -3,7 +3,7 @@
 part proofs/evidence
 
 import ./calibration {
-  Line, Outcome, ballot, estimate_of, implied_at, known_before, known_outside, votes,
+  Line, Outcome, estimate_of, implied_at, known_before, known_outside, usable, votes,
 }
 import ./median
 import ./vote { Rules, Tally }
@@ -51,6 +51,7 @@ fn Evidence.count(
   proof tally_grows(masked(cast, @is_counted), at, cast[at], rules)
   proof one_more_counted(cast_outside, @is_counted, at)
   proof values_grow(masked(cast_outside, @is_counted), at, cast_outside[at])
+
   @is_counted[at] = true
   place = line.places[at]
   @tally.add(rules, implied_at(lines, line, place, outcomes, round, left_out: none))

@@ -108,8 +108,7 @@ proof fn same_vote(line: Line, at: Int, first: [Int?], second: [Int?]) {
 
   claim votes(line, first)[at] == votes(line, second)[at]
 
-  prove calibration.usable(line.crossings_at(place), first)
-    == calibration.usable(line.crossings_at(place), second)
+  prove usable(line.crossings_at(place), first) == usable(line.crossings_at(place), second)
 }
 
 proof fn same_masked(line: Line, is_counted: [Bool], first: [Int?], second: [Int?]) {
