@@ -5,20 +5,15 @@ None.
 
 ## Rules that must always hold
 1. A trusted line is never adjusted.
-2. Every other line gets at most one offset, and it's one of the known ones.
+2. Every other line gets at most one offset. It's one of the known ones, and is the same for all corrected members of a campaign.
 3. A line with no chain of crossings to a trusted one stays unresolved, whatever its campaign chose, and gets no thickness.
-4. A missing echo never becomes a thickness, not even zero.
-5. A missing echo is never evidence for or against an offset.
-6. The new reader gives the same raw values as the old one, and refuses the same files.
-7. The order in which I name the files or the offsets changes no choice, and no line's being disputed.
-8. However many crossings a place has, it has at most one vote.
-9. Naming a copy of a file gives the same four reports as naming that file again.
-10. All corrected members of a campaign have the same offset.
-11. A member has at most one vote in its campaign, and crossings between fellow members never count towards it.
-12. Without `--no-data`, no report has a marker, and nothing is printed about one.
-13. The marker changes no offset, no status and no row whose status is `ok`.
-14. A member's dispute changes no offset and no thickness.
-15. When `pack` succeeds, each line after the header that holds a value is one sample.
+4. A missing echo never becomes a thickness, not even zero, and is never evidence for or against an offset.
+5. The new reader gives the same raw values as the old one, and refuses the same files.
+6. The order in which the files or the offsets are named changes no choice and no dispute.
+7. A place has at most one vote, however many crossings it has. A member has at most one vote in its campaign, and crossings between fellow members never count towards it.
+8. Naming a copy of a file gives the same four reports as naming that file again.
+9. Marking a result never changes it. A dispute changes no offset or thickness, and the `--no-data` marker changes no offset, no status and no row whose status is `ok`.
+10. When `pack` succeeds, each line after the header that holds a value is one sample.
 
 ## Other rules
 - A trusted line's delays are taken as true, and every offset is relative to them.
