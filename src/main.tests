@@ -945,3 +945,92 @@ test "ditto marks don't make pack drop the rows between them" with scenarios {
     expect not io.exists("notes.icr")
   })
 }
+
+// t.csv has its columns out of order, a note, Windows line endings and a blank line.
+fn pack_from_spreadsheets() {
+  io.make_folders("old")
+  write_file(
+    "t.csv",
+    "delay_ns,note,y_m,x_m\r\n10000,\"firn, wet\",0,0\r\n10000,,0,9000\r\n\r\n,,-0.5,9000.1\r\n",
+  )
+  write_file("old/a.csv", "x_m,y_m,delay_ns\n1000,-50,10400\n1000,50,10400\n")
+  for name in ["t", "old/a"] {
+    expect run_command("pack {name}.csv --out {name}.icr") == CommandResult {}
+  }
+}
+
+test "pack finds its columns by name, and never replaces the CSV" with scenarios {
+  with_tool(() => {
+    pack_from_spreadsheets()
+    expect run_command("dump t.icr") == CommandResult {
+      stdout: "x_m,y_m,delay_ns\n0.0,0.0,10000\n9000.0,0.0,10000\n9000.1,-0.5,\n",
+    }
+
+    before = read_file("t.csv")
+    expect run_command("pack t.csv --out ./t.csv")
+      == refusal(2, "t.csv: the output would replace it")
+    expect read_file("t.csv") == before
+  })
+}
+
+test "compare goes on past a file that isn't a survey" with scenarios {
+  with_tool(() => {
+    pack_from_spreadsheets()
+    expect run_command("compare t.icr t.csv old/a.icr") == CommandResult {
+      exit_code: 1,
+      stdout: """
+        t.icr: the readers agree on 3 samples, 1 with no echo
+        t.csv: it isn't a survey file
+        old/a.icr: the readers agree on 2 samples, 0 with no echo
+
+        """,
+      stderr: "icecross: 1 of 3 files failed the comparison\n",
+    }
+  })
+}
+
+const correct_tie = "correct --offset 380 --offset 420 --tolerance 50 --reports r --trusted t.icr"
+
+test "a campaign that two offsets fit is tied, and its member gets no thickness" with scenarios {
+  with_tool(() => {
+    pack_from_spreadsheets()
+    expect run_command("{correct_tie} --speed 200 --campaign old old/a.icr")
+      == CommandResult { stdout: "1 trusted, 0 corrected, 1 unresolved\ncampaign old: tied\n" }
+    expect column("thickness.csv", 5) == ["1000.00", "1000.00", "", "", ""]
+  })
+}
+
+test "correct makes no folder for a line in two campaigns, or for a CSV" with scenarios {
+  with_tool(() => {
+    pack_from_spreadsheets()
+    expect run_command("{correct_tie} --campaign old old/a.icr --campaign new old/a.icr")
+      == refusal(2, "old/a.icr: it's in two campaigns, old and new")
+    expect run_command("{correct_tie} --others old/a.csv")
+      == refusal(1, "old/a.csv: it isn't a survey file")
+    expect not io.exists("r")
+  })
+}
+
+test "of several mistakes in a list of files, correct names the one that it checks first"
+    with scenarios {
+  with_tool(() => {
+    pack_from_spreadsheets()
+    io.make_folders("r")
+    pack_line("r/lines.csv", "0,0,1")
+    later = "--campaign x old/a.icr --campaign y old/a.icr t.csv r/lines.csv"
+    (files, exit_code, message) = each(
+      (
+        "t.icr {later} gone --campaign t.icr",
+        2,
+        "--campaign: t.icr is a file, so put the campaign's name before it",
+      ),
+      ("t.icr {later} gone", 2, "t.icr: put it after --trusted or --others"),
+      ("{later} gone", 2, "gone: no such file or folder"),
+      ("{later}", 2, "--trusted needs a file"),
+      ("{later} --trusted t.icr", 2, "r/lines.csv: the output would replace it"),
+      ("{later.trim_suffix("r/lines.csv")} --trusted t.icr", 1, "t.csv: it isn't a survey file"),
+    )
+
+    expect run_command("correct {rules} --reports r {files}") == refusal(u8(exit_code), message)
+  })
+}
