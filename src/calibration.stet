@@ -242,6 +242,11 @@ pub spec fn all_follow_votes(
 // This is later than any round that a Size can hold, so every settled line has a vote in it.
 pub const final_round = 1 << 57
 
+// Each crossing is listed under both of its lines, with the same position and readings.
+pub spec fn are_linked(lines: [Line]) -> Bool {
+  crossings.are_mutual(lines.map(line => line.crossings))
+}
+
 // Each of a line's crossings is with one of the lines, and is in one of its places.
 pub spec fn are_placed(lines: [Line]) -> Bool {
   every line in lines {

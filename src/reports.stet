@@ -26,6 +26,7 @@ pub type Analysis {
   claim @lines.size == @sources.size
     and every index, line in @lines { line.is_trusted == @sources[index].is_trusted }
   claim @decisions.size == @campaign_names.size
+  claim calibration.are_linked(@lines)
   claim calibration.are_placed(@lines)
   claim calibration.all_justified(@lines, @outcomes, @rules)
   claim calibration.follows_rules(@lines, @outcomes, @decisions, @rules, calibration.final_round)
