@@ -2,13 +2,14 @@
 import cli
 import io
 import system
+import ./analysis { Analysis }
 import ./archive { Archive, Listing, Source }
 import ./comparison
 import ./no_data { Marker }
 import ./old_format { OldFormat }
 import ./places { VoteDistance }
 import ./raw_csv
-import ./reports { Analysis }
+import ./reports
 import ./survey { Sample }
 import ./thickness { Speed }
 import ./track { MaxGap }
@@ -246,10 +247,10 @@ fn save_reports(analysis: Analysis, speed: Speed, marker: Marker?, path: Path) {
   _lock = folder.lock()
   for name in report_names { folder.remove(name) }
 
-  folder.save_with("thickness.csv", add => analysis.write_thicknesses(speed, marker, add))
-  folder.save_with("crossings.csv", add => analysis.write_crossings(add))
-  folder.save_with("campaigns.csv", add => analysis.write_campaigns(add))
-  folder.save_with("lines.csv", add => analysis.write_lines(add))
+  folder.save_with("thickness.csv", add => reports.write_thicknesses(analysis, speed, marker, add))
+  folder.save_with("crossings.csv", add => reports.write_crossings(analysis, add))
+  folder.save_with("campaigns.csv", add => reports.write_campaigns(analysis, add))
+  folder.save_with("lines.csv", add => reports.write_lines(analysis, add))
 }
 
 fn correct(options: Correct) {
@@ -308,8 +309,11 @@ fn correct(options: Correct) {
   campaigns = campaign_names(options.lines)
   analysis = Analysis.new(lines, rules, options.max_gap, options.vote_distance, campaigns)
   save_reports(analysis, options.speed, options.no_data, folder) catch e { fail lost_output(e) }
-  var summary = analysis.summary(copies)
-  if options.no_data is some(marker) { summary.add(analysis.marker_summary(options.speed, marker)) }
+  var summary = reports.summary(analysis, copies)
+  if options.no_data is some(marker) {
+    summary.add(reports.marker_summary(analysis, options.speed, marker))
+  }
+
   io.write_stdout(summary) catch e { fail lost_output(e) }
 }
 

@@ -1,6 +1,10 @@
 import random
 import tasks
+import ./archive { Source }
+import ./places { VoteDistance }
 import ./survey { Coordinate, Delay, Point, Sample }
+import ./track { MaxGap }
+import ./vote { Rules }
 
 // The rows are as in a raw CSV, with spaces between them.
 fn source(name: Str, is_trusted: Bool, rows: Str) -> Source {
@@ -23,25 +27,25 @@ fn example() -> Analysis {
 
 fn lines_report(analysis: Analysis) -> List<Text> {
   var out = List<u8>()
-  analysis.write_lines(bytes => out.extend(bytes))
+  write_lines(analysis, bytes => out.extend(bytes))
   rows_of(out)
 }
 
 fn crossings_report(analysis: Analysis) -> List<Text> {
   var out = List<u8>()
-  analysis.write_crossings(bytes => out.extend(bytes))
+  write_crossings(analysis, bytes => out.extend(bytes))
   rows_of(out)
 }
 
 fn thickness_report(analysis: Analysis, marker: Marker? = none) -> List<Text> {
   var out = List<u8>()
-  analysis.write_thicknesses(168.5, marker, bytes => out.extend(bytes))
+  write_thicknesses(analysis, 168.5, marker, bytes => out.extend(bytes))
   rows_of(out)
 }
 
 fn campaigns_report(analysis: Analysis) -> List<Text> {
   var out = List<u8>()
-  analysis.write_campaigns(bytes => out.extend(bytes))
+  write_campaigns(analysis, bytes => out.extend(bytes))
   rows_of(out)
 }
 
@@ -55,7 +59,7 @@ test "the report on lines gives each choice, or why there's none" {
     "odd,unresolved,,,1,0,0,no_majority,,200",
     `"deaf, ""old""",unresolved,,,1,0,0,no_chain,,`,
   ]
-  expect example().summary() == "1 trusted, 1 corrected, 2 unresolved\n"
+  expect summary(example()) == "1 trusted, 1 corrected, 2 unresolved\n"
 }
 
 test "the report on crossings lists each under both of its lines" {
@@ -90,7 +94,7 @@ test "trusted lines that disagree are disputed, and not adjusted" {
 
   expect lines_report(analysis)[1..]
     == ["a,trusted,0,0,1,0,1,disputed,,-500", "b,trusted,0,0,1,0,1,disputed,,500"]
-  expect analysis.summary().lines()[1] == "a is disputed: its places are 0 for and 1 against"
+  expect summary(analysis).lines()[1] == "a is disputed: its places are 0 for and 1 against"
 }
 
 test "a line is disputed unless more places are for it than against" {
@@ -100,7 +104,7 @@ test "a line is disputed unless more places are for it than against" {
 
   even = analyze([base, good, bad])
   expect lines_report(even)[1] == "base,trusted,0,0,2,1,1,disputed,,-250"
-  expect even.summary().lines()[1] == "base is disputed: its places are 1 for and 1 against"
+  expect summary(even).lines()[1] == "base is disputed: its places are 1 for and 1 against"
 
   ahead = analyze([base, good, bad, source("also good", true, "30,0,1000")])
   expect lines_report(ahead)[1] == "base,trusted,0,0,3,2,1,,,0"
@@ -183,12 +187,12 @@ fn random_survey(edit rng: random.Rng, campaign_count: Size) -> Survey {
 }
 
 fn all_rows(analysis: Analysis) -> List<Text> {
-  summary = rows_of(analysis.summary())
+  printed = rows_of(summary(analysis))
   lines_report(analysis)
     + crossings_report(analysis)
     + thickness_report(analysis)
     + campaigns_report(analysis)
-    + summary
+    + printed
 }
 
 fn expect_any_order_to_agree(edit rng: random.Rng, take drawn: Survey) {
@@ -506,7 +510,7 @@ fn audit(drawn: Survey) {
     for row in samples { audit_thickness(row, line) }
   }
 
-  expect rows_of(analysis.summary())[1 + campaign_rows.size..] == disputes
+  expect rows_of(summary(analysis))[1 + campaign_rows.size..] == disputes
 }
 
 test "a reader can work out every choice, verdict and thickness from the reports" (seed: u64) {
@@ -574,7 +578,7 @@ test "a marker fills the empty cells, is counted by rows, and changes nothing el
 
   expect thickness_report(analysis, marker) == filled
   marked = filled.count(row => row.contains(marker))
-  expect analysis.marker_summary(168.5, marker)
+  expect marker_summary(analysis, 168.5, marker)
     == "no data: {marked} of {plain.size - 1} marked {marker}\n"
 }
 
@@ -599,7 +603,7 @@ test "an analysis takes memory in proportion to its samples and crossings" (seed
   samples = sources.sum(input => input.samples.size)
   listed = unlimited.lines.sum(line => line.crossings.size)
   limits = tasks.Limits { memory: 100_000 + 100 * samples + 300 * listed }
-  expect tasks.isolated(limits: limits, () => analyze(sources).summary()) == unlimited.summary()
+  expect tasks.isolated(limits: limits, () => summary(analyze(sources))) == summary(unlimited)
 }
 
 // Crosses the x axis at a site every kilometer. At each it weaves across as often as `times` says,
@@ -626,7 +630,7 @@ fn conclusions(take samples: List<Sample>, is_trusted: Bool) -> (Text, List<Line
   ])
 
   rows = csv.decode<LineRow>(lines_report(analysis).join("\n"), ',')
-  (analysis.summary(), rows.map(row => LineRow { ..row, crossings: 0 }))
+  (summary(analysis), rows.map(row => LineRow { ..row, crossings: 0 }))
 }
 
 test "lingering anywhere changes no offset, estimate, count of votes or dispute" (seed: u64) {
@@ -663,7 +667,7 @@ fn with_misfiled_line(min_votes: vote.MinVotes) -> Analysis {
 }
 
 test "a fellow's one place is enough to dispute a member, whatever --min-votes is" {
-  expect with_misfiled_line(min_votes: each(1, 2)).summary().lines()[2..] == [
+  expect summary(with_misfiled_line(min_votes: each(1, 2))).lines()[2..] == [
     "late is disputed: its places are 1 for and 1 against",
     "misfiled is disputed: earlier lines give it 0",
   ]

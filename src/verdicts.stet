@@ -1,0 +1,197 @@
+// Looks back over a finished analysis, to judge its crossings and find the offsets that are in
+// doubt. Nothing here changes an offset.
+import ./analysis { Analysis }
+import ./calibration { Outcome }
+import ./campaigns
+import ./crossings { Crossing }
+import ./places { Place }
+import ./vote { Offset, Rules }
+
+// What a crossing says about the offset of the line that it's listed under.
+pub type Verdict = supports | contradicts | no_echo | unresolved
+
+// How far apart the two corrected delays are, if both lines have one there.
+spec fn misfit(crossing: Crossing, own: Outcome, other: Outcome) -> Int? {
+  (
+    (try crossing.here.delay - try own.offset()) - (try crossing.there.delay - try other.offset())
+  ).abs()
+}
+
+fn judge(crossing: Crossing, own: Outcome, other: Outcome, rules: Rules) -> Verdict {
+  claim (result is :no_echo) == (crossing.here.delay is none or crossing.there.delay is none)
+  claim match misfit(crossing, own, other) {
+    some(gap) if gap <= rules.tolerance => result is :supports
+    some(_) => result is :contradicts
+    none => result is :no_echo | :unresolved
+  }
+
+  if crossing.here.delay is none or crossing.there.delay is none { return :no_echo }
+  offset = own.offset() else return :unresolved
+  implied = calibration.implied_offset(crossing, other) else return :unresolved
+  if rules.agrees(implied, offset) { :supports } else { :contradicts }
+}
+
+pub fn of_crossing(analysis: Analysis, line: Size, crossing: Crossing) -> Verdict {
+  judge(crossing, analysis.outcomes[line], analysis.outcomes[crossing.other], analysis.rules)
+}
+
+spec fn misfit_at(analysis: Analysis, line: Size, crossing: Crossing) -> Int? {
+  misfit(crossing, try analysis.outcomes.get(line), try analysis.outcomes.get(crossing.other))
+}
+
+// Whether more than half of the place's usable crossings are within the tolerance, if it has any.
+spec fn fits_at(analysis: Analysis, line: Size, place: Place) -> Bool? {
+  listed = (try analysis.lines.get(line)).crossings_at(place)
+  within = listed.count(
+    crossing => misfit_at(analysis, line, crossing) is some(gap) and gap <= analysis.rules.tolerance
+  )
+  beyond = listed.count(
+    crossing => misfit_at(analysis, line, crossing) is some(gap) and gap > analysis.rules.tolerance
+  )
+  if within + beyond > 0 { 2 * within > within + beyond } else { none }
+}
+
+fn of_place(analysis: Analysis, line: Size, place: Place) -> Verdict? {
+  claim result == fits_at(analysis, line, place)
+    .map(fits => if fits { Verdict.supports } else { :contradicts })
+
+  own = analysis.lines[line]
+  verdicts = place.members.map(member => of_crossing(analysis, line, own.crossings[member]))
+  prove own.crossings_at(place) == place.members.map(member => own.crossings[member])
+  supporting = verdicts.count(verdict => verdict is :supports)
+  contradicting = verdicts.count(verdict => verdict is :contradicts)
+  spec listed = own.crossings_at(place)
+  prove supporting == listed.count(
+    crossing => misfit_at(analysis, line, crossing) is some(gap) and gap <= analysis.rules.tolerance
+  )
+  prove contradicting == listed.count(
+    crossing => misfit_at(analysis, line, crossing) is some(gap) and gap > analysis.rules.tolerance
+  )
+  if supporting + contradicting == 0 { return none }
+  if supporting > contradicting { :supports } else { :contradicts }
+}
+
+// How many of the line's places have this verdict.
+pub fn count_places(analysis: Analysis, line: Size, verdict: Verdict) -> Size {
+  claim if verdict is :supports | :contradicts {
+    result == analysis.lines[line].places.count(
+      place => fits_at(analysis, line, place) == (verdict is :supports)
+    )
+  }
+
+  analysis.lines[line].places.count(place => of_place(analysis, line, place) == verdict)
+}
+
+// The line is settled, but now that every line is, its offset lacks a majority.
+fn is_outvoted(analysis: Analysis, line: Size) -> Bool {
+  spec listed = analysis.lines[line].places
+  spec within = listed.count(place => fits_at(analysis, line, place) == true)
+  spec beyond = listed.count(place => fits_at(analysis, line, place) == false)
+  claim result == (within + beyond > 0 and 2 * within <= within + beyond)
+
+  against = count_places(analysis, line, :contradicts)
+  against > 0 and against >= count_places(analysis, line, :supports)
+}
+
+// The offset that the lines which were settled before a corrected member give it, if that isn't its
+// own. The lines that it went on to mislead have no say in this, so they can't hide a misfile.
+fn rival_offset(analysis: Analysis, line: Size) -> Offset? {
+  claim every rival: Offset {
+    (result == rival)
+      == (analysis.lines[line].campaign is not none
+        and analysis.outcomes[line] is :corrected(own, round)
+        and rival != own
+        and analysis.rules.offsets.has(rival)
+        and Rules { ..analysis.rules, min_votes: 1 }.wins(
+          calibration.votes(
+            analysis.lines[line],
+            calibration.known_before(analysis.outcomes, round),
+          ),
+          rival,
+        ))
+  }
+
+  if analysis.lines[line].campaign is none { return none }
+  :corrected(own, round) = analysis.outcomes[line] else return none
+  rules = Rules { ..analysis.rules, min_votes: 1 }
+  choice =
+    calibration.vote_alone(analysis.lines, analysis.lines[line], analysis.outcomes, round, rules)
+  if choice is :chosen(winner) and winner != own { winner } else { none }
+}
+
+// Why a settled line's offset is in doubt.
+pub type Dispute = outvoted | rival(Offset)
+
+pub fn dispute(analysis: Analysis, line: Size) -> Dispute? {
+  claim (result == Dispute.outvoted) == is_outvoted(analysis, line)
+  claim if not is_outvoted(analysis, line) {
+    result == rival_offset(analysis, line).map(offset => Dispute.rival(offset))
+  }
+
+  if is_outvoted(analysis, line) { :outvoted } else { :rival(try rival_offset(analysis, line)) }
+}
+
+// Whether the crossing took part in the line's last vote. A line that stays unresolved has voted
+// again after each of its neighbors was settled.
+fn has_voted(crossing: Crossing, own: Outcome, other: Outcome) -> Bool {
+  spec last_vote = match own {
+    :trusted => 0
+    :corrected(_, round) => Int(round)
+    :unresolved(_) => calibration.final_round
+  }
+
+  claim result
+    == (crossing.here.delay is not none
+      and crossing.there.delay is not none
+      and calibration.offset_before(other, last_vote) is not none)
+
+  implied = if own.round() is some(round) {
+    calibration.vote_in_round(crossing, other, round)
+  } else {
+    calibration.implied_offset(crossing, other)
+  }
+
+  implied is not none
+}
+
+// A member's last vote is its campaign's. Before that, none of its fellows was settled.
+pub fn had_say(analysis: Analysis, line: Size, crossing: Crossing) -> Bool {
+  claim if analysis.lines[line].campaign is some(campaign) {
+    known = calibration.known_before(analysis.outcomes, analysis.decisions[campaign].last_vote())
+    result
+      == (calibration.ballot(crossing, calibration.known_outside(analysis.lines, campaign, known))
+        is not none)
+  } else {
+    result == has_voted(crossing, analysis.outcomes[line], analysis.outcomes[crossing.other])
+  }
+
+  other = analysis.outcomes[crossing.other]
+  campaign =
+    analysis.lines[line].campaign else return has_voted(crossing, analysis.outcomes[line], other)
+  calibration.vote_in_round(crossing, other, analysis.decisions[campaign].last_vote()) is not none
+}
+
+pub fn final_estimate(analysis: Analysis, line: Size) -> Int? {
+  calibration.estimate(analysis.lines, line, analysis.outcomes, calibration.final_round)
+}
+
+// What a campaign has come to, now that every line is settled that can be.
+pub data Standing { members: Size, corrected: Size, estimates: List<Int>, is_disputed: Bool }
+
+pub fn standing(analysis: Analysis, campaign: Size) -> Standing {
+  spec known = calibration.known_before(analysis.outcomes, calibration.final_round)
+  claim result.estimates == campaigns.votes(analysis.lines, campaign, known)
+  claim result.is_disputed
+    == (analysis.decisions[campaign] is :chosen(offset, _)
+      and not analysis.rules.is_fit(result.estimates, offset))
+
+  members = campaigns.members(analysis.lines, campaign)
+  estimates = members.filter_map(line => final_estimate(analysis, line))
+  Standing {
+    members: members.size,
+    corrected: members.count(line => analysis.outcomes[line] is :corrected(_, _)),
+    is_disputed: analysis.decisions[campaign] is :chosen(offset, _)
+      and not analysis.rules.fitting(estimates).has(offset),
+    estimates,
+  }
+}
