@@ -63,7 +63,7 @@ pub fn write_crossings<E>(analysis: Analysis, add: fn([u8]) fails E) {
     for index, crossing in analysis.lines[line].crossings {
       other = analysis.outcomes[crossing.other]
       implied = number_cell(calibration.implied_offset(crossing, other))
-      voted = if verdicts.had_say(analysis, line, crossing) { "yes" } else { "no" }
+      voted = if verdicts.has_voted(analysis, line, crossing) { "yes" } else { "no" }
       add("{names[line]},{crossing.here.sample + 1},")
       add("{names[crossing.other]},{crossing.there.sample + 1},{point_cells(crossing.at)},")
       add("{delay_cell(crossing.here.delay)},{delay_cell(crossing.there.delay)},")

@@ -131,44 +131,34 @@ pub fn dispute(analysis: Analysis, line: Size) -> Dispute? {
   if is_outvoted(analysis, line) { :outvoted } else { :rival(try rival_offset(analysis, line)) }
 }
 
-// Whether the crossing took part in the line's last vote. A line that stays unresolved has voted
-// again after each of its neighbors was settled.
-fn has_voted(crossing: Crossing, own: Outcome, other: Outcome) -> Bool {
-  spec last_vote = match own {
-    :trusted => 0
-    :corrected(_, round) => Int(round)
-    :unresolved(_) => calibration.final_round
-  }
-
-  claim result
-    == (crossing.here.delay is not none
-      and crossing.there.delay is not none
-      and calibration.offset_before(other, last_vote) is not none)
-
-  implied = if own.round() is some(round) {
-    calibration.vote_in_round(crossing, other, round)
+// The round of the line's last vote, which for a member is its campaign's. A line that stays
+// unresolved has voted again after each of its neighbors was settled.
+fn last_vote(analysis: Analysis, line: Size) -> Int {
+  if analysis.lines[line].campaign is some(campaign) {
+    analysis.decisions[campaign].last_vote()
   } else {
-    calibration.implied_offset(crossing, other)
+    analysis.outcomes[line].round() else calibration.final_round
   }
-
-  implied is not none
 }
 
-// A member's last vote is its campaign's. Before that, none of its fellows was settled.
-pub fn had_say(analysis: Analysis, line: Size, crossing: Crossing) -> Bool {
-  claim if analysis.lines[line].campaign is some(campaign) {
-    known = calibration.known_before(analysis.outcomes, analysis.decisions[campaign].last_vote())
-    result
-      == (calibration.ballot(crossing, calibration.known_outside(analysis.lines, campaign, known))
-        is not none)
-  } else {
-    result == has_voted(crossing, analysis.outcomes[line], analysis.outcomes[crossing.other])
+// Whether the crossing took part in the line's last vote.
+pub fn has_voted(analysis: Analysis, line: Size, crossing: Crossing) -> Bool {
+  spec campaign = analysis.lines[line].campaign
+  spec round = match (campaign, analysis.outcomes[line]) {
+    (some(number), _) => analysis.decisions[number].last_vote()
+    (none, :trusted) => 0
+    (none, :corrected(_, settled)) => Int(settled)
+    (none, :unresolved(_)) => calibration.final_round
   }
 
+  spec known = calibration.known_before(analysis.outcomes, round)
+  claim result
+    == (calibration.ballot(crossing, calibration.known_outside(analysis.lines, campaign, known))
+      is not none)
+
+  // Fellow members needn't be left out, since none was settled before its campaign's last vote.
   other = analysis.outcomes[crossing.other]
-  campaign =
-    analysis.lines[line].campaign else return has_voted(crossing, analysis.outcomes[line], other)
-  calibration.vote_in_round(crossing, other, analysis.decisions[campaign].last_vote()) is not none
+  calibration.vote_in_round(crossing, other, last_vote(analysis, line)) is not none
 }
 
 pub fn final_estimate(analysis: Analysis, line: Size) -> Int? {
