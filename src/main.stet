@@ -9,7 +9,7 @@ import ./no_data { Marker }
 import ./old_format { OldFormat }
 import ./places { VoteDistance }
 import ./raw_csv
-import ./reports
+import ./reports { Report, ThicknessOptions }
 import ./survey { Sample }
 import ./thickness { Speed }
 import ./track { MaxGap }
@@ -238,19 +238,15 @@ fn read_source(input: Input) -> Source {
   }
 }
 
-const report_names: List<Text> = ["lines.csv", "crossings.csv", "thickness.csv", "campaigns.csv"]
-
 // The old reports are removed first and lines.csv is saved last, so the folder never mixes two
 // runs, and has all of the reports if it has that one.
-fn save_reports(analysis: Analysis, speed: Speed, marker: Marker?, path: Path) {
+fn save_reports(analysis: Analysis, options: ThicknessOptions, path: Path) {
   folder = io.Folder.open_or_create(path)
   _lock = folder.lock()
-  for name in report_names { folder.remove(name) }
-
-  folder.save_with("thickness.csv", add => reports.write_thicknesses(analysis, speed, marker, add))
-  folder.save_with("crossings.csv", add => reports.write_crossings(analysis, add))
-  folder.save_with("campaigns.csv", add => reports.write_campaigns(analysis, add))
-  folder.save_with("lines.csv", add => reports.write_lines(analysis, add))
+  for report in Report.all { folder.remove(report.file_name) }
+  for report in [Report.thickness, :crossings, :campaigns, :lines] {
+    folder.save_with(report.file_name, add => report.write(analysis, options, add))
+  }
 }
 
 fn correct(options: Correct) {
@@ -281,7 +277,7 @@ fn correct(options: Correct) {
     }
   }
 
-  claim before save_reports(saved, _, _, _) {
+  claim before save_reports(saved, _, _) {
     comparison.read_with_both never failed
       and any Analysis.new returned made { identical(made, saved) }
   }
@@ -295,7 +291,9 @@ fn correct(options: Correct) {
 
   folder = options.reports.path()
   for input in inputs {
-    for name in report_names { refuse_to_overwrite(input.file, "{folder}/{name}") }
+    for report in Report.all {
+      refuse_to_overwrite(input.file, "{folder}/{report.file_name}")
+    }
   }
 
   rules = Rules {
@@ -308,12 +306,9 @@ fn correct(options: Correct) {
   refuse_two_campaigns(lines)
   campaigns = campaign_names(options.lines)
   analysis = Analysis.new(lines, rules, options.max_gap, options.vote_distance, campaigns)
-  save_reports(analysis, options.speed, options.no_data, folder) catch e { fail lost_output(e) }
-  var summary = reports.summary(analysis, copies)
-  if options.no_data is some(marker) {
-    summary.add(reports.marker_summary(analysis, options.speed, marker))
-  }
-
+  for_thickness = ThicknessOptions { speed: options.speed, marker: options.no_data }
+  save_reports(analysis, for_thickness, folder) catch e { fail lost_output(e) }
+  summary = reports.summary(analysis, copies, for_thickness)
   io.write_stdout(summary) catch e { fail lost_output(e) }
 }
 

@@ -209,7 +209,9 @@ test "two runs into one folder act as if one ran after the other" with scenarios
   })
 }
 
-fn saved_reports() -> List<Text?> { report_names.map(name => read_file("out/{name}")) }
+fn saved_reports() -> List<Text?> {
+  Report.all.map(report => read_file("out/{report.file_name}"))
+}
 
 test "whatever fails, the folder never mixes two runs' reports" with scenarios {
   with_tool(() => {

@@ -10,7 +10,26 @@ import ./places
 import ./raw_csv { delay_cell, point_cells }
 import ./survey { Delay }
 import ./thickness { Speed }
-import ./verdicts { Standing }
+import ./verdicts { Dispute, Standing }
+
+pub table Report | file_name: Str {
+  lines          | "lines.csv"
+  crossings      | "crossings.csv"
+  thickness      | "thickness.csv"
+  campaigns      | "campaigns.csv"
+}
+
+// What the user chose for thickness.csv.
+pub data ThicknessOptions { speed: Speed, marker: Marker? }
+
+pub fn Report.write<E>(self, analysis: Analysis, options: ThicknessOptions, add: fn([u8]) fails E) {
+  match self {
+    :lines => write_lines(analysis, add)
+    :crossings => write_crossings(analysis, add)
+    :thickness => write_thicknesses(analysis, options, add)
+    :campaigns => write_campaigns(analysis, add)
+  }
+}
 
 fn number_cell(number: Int?) -> Text { number.map(value => "{value}") else "" }
 
@@ -20,7 +39,7 @@ fn name_cell(name: Str) -> Text {
   writer.take_text().trim_suffix("\n")
 }
 
-pub fn write_lines<E>(analysis: Analysis, add: fn([u8]) fails E) {
+fn write_lines<E>(analysis: Analysis, add: fn([u8]) fails E) {
   add("file,status,offset_ns,round,crossings,supporting,contradicting,note,campaign,estimate_ns\n")
   for line, source in analysis.sources {
     dispute = if verdicts.dispute(analysis, line) is not none { "disputed" } else { "" }
@@ -30,16 +49,17 @@ pub fn write_lines<E>(analysis: Analysis, add: fn([u8]) fails E) {
       :unresolved(doubt) => ("unresolved,,", doubt.name)
     }
 
-    tally = "{analysis.lines[line].crossings.size},{verdicts.count_places(analysis, line, :supports)},{verdicts.count_places(analysis, line, :contradicts)}"
-    campaign = analysis.lines[line].campaign.map(
-      number => name_cell(analysis.campaign_names[number])
-    ) else ""
+    own = analysis.lines[line]
+    supporting = verdicts.count_places(analysis, line, :supports)
+    contradicting = verdicts.count_places(analysis, line, :contradicts)
+    tally = "{own.crossings.size},{supporting},{contradicting}"
+    campaign = own.campaign.map(number => name_cell(analysis.campaign_names[number])) else ""
     estimate = number_cell(verdicts.final_estimate(analysis, line))
     add("{name_cell(source.name)},{choice},{tally},{note},{campaign},{estimate}\n")
   }
 }
 
-pub fn write_campaigns<E>(analysis: Analysis, add: fn([u8]) fails E) {
+fn write_campaigns<E>(analysis: Analysis, add: fn([u8]) fails E) {
   add("campaign,offset_ns,round,members,corrected,votes,median_ns,note\n")
   for campaign, name in analysis.campaign_names {
     Standing { members, corrected, estimates, is_disputed } = verdicts.standing(analysis, campaign)
@@ -53,7 +73,7 @@ pub fn write_campaigns<E>(analysis: Analysis, add: fn([u8]) fails E) {
   }
 }
 
-pub fn write_crossings<E>(analysis: Analysis, add: fn([u8]) fails E) {
+fn write_crossings<E>(analysis: Analysis, add: fn([u8]) fails E) {
   add("file,sample,other_file,other_sample,x_m,y_m,")
   add("delay_ns,other_delay_ns,implied_offset_ns,verdict,voted,place\n")
 
@@ -63,13 +83,12 @@ pub fn write_crossings<E>(analysis: Analysis, add: fn([u8]) fails E) {
     for index, crossing in analysis.lines[line].crossings {
       other = analysis.outcomes[crossing.other]
       implied = number_cell(calibration.implied_offset(crossing, other))
+      verdict = verdicts.of_crossing(analysis, line, crossing)
       voted = if verdicts.has_voted(analysis, line, crossing) { "yes" } else { "no" }
       add("{names[line]},{crossing.here.sample + 1},")
       add("{names[crossing.other]},{crossing.there.sample + 1},{point_cells(crossing.at)},")
       add("{delay_cell(crossing.here.delay)},{delay_cell(crossing.there.delay)},")
-      add(
-        "{implied},{verdicts.of_crossing(analysis, line, crossing).name},{voted},{place_numbers[index]}\n"
-      )
+      add("{implied},{verdict.name},{voted},{place_numbers[index]}\n")
     }
   }
 }
@@ -96,35 +115,20 @@ pub proof fn marker_only_fills_gaps(delay: Delay?, outcome: Outcome, speed: Spee
   }
 }
 
-pub fn write_thicknesses<E>(
-  analysis: Analysis,
-  speed: Speed,
-  marker: Marker?,
-  add: fn([u8]) fails E,
-) {
+fn write_thicknesses<E>(analysis: Analysis, options: ThicknessOptions, add: fn([u8]) fails E) {
   add("file,sample,x_m,y_m,delay_ns,thickness_m,status\n")
-  blank = marker else ""
+  blank = options.marker else ""
   for line, source in analysis.sources {
     name = name_cell(source.name)
     for index, sample in source.samples {
-      cells = thickness_cells(sample.delay, analysis.outcomes[line], speed, blank)
+      cells = thickness_cells(sample.delay, analysis.outcomes[line], options.speed, blank)
       add("{name},{index + 1},{point_cells(sample.at)},{cells}\n")
     }
   }
 }
 
-fn describe_campaign(analysis: Analysis, campaign: Size) -> Text {
-  match analysis.decisions[campaign] {
-    :undecided(doubt) => doubt.name
-    :chosen(offset, _) => {
-      standing = verdicts.standing(analysis, campaign)
-      dispute = if standing.is_disputed { ", disputed" } else { "" }
-      "offset {offset}, {standing.corrected} of {standing.members} corrected{dispute}"
-    }
-  }
-}
-
-pub fn summary(analysis: Analysis, copies: [Duplicate] = []) -> Text {
+// All that's printed once the reports are saved.
+pub fn summary(analysis: Analysis, copies: [Duplicate], options: ThicknessOptions) -> Text {
   trusted = analysis.outcomes.count(outcome => outcome is :trusted)
   corrected = analysis.outcomes.count(outcome => outcome is :corrected(_, _))
   unresolved = analysis.outcomes.count(outcome => outcome is :unresolved(_))
@@ -141,25 +145,48 @@ pub fn summary(analysis: Analysis, copies: [Duplicate] = []) -> Text {
 
   for line, source in analysis.sources {
     dispute = verdicts.dispute(analysis, line) else continue
-    reason = match dispute {
-      :outvoted => "its places are {verdicts.count_places(analysis, line, :supports)} for and {verdicts.count_places(analysis, line, :contradicts)} against"
-      :rival(offset) => "earlier lines give it {offset}"
-    }
-
+    reason = describe_dispute(analysis, line, dispute)
     text.add("{system.unquoted_line(source.name)} is disputed: {reason}\n")
+  }
+
+  if options.marker is some(marker) {
+    rows = analysis.sources.sum(source => source.samples.size)
+    marked = count_without_thickness(analysis, options.speed)
+    text.add("no data: {marked} of {rows} marked {marker}\n")
   }
 
   text
 }
 
-// Counts the rows of thickness.csv that have the marker, which are those with no thickness.
-pub fn marker_summary(analysis: Analysis, speed: Speed, marker: Marker) -> Text {
-  var marked = 0
+fn describe_campaign(analysis: Analysis, campaign: Size) -> Text {
+  match analysis.decisions[campaign] {
+    :undecided(doubt) => doubt.name
+    :chosen(offset, _) => {
+      standing = verdicts.standing(analysis, campaign)
+      dispute = if standing.is_disputed { ", disputed" } else { "" }
+      "offset {offset}, {standing.corrected} of {standing.members} corrected{dispute}"
+    }
+  }
+}
+
+fn describe_dispute(analysis: Analysis, line: Size, dispute: Dispute) -> Text {
+  match dispute {
+    :outvoted => {
+      supporting = verdicts.count_places(analysis, line, :supports)
+      contradicting = verdicts.count_places(analysis, line, :contradicts)
+      "its places are {supporting} for and {contradicting} against"
+    }
+    :rival(offset) => "earlier lines give it {offset}"
+  }
+}
+
+fn count_without_thickness(analysis: Analysis, speed: Speed) -> Int {
+  var count = 0
   for line, source in analysis.sources {
-    marked += source.samples.count(
+    count += source.samples.count(
       sample => thickness.of(sample.delay, analysis.outcomes[line], speed) is not :measured(_)
     )
   }
 
-  "no data: {marked} of {analysis.sources.sum(source => source.samples.size)} marked {marker}\n"
+  count
 }

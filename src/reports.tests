@@ -25,45 +25,30 @@ fn example() -> Analysis {
   ])
 }
 
-fn lines_report(analysis: Analysis) -> List<Text> {
+// The report's header and rows.
+fn rows_of(analysis: Analysis, report: Report, marker: Marker? = none) -> List<Text> {
   var out = List<u8>()
-  write_lines(analysis, bytes => out.extend(bytes))
-  rows_of(out)
+  report.write(analysis, ThicknessOptions { speed: 168.5, marker }, bytes => out.extend(bytes))
+  out.utf8_lossy().lines().map(row => Text(row))
 }
 
-fn crossings_report(analysis: Analysis) -> List<Text> {
-  var out = List<u8>()
-  write_crossings(analysis, bytes => out.extend(bytes))
-  rows_of(out)
+fn printed(analysis: Analysis, marker: Marker? = none) -> Text {
+  summary(analysis, [], ThicknessOptions { speed: 168.5, marker })
 }
-
-fn thickness_report(analysis: Analysis, marker: Marker? = none) -> List<Text> {
-  var out = List<u8>()
-  write_thicknesses(analysis, 168.5, marker, bytes => out.extend(bytes))
-  rows_of(out)
-}
-
-fn campaigns_report(analysis: Analysis) -> List<Text> {
-  var out = List<u8>()
-  write_campaigns(analysis, bytes => out.extend(bytes))
-  rows_of(out)
-}
-
-fn rows_of(report: [u8]) -> List<Text> { report.utf8_lossy().lines().map(row => Text(row)) }
 
 test "the report on lines gives each choice, or why there's none" {
-  expect lines_report(example()) == [
+  expect rows_of(example(), :lines) == [
     "file,status,offset_ns,round,crossings,supporting,contradicting,note,campaign,estimate_ns",
     "base,trusted,0,0,3,1,0,,,-10",
     "late,corrected,500,1,1,1,0,,,510",
     "odd,unresolved,,,1,0,0,no_majority,,200",
     `"deaf, ""old""",unresolved,,,1,0,0,no_chain,,`,
   ]
-  expect summary(example()) == "1 trusted, 1 corrected, 2 unresolved\n"
+  expect printed(example()) == "1 trusted, 1 corrected, 2 unresolved\n"
 }
 
 test "the report on crossings lists each under both of its lines" {
-  expect crossings_report(example())[1..] == [
+  expect rows_of(example(), :crossings)[1..] == [
     "base,1,late,1,10.0,0.0,1100,1610,-10,supports,no,1",
     "base,1,odd,1,20.0,0.0,1200,1400,,unresolved,no,1",
     `base,1,"deaf, ""old""",1,30.0,0.0,1300,,,no_echo,no,1`,
@@ -74,7 +59,7 @@ test "the report on crossings lists each under both of its lines" {
 }
 
 test "a thickness is blank unless it's known" {
-  expect thickness_report(example())[1..] == [
+  expect rows_of(example(), :thickness)[1..] == [
     "base,1,0.0,0.0,1000,84.25,ok",
     "base,2,100.0,0.0,2000,168.50,ok",
     "late,1,10.0,-10.0,1610,93.52,ok",
@@ -92,9 +77,9 @@ test "trusted lines that disagree are disputed, and not adjusted" {
   analysis =
     analyze([source("a", true, "0,0,1000 9,0,1000"), source("b", true, "5,-5,1500 5,5,1500")])
 
-  expect lines_report(analysis)[1..]
+  expect rows_of(analysis, :lines)[1..]
     == ["a,trusted,0,0,1,0,1,disputed,,-500", "b,trusted,0,0,1,0,1,disputed,,500"]
-  expect summary(analysis).lines()[1] == "a is disputed: its places are 0 for and 1 against"
+  expect printed(analysis).lines()[1] == "a is disputed: its places are 0 for and 1 against"
 }
 
 test "a line is disputed unless more places are for it than against" {
@@ -103,23 +88,23 @@ test "a line is disputed unless more places are for it than against" {
   bad = source("bad", true, "20,0,1500")
 
   even = analyze([base, good, bad])
-  expect lines_report(even)[1] == "base,trusted,0,0,2,1,1,disputed,,-250"
-  expect summary(even).lines()[1] == "base is disputed: its places are 1 for and 1 against"
+  expect rows_of(even, :lines)[1] == "base,trusted,0,0,2,1,1,disputed,,-250"
+  expect printed(even).lines()[1] == "base is disputed: its places are 1 for and 1 against"
 
   ahead = analyze([base, good, bad, source("also good", true, "30,0,1000")])
-  expect lines_report(ahead)[1] == "base,trusted,0,0,3,2,1,,,0"
+  expect rows_of(ahead, :lines)[1] == "base,trusted,0,0,3,2,1,,,0"
 }
 
 test "a crossing with no echo joins two places, and has no say in the one that they make" {
   base = source("base", true, "-10,0,1000 900,0,1000")
   line = source("line", false, "0,0,1500 400,0, 800,0,1500")
-  expect lines_report(analyze([base, line]))[2] == "line,corrected,500,1,3,1,0,,,500"
+  expect rows_of(analyze([base, line]), :lines)[2] == "line,corrected,500,1,3,1,0,,,500"
 }
 
 test "each line forms its own places" {
   base = source("base", true, "-10,0,1000 3000,0,1000")
   line = source("line", true, "0,0,1000 0,5,1000 2000,5,1500 2000,-5,1500 9,-5,1000 9,0,1000")
-  expect lines_report(analyze([base, line]))[1..]
+  expect rows_of(analyze([base, line]), :lines)[1..]
     == ["base,trusted,0,0,3,1,1,disputed,,-250", "line,trusted,0,0,3,2,1,,,0"]
 }
 
@@ -130,7 +115,7 @@ test "lines that are corrected in the same round have no vote on each other" {
     source("back", false, "30,0,1500 10,20,1500"),
   ])
 
-  expect crossings_report(analysis)[3..] == [
+  expect rows_of(analysis, :crossings)[3..] == [
     "up,1,base,1,10.0,0.0,1000,1000,0,supports,yes,1",
     "up,1,back,1,20.0,10.0,1000,1500,0,supports,no,1",
     "back,1,base,1,30.0,0.0,1500,1000,500,supports,yes,1",
@@ -187,12 +172,8 @@ fn random_survey(edit rng: random.Rng, campaign_count: Size) -> Survey {
 }
 
 fn all_rows(analysis: Analysis) -> List<Text> {
-  printed = rows_of(summary(analysis))
-  lines_report(analysis)
-    + crossings_report(analysis)
-    + thickness_report(analysis)
-    + campaigns_report(analysis)
-    + printed
+  Report.all.flat_map(report => rows_of(analysis, report))
+    + printed(analysis).lines().map(line => Text(line))
 }
 
 fn expect_any_order_to_agree(edit rng: random.Rng, take drawn: Survey) {
@@ -412,7 +393,7 @@ fn offsets_that_fit(votes: [Int], rules: Rules) -> List<vote.Offset> {
 // Holds the campaign's votes again, round by round. Returns the round that decided it.
 fn audit_campaign(
   name: Str,
-  printed: Str,
+  reported: Str,
   lines: [LineRow],
   rows: [CrossingRow],
   rules: Rules,
@@ -440,7 +421,7 @@ fn audit_campaign(
     }
 
     dispute = if offsets_that_fit(estimates, rules).has(fits[0]) { "" } else { "disputed" }
-    expect printed == "{name},{fits[0]},{round},{tally},{dispute}"
+    expect reported == "{name},{fits[0]},{round},{tally},{dispute}"
     for line in members {
       later = List.filled_by(lines.size, step => round + step)
       reached = later.find_where(at => not usable_rows(line, lines, rows, at).is_empty())
@@ -451,7 +432,7 @@ fn audit_campaign(
     return round
   }
 
-  expect printed == "{name},,,{tally},{doubt}"
+  expect reported == "{name},,,{tally},{doubt}"
   for line in members {
     has_chain = not usable_rows(line, lines, rows, lines.size).is_empty()
     expect line.status == "unresolved" and line.note == if has_chain { doubt } else { "no_chain" }
@@ -476,12 +457,12 @@ fn audit_thickness(row: ThicknessRow, line: LineRow) {
 
 fn audit(drawn: Survey) {
   analysis = drawn.analysis()
-  lines = csv.decode<LineRow>(lines_report(analysis).join("\n"), ',')
-  crossing_rows = csv.decode<CrossingRow>(crossings_report(analysis).join("\n"), ',')
-  thickness_rows = csv.decode<ThicknessRow>(thickness_report(analysis).join("\n"), ',')
+  lines = csv.decode<LineRow>(rows_of(analysis, :lines).join("\n"), ',')
+  crossing_rows = csv.decode<CrossingRow>(rows_of(analysis, :crossings).join("\n"), ',')
+  thickness_rows = csv.decode<ThicknessRow>(rows_of(analysis, :thickness).join("\n"), ',')
 
   expect lines.map(line => line.file) == drawn.sources.map(input => input.name)
-  campaign_rows = campaigns_report(analysis)[1..]
+  campaign_rows = rows_of(analysis, :campaigns)[1..]
   expect campaign_rows.size == drawn.campaign_names.size
   var decided_in = Map<Text, Int?>()
   for index, name in drawn.campaign_names {
@@ -510,7 +491,7 @@ fn audit(drawn: Survey) {
     for row in samples { audit_thickness(row, line) }
   }
 
-  expect rows_of(summary(analysis))[1 + campaign_rows.size..] == disputes
+  expect printed(analysis).lines()[1 + campaign_rows.size..].map(line => Text(line)) == disputes
 }
 
 test "a reader can work out every choice, verdict and thickness from the reports" (seed: u64) {
@@ -555,7 +536,7 @@ fn random_tree(edit rng: random.Rng) -> (Survey, List<Int>) {
 test "with exact echoes, the first line to get a wrong offset is disputed" (seed: u64) {
   var rng = random.new(seed)
   (drawn, offsets) = random_tree(edit rng)
-  lines = csv.decode<LineRow>(lines_report(drawn.analysis()).join("\n"), ',')
+  lines = csv.decode<LineRow>(rows_of(drawn.analysis(), :lines).join("\n"), ',')
   var wrong = List<LineRow>()
   for index, line in lines {
     if line.offset_ns is some(offset) and offset != offsets[index] { wrong.push(line) }
@@ -571,15 +552,15 @@ test "a marker fills the empty cells, is counted by rows, and changes nothing el
   var rng = random.new(seed)
   analysis = random_survey(edit rng, each(0, 3)).analysis()
   marker = Marker(each("NaN", "-9999.0"))
-  plain = thickness_report(analysis)
+  plain = rows_of(analysis, :thickness)
   filled = plain.map(
     row => row.split(',').map(cell => Text(if cell == "" { marker } else { cell })).join(",")
   )
 
-  expect thickness_report(analysis, marker) == filled
+  expect rows_of(analysis, :thickness, marker) == filled
   marked = filled.count(row => row.contains(marker))
-  expect marker_summary(analysis, 168.5, marker)
-    == "no data: {marked} of {plain.size - 1} marked {marker}\n"
+  expect printed(analysis, marker)
+    == "{printed(analysis)}no data: {marked} of {plain.size - 1} marked {marker}\n"
 }
 
 // Jumps up and down a diagonal lane, so that most of its legs are close to most of the next lane's.
@@ -603,7 +584,7 @@ test "an analysis takes memory in proportion to its samples and crossings" (seed
   samples = sources.sum(input => input.samples.size)
   listed = unlimited.lines.sum(line => line.crossings.size)
   limits = tasks.Limits { memory: 100_000 + 100 * samples + 300 * listed }
-  expect tasks.isolated(limits: limits, () => summary(analyze(sources))) == summary(unlimited)
+  expect tasks.isolated(limits: limits, () => printed(analyze(sources))) == printed(unlimited)
 }
 
 // Crosses the x axis at a site every kilometer. At each it weaves across as often as `times` says,
@@ -629,8 +610,8 @@ fn conclusions(take samples: List<Sample>, is_trusted: Bool) -> (Text, List<Line
     Source { name: "line", is_trusted, samples },
   ])
 
-  rows = csv.decode<LineRow>(lines_report(analysis).join("\n"), ',')
-  (summary(analysis), rows.map(row => LineRow { ..row, crossings: 0 }))
+  rows = csv.decode<LineRow>(rows_of(analysis, :lines).join("\n"), ',')
+  (printed(analysis), rows.map(row => LineRow { ..row, crossings: 0 }))
 }
 
 test "lingering anywhere changes no offset, estimate, count of votes or dispute" (seed: u64) {
@@ -667,7 +648,7 @@ fn with_misfiled_line(min_votes: vote.MinVotes) -> Analysis {
 }
 
 test "a fellow's one place is enough to dispute a member, whatever --min-votes is" {
-  expect summary(with_misfiled_line(min_votes: each(1, 2))).lines()[2..] == [
+  expect printed(with_misfiled_line(min_votes: each(1, 2))).lines()[2..] == [
     "late is disputed: its places are 1 for and 1 against",
     "misfiled is disputed: earlier lines give it 0",
   ]
