@@ -1,9 +1,11 @@
 // Joins the steps from the lines' samples to their offsets: crossings, places and calibration.
 import ./archive { Source }
-import ./calibration { Calibration, Line, Outcome }
+import ./calibration { Calibration }
 import ./campaigns { Decision }
 import ./crossings
+import ./outcome { Outcome, final_round }
 import ./places { VoteDistance }
+import ./survey_line { Line, are_linked, are_placed }
 import ./track { MaxGap }
 import ./vote { Rules }
 
@@ -19,10 +21,10 @@ pub type Analysis {
   claim @lines.size == @sources.size
     and every index, line in @lines { line.is_trusted == @sources[index].is_trusted }
   claim @decisions.size == @campaign_names.size
-  claim calibration.are_linked(@lines)
-  claim calibration.are_placed(@lines)
+  claim are_linked(@lines)
+  claim are_placed(@lines)
   claim calibration.all_justified(@lines, @outcomes, @rules)
-  claim calibration.follows_rules(@lines, @outcomes, @decisions, @rules, calibration.final_round)
+  claim calibration.follows_rules(@lines, @outcomes, @decisions, @rules, final_round)
 
 spec fn is_filed_right(line: Line, source: Source, names: [Text]) -> Bool {
   match source.campaign() {
@@ -92,7 +94,7 @@ pub fn Analysis.new(
     })
   }
 
-  prove calibration.are_placed(lines)
+  prove are_placed(lines)
   Calibration { outcomes, decisions } = calibration.calibrate(lines, rules, campaign_names.size)
   Analysis { sources, lines, outcomes, campaign_names, decisions, rules }
 }

@@ -1,65 +1,17 @@
 // Spreads trust outward from the trusted lines, one round of votes at a time.
 part proofs/calibration, proofs/order
 
+import ./ballots {
+  ballot, estimate_of, has_chain, implied_at, known_outside, median_by_place, usable, votes,
+}
 import ./campaigns { Decision, Poll }
 import ./crossings { Crossing }
 import ./evidence { Evidence, Ledger }
 import ./median
+import ./outcome { Outcome, final_round, known_before, offset_before }
 import ./places { Place }
-import ./vote { Choice, Doubt, Offset, Rules, Tally }
-
-pub data Line {
-  is_trusted: Bool,
-  crossings: List<Crossing>,
-  places: List<Place>,
-  campaign: Size? = none,  // the one that it's a member of
-}
-  where (campaign is none or not is_trusted) and every place in places {
-    every member in place.members {
-      member < crossings.size and crossings[member].other == place.other
-    }
-  }
-
-pub spec fn Line.crossings_at(self, place: Place) -> [Crossing] {
-  place.members.filter_map(member => @crossings.get(member))
-}
-
-// A line that's trusted or corrected is called settled.
-pub type Outcome = trusted | corrected(offset: Offset, round: Size) | unresolved(Doubt)
-
-// What to take off the line's delays.
-pub fn Outcome.offset(self) -> Offset? {
-  match self {
-    :trusted => 0
-    :corrected(offset, _) => offset
-    :unresolved(_) => none
-  }
-}
-
-// The round in which the line was settled.
-pub fn Outcome.round(self) -> Size? {
-  match self {
-    :trusted => 0
-    :corrected(_, round) => round
-    :unresolved(_) => none
-  }
-}
-
-// The offset that would make this line agree exactly with the other one at the crossing.
-pub fn implied_offset(crossing: Crossing, other: Outcome) -> Int? {
-  // A missing echo on either line is no evidence.
-  claim if crossing.here.delay is none or crossing.there.delay is none { result is none }
-
-  here = try crossing.here.delay
-  there = try crossing.there.delay
-  Int(here) - (Int(there) - try other.offset())
-}
-
-// Only lines from earlier rounds have a vote, so the order of the lines within a round can't
-// matter, and two lines can't vouch for each other.
-pub fn vote_in_round(crossing: Crossing, other: Outcome, round: Int) -> Int? {
-  if try other.round() < round { implied_offset(crossing, other) } else { none }
-}
+import ./survey_line { Line, are_placed }
+import ./vote { Choice, Doubt, Rules, Tally }
 
 // Both lines have an echo at the crossing, the other was settled before this round, and with this
 // offset their corrected delays are within the tolerance.
@@ -100,59 +52,6 @@ pub spec fn all_justified(lines: [Line], outcomes: [Outcome], rules: Rules) -> B
     and every index, line in lines { is_justified(line, outcomes[index], outcomes, rules) }
 }
 
-// Each line's offset if it was settled before the round, and otherwise none.
-pub spec fn known_before(outcomes: [Outcome], round: Int) -> [Int?] {
-  outcomes.map(outcome => offset_before(outcome, round))
-}
-
-pub spec fn offset_before(outcome: Outcome, round: Int) -> Int? {
-  match outcome {
-    :trusted if 0 < round => 0
-    :corrected(offset, settled) if settled < round => offset
-    else => none
-  }
-}
-
-// A crossing is usable if both lines have an echo there, and the other's offset is known.
-pub spec fn ballot(crossing: Crossing, known: [Int?]) -> Int? {
-  (some(here), some(there)) = (crossing.here.delay, crossing.there.delay) else return none
-  some(some(other_offset)) = known.get(crossing.other) else return none
-  here - (there - other_offset)
-}
-
-pub spec fn usable(listed: [Crossing], known: [Int?]) -> [Int] {
-  listed.filter_map(crossing => ballot(crossing, known))
-}
-
-pub spec fn votes(line: Line, known: [Int?]) -> [List<Int>] {
-  line.places.map(place => usable(line.crossings_at(place), known))
-}
-
-// The line has a usable crossing, whatever that says.
-pub spec fn has_chain(line: Line, known: [Int?]) -> Bool {
-  any crossing in line.crossings { ballot(crossing, known) is not none }
-}
-
-// What's known of the lines outside the campaign, or of all of them if there's none.
-pub spec fn known_outside(lines: [Line], campaign: Size?, known: [Int?]) -> [Int?] {
-  range_list(0, known.size).map(index => {
-    is_member =
-      campaign is not none and lines.get(index) is some(line) and line.campaign == campaign
-    if is_member { none } else { known.get(index) else none }
-  })
-}
-
-// The median of the places' values, each of which is the median of what its crossings imply.
-spec fn median_by_place(cast: [List<Int>]) -> Int? {
-  median.median_of(cast.filter_map(implied => median.median_of(implied)))
-}
-
-pub spec fn estimate_of(lines: [Line], index: Int, known: [Int?]) -> Int? {
-  opaque
-  line = try lines.get(index)
-  median_by_place(votes(line, known_outside(lines, line.campaign, known)))
-}
-
 // What the lines outside its campaign that were settled before the round make of this one's offset.
 pub fn estimate(lines: [Line], index: Size, outcomes: [Outcome], round: Int) -> Int? {
   claim result == estimate_of(lines, index, known_before(outcomes, round))
@@ -168,33 +67,6 @@ pub fn estimate(lines: [Line], index: Size, outcomes: [Outcome], round: Int) -> 
   }
 
   median.of(values)
-}
-
-// The offsets that a place's usable crossings imply, apart from any with a member of `left_out`.
-pub fn implied_at(
-  lines: [Line],
-  line: Line,
-  place: Place,
-  outcomes: [Outcome],
-  round: Int,
-  left_out: Size?,
-) -> List<Int> {
-  spec known = known_outside(lines, left_out, known_before(outcomes, round))
-  claim result == usable(line.crossings_at(place), known)
-
-  var implied = List<Int>()
-  for done, member in place.members {
-    invariant implied
-      == usable(place.members[..done].filter_map(at => line.crossings.get(at)), known)
-
-    crossing = line.crossings[member]
-    if left_out is not none and lines[crossing.other].campaign == left_out { continue }
-    if vote_in_round(crossing, outcomes[crossing.other], round) is some(offset) {
-      implied.push(offset)
-    }
-  }
-
-  implied
 }
 
 // A corrected line's offset won in its round, and none won sooner. For an unresolved line, none won
@@ -235,23 +107,6 @@ pub spec fn all_follow_votes(
   outcomes.size == lines.size and every index, line in lines {
     if line.campaign is none {
       follows_votes(line, outcomes[index], outcomes, rules, last_round)
-    }
-  }
-}
-
-// This is later than any round that a Size can hold, so every settled line has a vote in it.
-pub const final_round = 1 << 57
-
-// Each crossing is listed under both of its lines, with the same position and readings.
-pub spec fn are_linked(lines: [Line]) -> Bool {
-  crossings.are_mutual(lines.map(line => line.crossings))
-}
-
-// Each of a line's crossings is with one of the lines, and is in one of its places.
-pub spec fn are_placed(lines: [Line]) -> Bool {
-  every line in lines {
-    every member, crossing in line.crossings {
-      crossing.other < lines.size and any place in line.places { place.members.has(member) }
     }
   }
 }

@@ -1,7 +1,7 @@
 import random
 import ./survey { Delay, Point }
 import ./track { Reading }
-import ./vote { MinVotes }
+import ./vote { MinVotes, Offset }
 
 const rules = Rules { offsets: [0, 500, -300], tolerance: 50 }
 

@@ -1,13 +1,15 @@
 // Decides each campaign by one vote from each of its members. Campaigns are numbered from 0.
-import ./calibration { Line, Outcome, has_chain, known_before }
+import ./ballots { estimate_of, has_chain }
 import ./evidence { Evidence }
+import ./outcome { Outcome, final_round, known_before }
+import ./survey_line { Line }
 import ./vote { Doubt, Offset, Rules }
 
 pub type Decision = chosen(offset: Offset, round: Size) | undecided(Doubt)
 
 // The round of the campaign's last vote. An undecided one has voted with every settled line.
 pub fn Decision.last_vote(self) -> Int {
-  if self is :chosen(_, round) { Int(round) } else { calibration.final_round }
+  if self is :chosen(_, round) { Int(round) } else { final_round }
 }
 
 pub spec fn members_of(lines: [Line], campaign: Int) -> [Int] {
@@ -20,7 +22,7 @@ pub spec fn members_of(lines: [Line], campaign: Int) -> [Int] {
 pub spec fn votes(lines: [Line], campaign: Int, known: [Int?]) -> [Int] {
   claim result.size <= members_of(lines, campaign).size
 
-  members_of(lines, campaign).filter_map(index => calibration.estimate_of(lines, index, known))
+  members_of(lines, campaign).filter_map(index => estimate_of(lines, index, known))
 }
 
 // A campaign took the only offset that fit, in the first round in which there was one. For an
@@ -130,9 +132,7 @@ pub spec fn Poll.is_waiting(self, line: Line) -> Bool {
 // No estimate that can still be a vote is stale.
 pub spec fn Poll.is_current(self, lines: [Line], known: [Int?]) -> Bool {
   @estimates.size == lines.size and every index, line in lines {
-    if @is_waiting(line) {
-      @estimates[index] == calibration.estimate_of(lines, index, known)
-    }
+    if @is_waiting(line) { @estimates[index] == estimate_of(lines, index, known) }
   }
 }
 
@@ -148,7 +148,7 @@ pub spec fn Poll.is_collected(
     and @estimates.size == before.estimates.size
     and every index, estimate in @estimates {
       if candidates.has(index) and lines.get(index) is some(line) and before.is_waiting(line) {
-        estimate == calibration.estimate_of(lines, index, known)
+        estimate == estimate_of(lines, index, known)
       } else {
         estimate == before.estimates[index]
       }

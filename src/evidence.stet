@@ -2,10 +2,10 @@
 // settled, so a line that waits through many rounds isn't gone through again in each.
 part proofs/evidence
 
-import ./calibration {
-  Line, Outcome, estimate_of, implied_at, known_before, known_outside, usable, votes,
-}
+import ./ballots { estimate_of, implied_at, known_outside, usable, votes }
 import ./median
+import ./outcome { Outcome, known_before }
+import ./survey_line { Line }
 import ./vote { Rules, Tally }
 
 // One line's count. Only a member needs `values`, which are those of its places outside its

@@ -1,5 +1,5 @@
 // The marker that fills thickness.csv's empty cells, for tools that can't read those.
-import ./calibration { Outcome }
+import ./outcome { Outcome }
 import ./survey { Delay }
 import ./thickness { Speed }
 

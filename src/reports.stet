@@ -3,9 +3,10 @@ import csv
 import system
 import ./analysis { Analysis }
 import ./archive { Duplicate }
-import ./calibration { Outcome }
+import ./ballots
 import ./median
 import ./no_data { Marker }
+import ./outcome { Outcome }
 import ./places
 import ./raw_csv { delay_cell, point_cells }
 import ./survey { Delay }
@@ -82,7 +83,7 @@ fn write_crossings<E>(analysis: Analysis, add: fn([u8]) fails E) {
     place_numbers = places.numbers(analysis.lines[line].places)
     for index, crossing in analysis.lines[line].crossings {
       other = analysis.outcomes[crossing.other]
-      implied = number_cell(calibration.implied_offset(crossing, other))
+      implied = number_cell(ballots.implied_offset(crossing, other))
       verdict = verdicts.of_crossing(analysis, line, crossing)
       voted = if verdicts.has_voted(analysis, line, crossing) { "yes" } else { "no" }
       add("{names[line]},{crossing.here.sample + 1},")

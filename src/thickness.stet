@@ -1,6 +1,6 @@
 // Turns a recorded delay into a thickness of ice.
 
-import ./calibration { Outcome }
+import ./outcome { Outcome }
 import ./survey { Delay }
 
 // The speed of radio waves in the ice, in meters a microsecond. They travel at 33 in water and just

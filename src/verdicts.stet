@@ -1,9 +1,11 @@
 // Looks back over a finished analysis, to judge its crossings and find the offsets that are in
 // doubt. Nothing here changes an offset.
 import ./analysis { Analysis }
-import ./calibration { Outcome }
+import ./ballots
+import ./calibration
 import ./campaigns
 import ./crossings { Crossing }
+import ./outcome { Outcome, final_round, known_before }
 import ./places { Place }
 import ./vote { Offset, Rules }
 
@@ -27,7 +29,7 @@ fn judge(crossing: Crossing, own: Outcome, other: Outcome, rules: Rules) -> Verd
 
   if crossing.here.delay is none or crossing.there.delay is none { return :no_echo }
   offset = own.offset() else return :unresolved
-  implied = calibration.implied_offset(crossing, other) else return :unresolved
+  implied = ballots.implied_offset(crossing, other) else return :unresolved
   if rules.agrees(implied, offset) { :supports } else { :contradicts }
 }
 
@@ -103,10 +105,7 @@ fn rival_offset(analysis: Analysis, line: Size) -> Offset? {
         and rival != own
         and analysis.rules.offsets.has(rival)
         and Rules { ..analysis.rules, min_votes: 1 }.wins(
-          calibration.votes(
-            analysis.lines[line],
-            calibration.known_before(analysis.outcomes, round),
-          ),
+          ballots.votes(analysis.lines[line], known_before(analysis.outcomes, round)),
           rival,
         ))
   }
@@ -137,7 +136,7 @@ fn last_vote(analysis: Analysis, line: Size) -> Int {
   if analysis.lines[line].campaign is some(campaign) {
     analysis.decisions[campaign].last_vote()
   } else {
-    analysis.outcomes[line].round() else calibration.final_round
+    analysis.outcomes[line].round() else final_round
   }
 }
 
@@ -148,28 +147,28 @@ pub fn has_voted(analysis: Analysis, line: Size, crossing: Crossing) -> Bool {
     (some(number), _) => analysis.decisions[number].last_vote()
     (none, :trusted) => 0
     (none, :corrected(_, settled)) => Int(settled)
-    (none, :unresolved(_)) => calibration.final_round
+    (none, :unresolved(_)) => final_round
   }
 
-  spec known = calibration.known_before(analysis.outcomes, round)
+  spec known = known_before(analysis.outcomes, round)
   claim result
-    == (calibration.ballot(crossing, calibration.known_outside(analysis.lines, campaign, known))
+    == (ballots.ballot(crossing, ballots.known_outside(analysis.lines, campaign, known))
       is not none)
 
   // Fellow members needn't be left out, since none was settled before its campaign's last vote.
   other = analysis.outcomes[crossing.other]
-  calibration.vote_in_round(crossing, other, last_vote(analysis, line)) is not none
+  ballots.vote_in_round(crossing, other, last_vote(analysis, line)) is not none
 }
 
 pub fn final_estimate(analysis: Analysis, line: Size) -> Int? {
-  calibration.estimate(analysis.lines, line, analysis.outcomes, calibration.final_round)
+  calibration.estimate(analysis.lines, line, analysis.outcomes, final_round)
 }
 
 // What a campaign has come to, now that every line is settled that can be.
 pub data Standing { members: Size, corrected: Size, estimates: List<Int>, is_disputed: Bool }
 
 pub fn standing(analysis: Analysis, campaign: Size) -> Standing {
-  spec known = calibration.known_before(analysis.outcomes, calibration.final_round)
+  spec known = known_before(analysis.outcomes, final_round)
   claim result.estimates == campaigns.votes(analysis.lines, campaign, known)
   claim result.is_disputed
     == (analysis.decisions[campaign] is :chosen(offset, _)
