@@ -1,9 +1,7 @@
 // Spreads trust outward from the trusted lines, one round of votes at a time.
 part proofs/calibration, proofs/order
 
-import ./ballots {
-  ballot, estimate_of, has_chain, implied_at, known_outside, median_by_place, usable, votes,
-}
+import ./ballots { ballot, estimate_of, has_chain, known_outside, median_by_place, usable, votes }
 import ./campaigns { Decision, Poll }
 import ./crossings { Crossing }
 import ./evidence { Evidence, Ledger }
@@ -11,7 +9,7 @@ import ./median
 import ./outcome { Outcome, final_round, known_before, offset_before }
 import ./places { Place }
 import ./survey_line { Line, are_placed }
-import ./vote { Choice, Doubt, Rules, Tally }
+import ./vote { Doubt, Rules, Tally }
 
 // Both lines have an echo at the crossing, the other was settled before this round, and with this
 // offset their corrected delays are within the tolerance.
@@ -50,23 +48,6 @@ spec fn is_justified(line: Line, outcome: Outcome, outcomes: [Outcome], rules: R
 pub spec fn all_justified(lines: [Line], outcomes: [Outcome], rules: Rules) -> Bool {
   outcomes.size == lines.size
     and every index, line in lines { is_justified(line, outcomes[index], outcomes, rules) }
-}
-
-// What the lines outside its campaign that were settled before the round make of this one's offset.
-pub fn estimate(lines: [Line], index: Size, outcomes: [Outcome], round: Int) -> Int? {
-  claim result == estimate_of(lines, index, known_before(outcomes, round))
-
-  line = lines[index]
-  spec cast = votes(line, known_outside(lines, line.campaign, known_before(outcomes, round)))
-  var values = List<Int>()
-  for done, place in line.places {
-    invariant values == cast[..done].filter_map(implied => median.median_of(implied))
-
-    implied = implied_at(lines, line, place, outcomes, round, left_out: line.campaign)
-    if median.of(implied) is some(value) { values.push(value) }
-  }
-
-  median.of(values)
 }
 
 // A corrected line's offset won in its round, and none won sooner. For an unresolved line, none won
@@ -246,23 +227,6 @@ fn decide(
     :chosen(offset) => :corrected(offset, round)
     :undecided(doubt) => :unresolved(doubt)
   }
-}
-
-// The line's vote in this round, as if it were in no campaign. This goes through all of its
-// crossings, as `estimate` does, so both are for the reports and not for the rounds.
-pub fn vote_alone(
-  lines: [Line],
-  line: Line,
-  outcomes: [Outcome],
-  round: Size,
-  rules: Rules,
-) -> Choice {
-  claim rules.is_choice(votes(line, known_before(outcomes, round)), result)
-
-  prove known_outside(lines, none, known_before(outcomes, round)) == known_before(outcomes, round)
-  rules.choose(
-    line.places.map(place => implied_at(lines, line, place, outcomes, round, left_out: none))
-  )
 }
 
 // However their own crossings differ, two corrected members of a campaign have the same offset.

@@ -6,9 +6,9 @@ import ./vote { MinVotes, Offset }
 const rules = Rules { offsets: [0, 500, -300], tolerance: 50 }
 
 // A place where two lines cross, and the delay that each recorded at each crossing there.
-data Tie { first: Size, second: Size, delays: List<(Delay?, Delay?)> }
+pub data Tie { first: Size, second: Size, delays: List<(Delay?, Delay?)> }
 
-fn tie(first: Size, first_delay: Delay?, second: Size, second_delay: Delay?) -> Tie {
+pub fn tie(first: Size, first_delay: Delay?, second: Size, second_delay: Delay?) -> Tie {
   Tie { first, second, delays: [(first_delay, second_delay)] }
 }
 
@@ -93,7 +93,7 @@ test "a line with too few votes waits for more" {
 }
 
 // Line 0 is trusted, and the next `size` lines are campaign 0. Any after those are on their own.
-fn with_campaign(size: Size, ties: [Tie]) -> List<Line> {
+pub fn with_campaign(size: Size, ties: [Tie]) -> List<Line> {
   count = 1 + (ties.map(link => max(link.first, link.second)).max() else 0)
   member_of = List.filled_by(size + 1, index => if index > 0 { some(Size(0)) } else { none })
   network(List.filled_by(count, index => index == 0), ties, member_of)
@@ -169,14 +169,6 @@ test "an unresolved member has its campaign's last doubt, if it has a chain" {
     ],
     decisions: [:undecided(:no_fit), :undecided(:no_chain)],
   }
-}
-
-test "an estimate leaves out fellow members, and gives each place one value" {
-  camp = Tie { first: 0, second: 1, delays: [(0, 100), (0, 9000), (0, 100), (none, 7)] }
-  lines = with_campaign(2, [camp, tie(0, 0, 1, 201), tie(1, 7000, 2, 0)])
-  outcomes: List<Outcome> = [:trusted, :corrected(500, 1), :corrected(500, 2)]
-  expect estimate(lines, 1, outcomes, final_round) == 151
-  expect estimate(lines, 2, outcomes, final_round) is none
 }
 
 // A drawn network, with a slow model of it. In the model, every line and campaign votes in every

@@ -1,13 +1,17 @@
 // Looks back over a finished analysis, to judge its crossings and find the offsets that are in
-// doubt. Nothing here changes an offset.
+// doubt. Nothing here changes an offset. It goes through all of a line's crossings each time, which
+// would be too slow for the rounds.
 import ./analysis { Analysis }
-import ./ballots
-import ./calibration
+import ./ballots {
+  ballot, estimate_of, implied_at, implied_offset, known_outside, vote_in_round, votes,
+}
 import ./campaigns
 import ./crossings { Crossing }
+import ./median
 import ./outcome { Outcome, final_round, known_before }
 import ./places { Place }
-import ./vote { Offset, Rules }
+import ./survey_line { Line }
+import ./vote { Choice, Offset, Rules }
 
 // What a crossing says about the offset of the line that it's listed under.
 pub type Verdict = supports | contradicts | no_echo | unresolved
@@ -29,7 +33,7 @@ fn judge(crossing: Crossing, own: Outcome, other: Outcome, rules: Rules) -> Verd
 
   if crossing.here.delay is none or crossing.there.delay is none { return :no_echo }
   offset = own.offset() else return :unresolved
-  implied = ballots.implied_offset(crossing, other) else return :unresolved
+  implied = implied_offset(crossing, other) else return :unresolved
   if rules.agrees(implied, offset) { :supports } else { :contradicts }
 }
 
@@ -105,7 +109,7 @@ fn rival_offset(analysis: Analysis, line: Size) -> Offset? {
         and rival != own
         and analysis.rules.offsets.has(rival)
         and Rules { ..analysis.rules, min_votes: 1 }.wins(
-          ballots.votes(analysis.lines[line], known_before(analysis.outcomes, round)),
+          votes(analysis.lines[line], known_before(analysis.outcomes, round)),
           rival,
         ))
   }
@@ -113,9 +117,18 @@ fn rival_offset(analysis: Analysis, line: Size) -> Offset? {
   if analysis.lines[line].campaign is none { return none }
   :corrected(own, round) = analysis.outcomes[line] else return none
   rules = Rules { ..analysis.rules, min_votes: 1 }
-  choice =
-    calibration.vote_alone(analysis.lines, analysis.lines[line], analysis.outcomes, round, rules)
+  choice = vote_alone(analysis.lines, analysis.lines[line], analysis.outcomes, round, rules)
   if choice is :chosen(winner) and winner != own { winner } else { none }
+}
+
+// The line's vote in this round, as if it were in no campaign.
+fn vote_alone(lines: [Line], line: Line, outcomes: [Outcome], round: Size, rules: Rules) -> Choice {
+  claim rules.is_choice(votes(line, known_before(outcomes, round)), result)
+
+  prove known_outside(lines, none, known_before(outcomes, round)) == known_before(outcomes, round)
+  rules.choose(
+    line.places.map(place => implied_at(lines, line, place, outcomes, round, left_out: none))
+  )
 }
 
 // Why a settled line's offset is in doubt.
@@ -151,17 +164,32 @@ pub fn has_voted(analysis: Analysis, line: Size, crossing: Crossing) -> Bool {
   }
 
   spec known = known_before(analysis.outcomes, round)
-  claim result
-    == (ballots.ballot(crossing, ballots.known_outside(analysis.lines, campaign, known))
-      is not none)
+  claim result == (ballot(crossing, known_outside(analysis.lines, campaign, known)) is not none)
 
   // Fellow members needn't be left out, since none was settled before its campaign's last vote.
   other = analysis.outcomes[crossing.other]
-  ballots.vote_in_round(crossing, other, last_vote(analysis, line)) is not none
+  vote_in_round(crossing, other, last_vote(analysis, line)) is not none
 }
 
 pub fn final_estimate(analysis: Analysis, line: Size) -> Int? {
-  calibration.estimate(analysis.lines, line, analysis.outcomes, final_round)
+  estimate(analysis.lines, line, analysis.outcomes, final_round)
+}
+
+// What the lines outside its campaign that were settled before the round make of this one's offset.
+fn estimate(lines: [Line], index: Size, outcomes: [Outcome], round: Int) -> Int? {
+  claim result == estimate_of(lines, index, known_before(outcomes, round))
+
+  line = lines[index]
+  spec cast = votes(line, known_outside(lines, line.campaign, known_before(outcomes, round)))
+  var values = List<Int>()
+  for done, place in line.places {
+    invariant values == cast[..done].filter_map(implied => median.median_of(implied))
+
+    implied = implied_at(lines, line, place, outcomes, round, left_out: line.campaign)
+    if median.of(implied) is some(value) { values.push(value) }
+  }
+
+  median.of(values)
 }
 
 // What a campaign has come to, now that every line is settled that can be.
