@@ -1,5 +1,5 @@
 // Spreads trust outward from the trusted lines, one round of votes at a time.
-part proofs/calibration, proofs/order
+part proofs/promises, proofs/calibration, proofs/order
 
 import ./ballots { ballot, estimate_of, has_chain, known_outside, median_by_place, usable, votes }
 import ./campaigns { Decision, Poll }
@@ -11,102 +11,8 @@ import ./places { Place }
 import ./survey_line { Line, are_placed }
 import ./vote { Doubt, Rules, Tally }
 
-// Both lines have an echo at the crossing, the other was settled before this round, and with this
-// offset their corrected delays are within the tolerance.
-spec fn vouches(
-  crossing: Crossing,
-  outcomes: [Outcome],
-  offset: Int,
-  round: Int,
-  tolerance: Int,
-) -> Bool {
-  (some(here), some(there)) = (crossing.here.delay, crossing.there.delay) else return false
-  match outcomes.get(crossing.other) {
-    some(:trusted) => 0 < round and (here - offset - there).abs() <= tolerance
-    some(:corrected(other_offset, other_round)) =>
-      other_round < round and (here - offset - (there - other_offset)).abs() <= tolerance
-    else => false
-  }
-}
-
-spec fn is_justified(line: Line, outcome: Outcome, outcomes: [Outcome], rules: Rules) -> Bool {
-  match outcome {
-    :trusted => line.is_trusted
-    :unresolved(_) => not line.is_trusted
-    :corrected(offset, round) => not line.is_trusted
-      and rules.offsets.has(offset)
-      and if line.campaign is none {
-        any crossing in line.crossings {
-          vouches(crossing, outcomes, offset, round, rules.tolerance)
-        }
-      } else {
-        has_chain(line, known_before(outcomes, round))
-      }
-  }
-}
-
-pub spec fn all_justified(lines: [Line], outcomes: [Outcome], rules: Rules) -> Bool {
-  outcomes.size == lines.size
-    and every index, line in lines { is_justified(line, outcomes[index], outcomes, rules) }
-}
-
-// A corrected line's offset won in its round, and none won sooner. For an unresolved line, none won
-// in any round up to `last_round`, and its doubt comes from that last vote.
-spec fn follows_votes(
-  line: Line,
-  outcome: Outcome,
-  outcomes: [Outcome],
-  rules: Rules,
-  last_round: Int,
-) -> Bool {
-  match outcome {
-    :trusted => line.is_trusted
-    :corrected(offset, round) => not line.is_trusted
-      and 0 < round <= last_round
-      and rules.offsets.has(offset)
-      and rules.wins(votes(line, known_before(outcomes, round)), offset)
-      and has_no_winner_before(line, outcomes, rules, round)
-    :unresolved(doubt) => not line.is_trusted
-      and rules.leaves_doubt(votes(line, known_before(outcomes, last_round)), doubt)
-      and has_no_winner_before(line, outcomes, rules, last_round)
-  }
-}
-
-spec fn has_no_winner_before(line: Line, outcomes: [Outcome], rules: Rules, round: Int) -> Bool {
-  every earlier in 0..round {
-    not rules.has_winner(votes(line, known_before(outcomes, earlier)))
-  }
-}
-
-// This is about the lines that are in no campaign.
-pub spec fn all_follow_votes(
-  lines: [Line],
-  outcomes: [Outcome],
-  rules: Rules,
-  last_round: Int,
-) -> Bool {
-  outcomes.size == lines.size and every index, line in lines {
-    if line.campaign is none {
-      follows_votes(line, outcomes[index], outcomes, rules, last_round)
-    }
-  }
-}
-
 // Each line's outcome, and each campaign's decision.
 pub data Calibration { outcomes: List<Outcome>, decisions: List<Decision> }
-
-// Every line's outcome and every campaign's decision is the one that the rules give.
-pub spec fn follows_rules(
-  lines: [Line],
-  outcomes: [Outcome],
-  decisions: [Decision],
-  rules: Rules,
-  last_round: Int,
-) -> Bool {
-  all_follow_votes(lines, outcomes, rules, last_round)
-    and campaigns.all_follow_votes(lines, outcomes, decisions, rules, last_round)
-    and campaigns.all_members_follow(lines, outcomes, decisions, last_round)
-}
 
 pub fn calibrate(lines: [Line], rules: Rules, campaign_count: Size = 0) -> Calibration {
   claim all_justified(lines, result.outcomes, rules)
@@ -227,170 +133,4 @@ fn decide(
     :chosen(offset) => :corrected(offset, round)
     :undecided(doubt) => :unresolved(doubt)
   }
-}
-
-// However their own crossings differ, two corrected members of a campaign have the same offset.
-pub proof fn fellows_share_one_offset(
-  lines: [Line],
-  rules: Rules,
-  campaign_count: Size,
-  outcomes: [Outcome],
-  first: Size,
-  second: Size,
-) {
-  require are_placed(lines), first < lines.size, second < lines.size
-  require lines[first].campaign is not none, lines[first].campaign == lines[second].campaign
-  require outcomes == calibrate(lines, rules, campaign_count).outcomes
-  claim if outcomes[first].offset() is some(one) and outcomes[second].offset() is some(other) {
-    one == other
-  }
-}
-
-// No line of the group is trusted, and wherever one crosses a line outside it, an echo is missing.
-spec fn is_cut_off(lines: [Line], group: Set<Size>) -> Bool {
-  every index, line in lines {
-    if group.has(index) {
-      not line.is_trusted and every crossing in line.crossings {
-        group.has(crossing.other) or crossing.here.delay is none or crossing.there.delay is none
-      }
-    }
-  }
-}
-
-// However well such lines agree with each other, and whatever their campaigns chose, none of them
-// gets an offset.
-pub proof fn cut_off_lines_stay_unresolved(
-  lines: [Line],
-  rules: Rules,
-  campaign_count: Size,
-  outcomes: [Outcome],
-  group: Set<Size>,
-  index: Size,
-) {
-  require is_cut_off(lines, group), group.has(index), index < lines.size
-  require outcomes == calibrate(lines, rules, campaign_count).outcomes
-  claim outcomes[index] is :unresolved(_)
-
-  none_settled_by(lines, outcomes, rules, group, outcomes[index].round() else 0)
-}
-
-// By induction on the round: the first of the group to be settled would have nobody to vouch for
-// it.
-proof fn none_settled_by(
-  lines: [Line],
-  outcomes: [Outcome],
-  rules: Rules,
-  group: Set<Size>,
-  last_round: Size,
-) {
-  require all_justified(lines, outcomes, rules), is_cut_off(lines, group)
-  claim every index, outcome in outcomes {
-    if group.has(index) and outcome.round() is some(round) { round > last_round }
-  }
-
-  if last_round > 0 {
-    none_settled_by(lines, outcomes, rules, group, last_round - 1)
-  }
-}
-
-// `moved` has the same lines, with the one at `index` now at `position[index]`. Each has the same
-// places in any order, and each of those has the same crossings in any order.
-spec fn is_reordering(lines: [Line], moved: [Line], position: [Size]) -> Bool {
-  position.size == lines.size and every index, line in lines {
-    moved.get(position[index]) is some(twin)
-      and twin.is_trusted == line.is_trusted
-      and any matched: List<Place> { are_matched(line, twin, matched, position) }
-  }
-}
-
-// `matched` is the twin's places, in the order of the line's.
-spec fn are_matched(line: Line, twin: Line, matched: [Place], position: [Size]) -> Bool {
-  is_permutation(twin.places, matched)
-    and matched.size == line.places.size
-    and every index, place in line.places {
-      is_permutation(
-        twin.crossings_at(matched[index]),
-        line.crossings_at(place).map(crossing => renumbered(crossing, position)),
-      )
-    }
-}
-
-spec fn renumbered(crossing: Crossing, position: [Size]) -> Crossing {
-  Crossing { ..crossing, other: position.get(crossing.other) else crossing.other }
-}
-
-spec fn are_same_rules(first: Rules, second: Rules) -> Bool {
-  first.tolerance == second.tolerance
-    and first.min_votes == second.min_votes
-    and (every offset in first.offsets { second.offsets.has(offset) })
-    and (every offset in second.offsets { first.offsets.has(offset) })
-}
-
-// The campaign that had the number `campaign` now has `numbering[campaign]`. It has the same
-// members, and each of those has the same crossings in any order.
-spec fn are_same_campaigns(
-  lines: [Line],
-  moved: [Line],
-  position: [Size],
-  numbering: [Size],
-) -> Bool {
-  (every campaign, number in numbering {
-    number < numbering.size
-      and (every earlier in 0..campaign { numbering[earlier] != number })
-      and is_permutation(
-        campaigns.members_of(moved, number),
-        campaigns.members_of(lines, campaign).map(index => moved_to(position, index)),
-      )
-  })
-    and every index, line in lines {
-      moved.get(moved_to(position, index)) is some(twin) and match line.campaign {
-        none => twin.campaign is none
-        some(campaign) => campaign < numbering.size
-          and twin.campaign == numbering[campaign]
-          and is_permutation(
-            twin.crossings,
-            line.crossings.map(crossing => renumbered(crossing, position)),
-          )
-      }
-    }
-}
-
-spec fn moved_to(position: [Size], index: Int) -> Int {
-  if position.get(index) is some(moved) { Int(moved) } else { index }
-}
-
-// The order of the lines, of their places and crossings, of the campaigns and of the offsets
-// changes no outcome or decision.
-pub proof fn order_changes_nothing(
-  lines: [Line],
-  rules: Rules,
-  found: Calibration,
-  moved: [Line],
-  moved_rules: Rules,
-  moved_found: Calibration,
-  position: [Size],
-  numbering: [Size],
-  campaign_count: Size,
-) {
-  require are_placed(lines), are_placed(moved)
-  require is_reordering(lines, moved, position), are_same_rules(rules, moved_rules)
-  require numbering.size == campaign_count, are_same_campaigns(lines, moved, position, numbering)
-  require found == calibrate(lines, rules, campaign_count)
-  require moved_found == calibrate(moved, moved_rules, campaign_count)
-  claim every index, outcome in found.outcomes { moved_found.outcomes[position[index]] == outcome }
-  claim every campaign, decision in found.decisions {
-    moved_found.decisions[numbering[campaign]] == decision
-  }
-
-  same_outcomes(Twins {
-    first: Run { lines, rules, outcomes: found.outcomes, decisions: found.decisions },
-    second: Run {
-      lines: moved,
-      rules: moved_rules,
-      outcomes: moved_found.outcomes,
-      decisions: moved_found.decisions,
-    },
-    position,
-    numbering,
-  })
 }

@@ -1,5 +1,107 @@
-// Why two runs which both follow the rules agree, one round at a time.
+// Why order changes nothing: two runs that both follow the rules agree, one round at a time.
 part of calibration
+
+// `moved` has the same lines, with the one at `index` now at `position[index]`. Each has the same
+// places in any order, and each of those has the same crossings in any order.
+spec fn is_reordering(lines: [Line], moved: [Line], position: [Size]) -> Bool {
+  position.size == lines.size and every index, line in lines {
+    moved.get(position[index]) is some(twin)
+      and twin.is_trusted == line.is_trusted
+      and any matched: List<Place> { are_matched(line, twin, matched, position) }
+  }
+}
+
+// `matched` is the twin's places, in the order of the line's.
+spec fn are_matched(line: Line, twin: Line, matched: [Place], position: [Size]) -> Bool {
+  is_permutation(twin.places, matched)
+    and matched.size == line.places.size
+    and every index, place in line.places {
+      is_permutation(
+        twin.crossings_at(matched[index]),
+        line.crossings_at(place).map(crossing => renumbered(crossing, position)),
+      )
+    }
+}
+
+spec fn renumbered(crossing: Crossing, position: [Size]) -> Crossing {
+  Crossing { ..crossing, other: position.get(crossing.other) else crossing.other }
+}
+
+spec fn are_same_rules(first: Rules, second: Rules) -> Bool {
+  first.tolerance == second.tolerance
+    and first.min_votes == second.min_votes
+    and (every offset in first.offsets { second.offsets.has(offset) })
+    and (every offset in second.offsets { first.offsets.has(offset) })
+}
+
+// The campaign that had the number `campaign` now has `numbering[campaign]`. It has the same
+// members, and each of those has the same crossings in any order.
+spec fn are_same_campaigns(
+  lines: [Line],
+  moved: [Line],
+  position: [Size],
+  numbering: [Size],
+) -> Bool {
+  (every campaign, number in numbering {
+    number < numbering.size
+      and (every earlier in 0..campaign { numbering[earlier] != number })
+      and is_permutation(
+        campaigns.members_of(moved, number),
+        campaigns.members_of(lines, campaign).map(index => moved_to(position, index)),
+      )
+  })
+    and every index, line in lines {
+      moved.get(moved_to(position, index)) is some(twin) and match line.campaign {
+        none => twin.campaign is none
+        some(campaign) => campaign < numbering.size
+          and twin.campaign == numbering[campaign]
+          and is_permutation(
+            twin.crossings,
+            line.crossings.map(crossing => renumbered(crossing, position)),
+          )
+      }
+    }
+}
+
+spec fn moved_to(position: [Size], index: Int) -> Int {
+  if position.get(index) is some(moved) { Int(moved) } else { index }
+}
+
+// The order of the lines, of their places and crossings, of the campaigns and of the offsets
+// changes no outcome or decision.
+pub proof fn order_changes_nothing(
+  lines: [Line],
+  rules: Rules,
+  found: Calibration,
+  moved: [Line],
+  moved_rules: Rules,
+  moved_found: Calibration,
+  position: [Size],
+  numbering: [Size],
+  campaign_count: Size,
+) {
+  require are_placed(lines), are_placed(moved)
+  require is_reordering(lines, moved, position), are_same_rules(rules, moved_rules)
+  require numbering.size == campaign_count, are_same_campaigns(lines, moved, position, numbering)
+  require found == calibrate(lines, rules, campaign_count)
+  require moved_found == calibrate(moved, moved_rules, campaign_count)
+  claim every index, outcome in found.outcomes { moved_found.outcomes[position[index]] == outcome }
+  claim every campaign, decision in found.decisions {
+    moved_found.decisions[numbering[campaign]] == decision
+  }
+
+  same_outcomes(Twins {
+    first: Run { lines, rules, outcomes: found.outcomes, decisions: found.decisions },
+    second: Run {
+      lines: moved,
+      rules: moved_rules,
+      outcomes: moved_found.outcomes,
+      decisions: moved_found.decisions,
+    },
+    position,
+    numbering,
+  })
+}
 
 spec data Run { lines: [Line], rules: Rules, outcomes: [Outcome], decisions: [Decision] }
 
