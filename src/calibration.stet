@@ -4,7 +4,7 @@ part proofs/promises, proofs/calibration, proofs/order
 import ./ballots { ballot, estimate_of, has_chain, known_outside, median_by_place, usable, votes }
 import ./campaigns { Decision, Poll }
 import ./crossings { Crossing }
-import ./evidence { Evidence, Ledger }
+import ./evidence { Ledger }
 import ./median
 import ./outcome { Outcome, final_round, known_before, offset_before }
 import ./places { Place }
@@ -42,26 +42,21 @@ pub fn calibrate(lines: [Line], rules: Rules, campaign_count: Size = 0) -> Calib
 
     // The places with lines from earlier rounds have been counted, and no others.
     invariant ledger.is_current(lines, known_before(outcomes, round), rules)
-    invariant if are_placed(lines) {
-      follows_rules(lines, outcomes, poll.decisions, rules, round)
-        and poll.is_current(lines, known_before(outcomes, round))
-    }
+    invariant if are_placed(lines) { follows_rules(lines, outcomes, poll.decisions, rules, round) }
 
     spec before = outcomes
     spec earlier_poll = poll
     round += 1
+
+    // A line is a candidate if it has new evidence, or if its campaign's decision has just changed.
     var candidates = ledger.count_news(lines, outcomes, newly_settled, round, rules)
     proof evidence.current_is_exact(ledger, lines, known_before(outcomes, round), rules)
     proof others_have_no_news(lines, outcomes, newly_settled, candidates, round)
-    poll.collect(lines, ledger.by_line, candidates)
-    spec collected = poll
-    spec crossed = candidates
-    candidates.append(poll.decide(round, rules))
-    proof poll_is_right(
-      lines, before, earlier_poll, collected, poll, crossed, candidates, rules, round,
-    )
+    candidates.append(poll.decide(ledger, round, rules))
+    proof poll_is_right(lines, before, ledger, earlier_poll, poll, candidates, rules, round)
+
     newly_settled =
-      hold_round(lines, edit outcomes, ledger.by_line, poll.decisions, candidates, round, rules)
+      hold_round(lines, edit outcomes, ledger, poll.decisions, candidates, round, rules)
     proof next_round(lines, before, outcomes, poll.decisions, candidates, rules, round)
     proof members_keep_up(
       lines, before, outcomes, earlier_poll.decisions, poll.decisions, candidates, rules, round,
@@ -77,13 +72,13 @@ pub fn calibrate(lines: [Line], rules: Rules, campaign_count: Size = 0) -> Calib
 fn hold_round(
   lines: [Line],
   edit outcomes: [Outcome],
-  counts: [Evidence],
+  ledger: Ledger,
   decisions: [Decision],
   candidates: [Size],
   round: Size,
   rules: Rules,
 ) -> List<Size> {
-  proved require evidence.are_exact(counts, lines, known_before(outcomes, round), rules)
+  proved require ledger.is_exact(lines, known_before(outcomes, round), rules)
   claim if all_justified(lines, old outcomes, rules) and campaigns.are_listed(decisions, rules) {
     all_justified(lines, outcomes, rules)
   }
@@ -101,7 +96,7 @@ fn hold_round(
     invariant known_before(outcomes, round) == known_before(old outcomes, round)
 
     if outcomes[index] is not :unresolved(_) { continue }
-    outcome = decide(lines[index], counts[index].tally, decisions, outcomes, round, rules)
+    outcome = decide(lines[index], ledger.tally(index), decisions, outcomes, round, rules)
     outcomes[index] = outcome
     if outcome is :corrected(_, _) { newly_settled.push(index) }
   }

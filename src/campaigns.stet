@@ -1,6 +1,6 @@
 // Decides each campaign by one vote from each of its members. Campaigns are numbered from 0.
 import ./ballots { estimate_of, has_chain }
-import ./evidence { Evidence }
+import ./evidence { Ledger }
 import ./outcome { Outcome, final_round, known_before }
 import ./survey_line { Line }
 import ./vote { Doubt, Offset, Rules }
@@ -116,47 +116,12 @@ pub fn members(lines: [Line], campaign: Size) -> List<Size> {
     .filter(index => lines[index].campaign == campaign)
 }
 
-// The campaigns' votes so far. `estimates` has each line's, and is kept from round to round.
-pub data Poll { members: List<List<Size>>, estimates: List<Int?>, decisions: List<Decision> }
+// Each campaign's members, and its decision so far. Their votes are read from the Ledger.
+pub data Poll { members: List<List<Size>>, decisions: List<Decision> }
 
 pub spec fn Poll.is_for(self, lines: [Line]) -> Bool {
-  @estimates.size == lines.size
-    and @members.size == @decisions.size
+  @members.size == @decisions.size
     and every campaign, voters in @members { voters == members_of(lines, campaign) }
-}
-
-pub spec fn Poll.is_waiting(self, line: Line) -> Bool {
-  line.campaign is some(campaign) and @decisions.get(campaign) is some(:undecided(_))
-}
-
-// No estimate that can still be a vote is stale.
-pub spec fn Poll.is_current(self, lines: [Line], known: [Int?]) -> Bool {
-  @estimates.size == lines.size and every index, line in lines {
-    if @is_waiting(line) { @estimates[index] == estimate_of(lines, index, known) }
-  }
-}
-
-pub spec fn Poll.is_collected(
-  self,
-  before: Poll,
-  lines: [Line],
-  candidates: [Size],
-  known: [Int?],
-) -> Bool {
-  @members == before.members
-    and @decisions == before.decisions
-    and @estimates.size == before.estimates.size
-    and every index, estimate in @estimates {
-      if candidates.has(index) and lines.get(index) is some(line) and before.is_waiting(line) {
-        estimate == estimate_of(lines, index, known)
-      } else {
-        estimate == before.estimates[index]
-      }
-    }
-}
-
-pub spec fn Poll.cast(self, voters: [Size]) -> [Int] {
-  voters.filter_map(index => @estimates.get(index) else none)
 }
 
 // The first `count` campaigns have voted, unless they had chosen already. `affected` has the
@@ -164,19 +129,19 @@ pub spec fn Poll.cast(self, voters: [Size]) -> [Int] {
 pub spec fn Poll.is_decided(
   self,
   before: Poll,
+  ledger: Ledger,
   count: Int,
   affected: [Size],
   round: Int,
   rules: Rules,
 ) -> Bool {
   @members == before.members
-    and @estimates == before.estimates
     and @decisions.size == before.decisions.size
     and every campaign, decision in @decisions {
       if campaign < count
           and before.decisions[campaign] is :undecided(_)
           and @members.get(campaign) is some(voters) {
-        is_result(decision, before.cast(voters), round, rules)
+        is_result(decision, ledger.estimates_of(voters), round, rules)
           and (decision == before.decisions[campaign]
             or every index in voters { affected.has(index) })
       } else {
@@ -187,45 +152,25 @@ pub spec fn Poll.is_decided(
 
 pub fn Poll.new(lines: [Line], campaign_count: Size) -> Poll {
   claim result.is_for(lines) and result.decisions.size == campaign_count
-  claim every estimate in result.estimates { estimate is none }
   claim every decision in result.decisions { decision is :undecided(:no_chain) }
 
   Poll {
     members: List.filled_by(campaign_count, campaign => members(lines, campaign)),
-    estimates: lines.map(_ => none),
     decisions: List.filled(campaign_count, Decision.undecided(:no_chain)),
   }
 }
 
-// Takes a new estimate from each candidate whose campaign is still undecided.
-pub fn Poll.collect(edit self, lines: [Line], counts: [Evidence], candidates: [Size]) {
-  claim every known: [Int?] {
-    every rules: Rules {
-      if evidence.are_exact(counts, lines, known, rules) {
-        @is_collected(old self, lines, candidates, known)
-      }
-    }
-  }
-
-  for index in candidates {
-    if lines[index].campaign is some(campaign) and @decisions[campaign] is :undecided(_) {
-      @estimates[index] = counts[index].values.median()
-    }
-  }
-}
-
 // Each undecided campaign votes. Returns the members of those whose decision or doubt this changes.
-pub fn Poll.decide(edit self, round: Size, rules: Rules) -> List<Size> {
+pub fn Poll.decide(edit self, ledger: Ledger, round: Size, rules: Rules) -> List<Size> {
   require round > 0
-  claim @is_decided(old self, @members.size, result, round, rules)
+  claim @is_decided(old self, ledger, @members.size, result, round, rules)
 
   var affected = List<Size>()
   for campaign, voters in @members {
-    invariant @is_decided(old self, campaign, affected, round, rules)
+    invariant @is_decided(old self, ledger, campaign, affected, round, rules)
 
     if @decisions[campaign] is :chosen(_, _) { continue }
-    cast = voters.filter_map(index => @estimates[index])
-    decision: Decision = match rules.choose_by_middle(cast) {
+    decision: Decision = match rules.choose_by_middle(ledger.estimates(voters)) {
       :chosen(offset) => :chosen(offset, round)
       :undecided(doubt) => :undecided(doubt)
     }

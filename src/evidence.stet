@@ -1,5 +1,9 @@
 // Keeps what each line's places have said so far. A place is counted once, when its other line is
 // settled, so a line that waits through many rounds isn't gone through again in each.
+//
+// The Ledger holds all of the evidence, and decides nothing. It answers two questions about a line:
+// - Its Tally is how many of its places support each offset, which decides a line in no campaign.
+// - Its estimate is a member's one vote, which `campaigns.Poll` asks for to decide the campaign.
 part proofs/evidence
 
 import ./ballots { estimate_of, implied_at, known_outside, usable, votes }
@@ -8,13 +12,9 @@ import ./outcome { Outcome, known_before }
 import ./survey_line { Line }
 import ./vote { Rules, Tally }
 
-// One line's count. Only a member needs `values`, which are those of its places outside its
-// campaign.
-pub type Evidence {
-  is_counted: List<Bool>,
-  pub readonly tally: Tally,
-  pub readonly values: median.Running,
-}
+// What one line's counted places say. Only a member has `values`, which are those of its places
+// outside its campaign. Their median is its estimate.
+type Evidence { is_counted: List<Bool>, tally: Tally, values: median.Running }
 
 fn Evidence.new(line: Line, rules: Rules) -> Evidence {
   claim result.is_counted == List.filled(line.places.size, false)
@@ -29,7 +29,7 @@ fn Evidence.new(line: Line, rules: Rules) -> Evidence {
   }
 }
 
-fn Evidence.count(
+fn Evidence.count_place(
   edit self,
   lines: [Line],
   line: Line,
@@ -62,7 +62,7 @@ fn Evidence.count(
 
 // Both lists are in the order of the lines. `places_with` has the places that others have with
 // each, as the position of their line and their position in that.
-pub type Ledger { pub readonly by_line: List<Evidence>, places_with: List<List<(Size, Size)>> }
+pub type Ledger { by_line: List<Evidence>, places_with: List<List<(Size, Size)>> }
 
 pub fn Ledger.new(lines: [Line], rules: Rules) -> Ledger {
   claim every known: [Int?] {
@@ -70,6 +70,15 @@ pub fn Ledger.new(lines: [Line], rules: Rules) -> Ledger {
   }
 
   Ledger { by_line: lines.map(line => Evidence(line, rules)), places_with: places_by_other(lines) }
+}
+
+pub fn Ledger.tally(self, line: Size) -> read Tally { @by_line[line].tally }
+
+// The estimate of each of these members that has one.
+pub fn Ledger.estimates(self, members: [Size]) -> List<Int> {
+  claim result == @estimates_of(members)
+
+  members.filter_map(member => @by_line[member].values.median())
 }
 
 fn places_by_other(lines: [Line]) -> List<List<(Size, Size)>> {
@@ -151,6 +160,6 @@ fn Ledger.count_places_with(
       }
     }
 
-    @by_line[index].count(lines, lines[index], at, outcomes, round, rules)
+    @by_line[index].count_place(lines, lines[index], at, outcomes, round, rules)
   }
 }

@@ -83,22 +83,14 @@ spec fn is_news_covered(
   candidates: [Size],
   round: Int,
 ) -> Bool {
-  every index in 0..lines.size {
+  every index, line in lines {
     candidates.has(index)
-      or sees_the_same(
-        lines,
-        index,
-        known_before(outcomes, round),
-        known_before(outcomes, round - 1),
-      )
+      or sees_the_same(line, known_before(outcomes, round), known_before(outcomes, round - 1))
   }
 }
 
-spec fn sees_the_same(lines: [Line], index: Int, first: [Int?], second: [Int?]) -> Bool {
-  lines.get(index) is some(line)
-    and votes(line, first) == votes(line, second)
-    and has_chain(line, first) == has_chain(line, second)
-    and estimate_of(lines, index, first) == estimate_of(lines, index, second)
+spec fn sees_the_same(line: Line, first: [Int?], second: [Int?]) -> Bool {
+  votes(line, first) == votes(line, second) and has_chain(line, first) == has_chain(line, second)
 }
 
 proof fn same_votes(line: Line, first: [Int?], second: [Int?]) {
@@ -136,17 +128,12 @@ proof fn others_have_no_news(
   if not are_placed(lines) { return }
   (now, earlier) = (known_before(outcomes, round), known_before(outcomes, round - 1))
   prove every index, line in lines {
-    if not candidates.has(index) { sees_the_same(lines, index, now, earlier) }
+    if not candidates.has(index) { sees_the_same(line, now, earlier) }
   } by {
     // Had it crossed a newly settled line, it would have a place with that one, and be a candidate.
     prove every crossing in line.crossings { not settled.has(crossing.other) }
 
     same_votes(line, now, earlier)
-    same_votes(
-      line,
-      known_outside(lines, line.campaign, now),
-      known_outside(lines, line.campaign, earlier),
-    )
   }
 }
 
@@ -175,9 +162,7 @@ proof fn no_estimate(lines: [Line], index: Int, known: [Int?]) {
 
 proof fn nothing_is_known_at_first(lines: [Line], outcomes: [Outcome], poll: Poll, rules: Rules) {
   require poll.is_for(lines), outcomes.size == lines.size
-  require every estimate in poll.estimates { estimate is none }
   require every decision in poll.decisions { decision is :undecided(:no_chain) }
-  claim poll.is_current(lines, known_before(outcomes, 0))
   claim campaigns.all_follow_votes(lines, outcomes, poll.decisions, rules, 0)
 
   known = known_before(outcomes, 0)
@@ -208,38 +193,31 @@ spec fn are_changes_covered(
 proof fn poll_is_right(
   lines: [Line],
   outcomes: [Outcome],
+  ledger: Ledger,
   before: Poll,
-  collected: Poll,
   now: Poll,
-  crossed: [Size],
   candidates: [Size],
   rules: Rules,
   round: Int,
 ) {
+  spec known = known_before(outcomes, round)
+
   require round > 0, before.is_for(lines), campaigns.are_listed(before.decisions, rules)
-  require collected.is_collected(before, lines, crossed, known_before(outcomes, round))
-  require now.is_decided(collected, now.members.size, candidates, round, rules)
+  require ledger.is_exact(lines, known, rules)
+  require now.is_decided(before, ledger, now.members.size, candidates, round, rules)
+
   claim now.is_for(lines) and campaigns.are_listed(now.decisions, rules)
   claim are_changes_covered(lines, before.decisions, now.decisions, candidates, round)
-  claim if is_news_covered(lines, outcomes, crossed, round)
-      and before.is_current(lines, known_before(outcomes, round - 1))
-      and campaigns.all_follow_votes(lines, outcomes, before.decisions, rules, round - 1) {
-    now.is_current(lines, known_before(outcomes, round))
-      and campaigns.all_follow_votes(lines, outcomes, now.decisions, rules, round)
+  claim if campaigns.all_follow_votes(lines, outcomes, before.decisions, rules, round - 1) {
+    campaigns.all_follow_votes(lines, outcomes, now.decisions, rules, round)
   }
 
   prove every index, line in lines {
     if line.campaign is some(campaign) { campaigns.members_of(lines, campaign).has(index) }
   }
 
-  if not is_news_covered(lines, outcomes, crossed, round) { return }
-  if not before.is_current(lines, known_before(outcomes, round - 1)) { return }
-  known = known_before(outcomes, round)
-  prove collected.is_current(lines, known)
-  prove every campaign, voters in collected.members {
-    if collected.decisions[campaign] is :undecided(_) {
-      collected.cast(voters) == campaigns.votes(lines, campaign, known)
-    }
+  prove every campaign, voters in before.members {
+    ledger.estimates_of(voters) == campaigns.votes(lines, campaign, known)
   }
 }
 

@@ -57,12 +57,16 @@ pub spec fn Ledger.is_current(self, lines: [Line], known: [Int?], rules: Rules) 
     and every index, line in lines { @by_line[index].has_counted(line, known) }
 }
 
+pub spec fn Ledger.estimates_of(self, members: [Size]) -> [Int] {
+  members.filter_map(member => median.median_of((try @by_line.get(member)).values.values()))
+}
+
 // Each line's tally, and each member's estimate, is what going through all of its places gives.
-pub spec fn are_exact(counts: [Evidence], lines: [Line], known: [Int?], rules: Rules) -> Bool {
-  counts.size == lines.size and every index, line in lines {
-    rules.is_tally_of(votes(line, known), counts[index].tally)
+pub spec fn Ledger.is_exact(self, lines: [Line], known: [Int?], rules: Rules) -> Bool {
+  @by_line.size == lines.size and every index, line in lines {
+    rules.is_tally_of(votes(line, known), @by_line[index].tally)
       and if line.campaign is not none {
-        median.median_of(counts[index].values.values()) == estimate_of(lines, index, known)
+        median.median_of(@by_line[index].values.values()) == estimate_of(lines, index, known)
       }
   }
 }
@@ -156,27 +160,27 @@ proof fn stays_sound(ledger: Ledger, lines: [Line], earlier: [Int?], known: [Int
   }
 }
 
-proof fn line_is_exact(count: Evidence, lines: [Line], index: Int, known: [Int?], rules: Rules) {
+proof fn line_is_exact(own: Evidence, lines: [Line], index: Int, known: [Int?], rules: Rules) {
   spec line = lines[index]
 
   require 0 <= index < lines.size
-  require count.is_sound(lines, line, known, rules), count.has_counted(line, known)
+  require own.is_sound(lines, line, known, rules), own.has_counted(line, known)
 
-  claim rules.is_tally_of(votes(line, known), count.tally)
+  claim rules.is_tally_of(votes(line, known), own.tally)
   claim if line.campaign is not none {
-    median.median_of(count.values.values()) == estimate_of(lines, index, known)
+    median.median_of(own.values.values()) == estimate_of(lines, index, known)
   }
 
   outside = known_outside(lines, line.campaign, known)
-  nothing_is_masked(line, count.is_counted, outside)
+  nothing_is_masked(line, own.is_counted, outside)
   if line.campaign is not none {
-    median.order_is_ignored(count.values.values(), values_of(votes(line, outside)))
+    median.order_is_ignored(own.values.values(), values_of(votes(line, outside)))
   }
 }
 
 pub proof fn current_is_exact(ledger: Ledger, lines: [Line], known: [Int?], rules: Rules) {
   require ledger.is_current(lines, known, rules)
-  claim are_exact(ledger.by_line, lines, known, rules)
+  claim ledger.is_exact(lines, known, rules)
 
   prove every index, line in lines {
     rules.is_tally_of(votes(line, known), ledger.by_line[index].tally)
