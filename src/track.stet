@@ -235,11 +235,17 @@ pub fn Track.meeting_legs(self, other: Track) -> List<(Size, Size)> {
     }
   }
 
-  var found = List<(Size, Size)>()
-  if @whole is some(first) and other.whole is some(second) {
-    search(@samples, first, other.samples, second, edit found)
+  first = @whole else return []
+  second = other.whole else return []
+
+  // `search` would see this too, but most pairs of lines are apart, and the call takes longer.
+  if not first.bounds.touches(second.bounds) {
+    proof apart_legs_never_cross(@samples, first.bounds, other.samples, second.bounds)
+    return []
   }
 
+  var found = List<(Size, Size)>()
+  search(@samples, first, other.samples, second, edit found)
   found
 }
 
