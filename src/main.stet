@@ -5,6 +5,8 @@ import system
 import ./analysis { Analysis }
 import ./archive { Archive, Listing, Source }
 import ./comparison
+import ./failure { Failure, bad_data, bad_request, lost_output }
+import ./input_file
 import ./no_data { Marker }
 import ./old_format { OldFormat }
 import ./places { VoteDistance }
@@ -68,53 +70,16 @@ LineArgument is cli.Cli {
   trusted as "--trusted", others as "--others", campaign as "--campaign NAME", file as "FILE"
 }
 
-table Cause   | exit_code: u8 {
-  bad_data    | 1
-  bad_request | 2
-  lost_output | 3
-}
-
-type Failure { cause: Cause, message: Text }
-
-fn bad_data(file: cli.File, reason: Str) -> Failure {
-  Failure { cause: :bad_data, message: "{file.text()}: {reason}" }
-}
-
-fn bad_request(message: Str) -> Failure { Failure { cause: :bad_request, message } }
-
-fn unreadable(e: io.Error) -> Failure { bad_request("{e.unquoted()}") }
-
-fn lost_output(e: io.Error) -> Failure {
-  Failure { cause: :lost_output, message: "couldn't write the output: {e.unquoted()}" }
-}
-
-fn read_input(file: cli.File) -> List<u8> {
-  io.read(file.path()) catch e { fail unreadable(e) }
-}
-
-fn stat_input(file: cli.File) -> system.Stat {
-  found = io.stat(file.path()) catch e { fail unreadable(e) }
-  found else fail unreadable(io.error(file.path(), :missing))
-}
-
-fn refuse_to_overwrite(input: cli.File, output: Path) {
-  source = stat_input(input)
-  target = io.stat(output) catch e { fail lost_output(e) }
-  if target is some(existing) and existing.is_same_file(source) {
-    fail bad_request("{input.text()}: the output would replace it")
-  }
-}
-
 fn pack(input: cli.File, out: Path) {
-  refuse_to_overwrite(input, out)
-  text = read_input(input).into_text() else fail bad_data(input, "it isn't UTF-8")
+  input_file.refuse_to_overwrite(input, out)
+  text = input_file.contents(input).into_text() else fail bad_data(input, "it isn't UTF-8")
   samples = raw_csv.parse(text) catch e { fail bad_data(input, "{e}") }
   packed = OldFormat.pack(old_format.flatten(samples)) catch e { fail bad_data(input, e.reason) }
   io.save(out, packed) catch e { fail lost_output(e) }
 }
 
 fn dump(file: cli.File) {
-  bytes = read_input(file)
+  bytes = input_file.contents(file)
   samples = survey.read(bytes) catch damage { fail bad_data(file, damage.message) }
   io.with_stdout(add => {
     add(raw_csv.header)
@@ -128,7 +93,7 @@ fn dump(file: cli.File) {
 fn compare(files: [cli.File]) {
   var problem_count = 0
   for file in files {
-    bytes = read_input(file)
+    bytes = input_file.contents(file)
     verdict = describe_agreement(comparison.read_with_both(bytes)) catch problem {
       problem_count += 1
       problem.message()
@@ -160,7 +125,7 @@ fn distinct_inputs(arguments: [LineArgument]) -> List<Input> {
       :file(file) => {
         at = heading else fail bad_request("{file.text()}: put it after --trusted or --others")
         is_trusted = arguments[at] is :trusted
-        stat = stat_input(file)
+        stat = input_file.stat(file)
         edit input =
           by_identity.get_or_insert((stat.device, stat.inode), Input { file, is_trusted })
         if is_trusted { input.is_trusted = true }
@@ -218,14 +183,14 @@ fn read_source(input: Input) -> Source {
     result.is_trusted == input.is_trusted
       and result.listings == input.listings
       and result.name == input.file.text()
-      and any read_input(file) returned contents {
+      and any input_file.contents(file) returned contents {
         identical(file, input.file) and any comparison.read_with_both(compared) returned agreed {
           compared == contents and agreed == result.samples
         }
       }
   }
 
-  bytes = read_input(input.file)
+  bytes = input_file.contents(input.file)
   samples = comparison.read_with_both(bytes) catch problem {
     fail bad_data(input.file, problem.message())
   }
@@ -292,7 +257,7 @@ fn correct(options: Correct) {
   folder = options.reports.path()
   for input in inputs {
     for report in Report.all {
-      refuse_to_overwrite(input.file, "{folder}/{report.file_name}")
+      input_file.refuse_to_overwrite(input.file, "{folder}/{report.file_name}")
     }
   }
 
