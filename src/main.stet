@@ -3,9 +3,9 @@ import cli
 import io
 import system
 import ./analysis { Analysis }
-import ./archive { Archive, Listing, Source }
+import ./archive { Archive, FileList, LineArgument }
 import ./comparison
-import ./failure { Failure, bad_data, bad_request, lost_output }
+import ./failure { Failure, bad_data, lost_output }
 import ./input_file
 import ./no_data { Marker }
 import ./old_format { OldFormat }
@@ -42,17 +42,6 @@ data Correct {
   reports: cli.File,  // the folder for the reports
 } where not offsets.is_empty(), "--offset is needed"
 
-// --trusted covers every file after it. If it took one value, `--trusted good/*` would leave all
-// but the first of those files open to adjustment.
-type LineArgument =
-  | trusted                 // the files after this are never adjusted
-  | others                  // the files after this may have an offset
-  | campaign(CampaignName)  // the files after this share one offset
-  | file(cli.File)          // a survey file
-
-// It's a Setting so that it can be looked up as a path.
-type CampaignName = cli.Setting where not it.text().is_empty(), "can't be empty"
-
 Command is cli.Cli
 Pack is cli.Cli { out as "--out FILE" }
 
@@ -64,10 +53,6 @@ Correct is cli.Cli {
   min_votes as "--min-votes N",
   no_data as "--no-data MARKER",
   reports as "--reports FOLDER"
-}
-
-LineArgument is cli.Cli {
-  trusted as "--trusted", others as "--others", campaign as "--campaign NAME", file as "FILE"
 }
 
 fn pack(input: cli.File, out: Path) {
@@ -112,95 +97,6 @@ fn compare(files: [cli.File]) {
 fn describe_agreement(samples: [Sample]) -> Text {
   missing = samples.count(sample => sample.delay is none)
   "the readers agree on {samples.size.with_noun("sample", "samples")}, {missing} with no echo"
-}
-
-data Input { file: cli.File, is_trusted: Bool, listings: List<Listing> = [] }
-
-// A file that's named twice, however it's spelled, is one line. It's trusted if either name was.
-fn distinct_inputs(arguments: [LineArgument]) -> List<Input> {
-  var by_identity = Map<(Int, Int), Input>(), heading: Size? = none
-  for index, argument in arguments {
-    match argument {
-      :trusted | :others | :campaign(_) => heading = index
-      :file(file) => {
-        at = heading else fail bad_request("{file.text()}: put it after --trusted or --others")
-        is_trusted = arguments[at] is :trusted
-        stat = input_file.stat(file)
-        edit input =
-          by_identity.get_or_insert((stat.device, stat.inode), Input { file, is_trusted })
-        if is_trusted { input.is_trusted = true }
-        if arguments[at] is :campaign(campaign) {
-          input.listings.push(Listing { campaign: campaign.text(), file: file.text() })
-        }
-      }
-    }
-  }
-
-  by_identity.values()
-}
-
-// `--campaign old/*.icr` would take the first file as the name, and leave it out of the reports.
-fn refuse_files_as_names(arguments: [LineArgument]) {
-  for argument in arguments {
-    :campaign(name) = argument else continue
-
-    // A name needn't be a usable path. It may be too long for one, or lead into a closed folder.
-    found = io.stat("{name.setting()}") catch _ { none }
-    if found is some(stat) and stat.kind is not :folder {
-      fail bad_request("--campaign: {name.text()} is a file, so put the campaign's name before it")
-    }
-  }
-}
-
-// In the order in which they were first named.
-fn campaign_names(arguments: [LineArgument]) -> List<Text> {
-  var names = Set<Text>()
-  for argument in arguments {
-    if argument is :campaign(name) { names.add(name.text()) }
-  }
-
-  names.keys()
-}
-
-// This has to wait until copies are merged, since one may be trusted or in another campaign.
-fn refuse_two_campaigns(lines: [Source]) {
-  for line in lines {
-    (first, second) = line.conflict() else continue
-    both = [first, second].map(listing => {
-      if listing.file == line.name {
-        listing.campaign
-      } else {
-        "{listing.campaign} (as {listing.file})"
-      }
-    })
-
-    fail bad_request("{line.name}: it's in two campaigns, {both[0]} and {both[1]}")
-  }
-}
-
-fn read_source(input: Input) -> Source {
-  claim if succeeds {
-    result.is_trusted == input.is_trusted
-      and result.listings == input.listings
-      and result.name == input.file.text()
-      and any input_file.contents(file) returned contents {
-        identical(file, input.file) and any comparison.read_with_both(compared) returned agreed {
-          compared == contents and agreed == result.samples
-        }
-      }
-  }
-
-  bytes = input_file.contents(input.file)
-  samples = comparison.read_with_both(bytes) catch problem {
-    fail bad_data(input.file, problem.message())
-  }
-
-  Source {
-    name: input.file.text(),
-    is_trusted: input.is_trusted,
-    samples,
-    listings: input.listings,
-  }
 }
 
 // The old reports are removed first and lines.csv is saved last, so the folder never mixes two
@@ -250,12 +146,9 @@ fn correct(options: Correct) {
   claim before comparison.read_with_both(_) { save_reports never called }
   claim never uses files except [files.read, save_reports]
 
-  refuse_files_as_names(options.lines)
-  inputs = distinct_inputs(options.lines)
-  if not inputs.any(input => input.is_trusted) { fail bad_request("--trusted needs a file") }
-
+  named = FileList(options.lines)
   folder = options.reports.path()
-  for input in inputs {
+  for input in named.inputs {
     for report in Report.all {
       input_file.refuse_to_overwrite(input.file, "{folder}/{report.file_name}")
     }
@@ -267,10 +160,9 @@ fn correct(options: Correct) {
     min_votes: options.min_votes,
   }
 
-  Archive { lines, copies } = archive.merge_copies(inputs.map(input => read_source(input)))
-  refuse_two_campaigns(lines)
-  campaigns = campaign_names(options.lines)
-  analysis = Analysis.new(lines, rules, options.max_gap, options.vote_distance, campaigns)
+  Archive { lines, copies } = named.read()
+  analysis =
+    Analysis.new(lines, rules, options.max_gap, options.vote_distance, named.campaign_names)
   for_thickness = ThicknessOptions { speed: options.speed, marker: options.no_data }
   save_reports(analysis, for_thickness, folder) catch e { fail lost_output(e) }
   summary = reports.summary(analysis, copies, for_thickness)
