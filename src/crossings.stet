@@ -1,4 +1,4 @@
-// Finds every place where two different survey lines cross or touch.
+// Finds every point where two different survey lines cross or touch.
 import ./survey { Point, Sample }
 import ./track { MaxGap, Reading, Track }
 

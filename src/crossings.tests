@@ -6,7 +6,7 @@ fn sample(x: Coordinate, y: Coordinate, delay: Delay?) -> Sample {
   Sample { at: Point { x, y }, delay }
 }
 
-// A line's delay at each place where it meets one that runs north along x = 10. Also checks that it
+// A line's delay at each point where it meets one that runs north along x = 10. Also checks that it
 // doesn't matter which of the two comes first.
 fn delays_at_ten(take samples: List<Sample>, max_gap: MaxGap? = none) -> List<Delay?> {
   north: List<Sample> = [sample(10, -50, 7), sample(10, 50, 7)]
@@ -96,16 +96,16 @@ fn is_strictly_inside(from: Point, to: Point, point: Point) -> Bool {
     and min(from.y, to.y) <= point.y <= max(from.y, to.y)
 }
 
-// An exact place, which is (x / scale, y / scale).
-data Place { x: Int, y: Int, scale: Int }
+// A point that needn't be on the grid. It's at (x / scale, y / scale).
+data ExactPoint { x: Int, y: Int, scale: Int }
 
-fn place_of(point: Point) -> Place { Place { x: point.x, y: point.y, scale: 1 } }
+fn exactly(point: Point) -> ExactPoint { ExactPoint { x: point.x, y: point.y, scale: 1 } }
 
 // Solves the equations of the straight line through a and b, and of the one through c and d.
-fn intersection(a: Point, b: Point, c: Point, d: Point) -> Place {
+fn intersection(a: Point, b: Point, c: Point, d: Point) -> ExactPoint {
   first = Int(a.x) * b.y - Int(a.y) * b.x
   second = Int(c.x) * d.y - Int(c.y) * d.x
-  Place {
+  ExactPoint {
     x: first * (c.x - d.x) - second * (a.x - b.x),
     y: first * (c.y - d.y) - second * (a.y - b.y),
     scale: Int(a.x - b.x) * (c.y - d.y) - Int(a.y - b.y) * (c.x - d.x),
@@ -115,8 +115,8 @@ fn intersection(a: Point, b: Point, c: Point, d: Point) -> Place {
 fn nearest(top: Int, bottom: Int) -> Int { (2 * top + bottom).floor_div(2 * bottom) }
 
 // On a straight leg, the distances along the axes are in the same proportion as the true ones.
-fn blocks(point: Point, place: Place) -> Int {
-  (place.x - point.x * place.scale).abs() + (place.y - point.y * place.scale).abs()
+fn blocks(point: Point, exact: ExactPoint) -> Int {
+  (exact.x - point.x * exact.scale).abs() + (exact.y - point.y * exact.scale).abs()
 }
 
 fn is_long_gap(from: Point, to: Point, max_gap: MaxGap?) -> Bool {
@@ -124,10 +124,10 @@ fn is_long_gap(from: Point, to: Point, max_gap: MaxGap?) -> Bool {
   max_gap is some(meters) and squared_gap > (10 * meters).pow(2)
 }
 
-fn model_reading(line: [Sample], index: Size, place: Place, max_gap: MaxGap?) -> Reading {
+fn model_reading(line: [Sample], index: Size, exact: ExactPoint, max_gap: MaxGap?) -> Reading {
   from = line[index]
   no_echo = Reading { sample: index, delay: none }
-  if blocks(from.at, place) == 0 {
+  if blocks(from.at, exact) == 0 {
     earlier = line[..index].filter(other => other.at != from.at)
     later = line[index + 1..].filter(other => other.at != from.at)
     around = earlier.last_items(1) + later.first_items(1)
@@ -139,7 +139,7 @@ fn model_reading(line: [Sample], index: Size, place: Place, max_gap: MaxGap?) ->
   (some(first), some(second)) = (from.delay, to.delay) else return no_echo
   if is_long_gap(from.at, to.at, max_gap) { return no_echo }
 
-  (behind, ahead) = (blocks(from.at, place), blocks(to.at, place))
+  (behind, ahead) = (blocks(from.at, exact), blocks(to.at, exact))
   Reading { sample: index, delay: Delay(nearest(first * ahead + second * behind, behind + ahead)) }
 }
 
@@ -153,20 +153,20 @@ fn model_crossings(first: [Sample], second: [Sample], other: Size, gap: MaxGap?)
       (c, d) = (second[j].at, second[min(j + 1, second.size - 1)].at)
       if (a == b and i + 1 < first.size) or (c == d and j + 1 < second.size) { continue }
 
-      var places = List<Place>()
-      if a == c or is_strictly_inside(c, d, a) { places.push(place_of(a)) }
-      if is_strictly_inside(a, b, c) { places.push(place_of(c)) }
+      var meetings = List<ExactPoint>()
+      if a == c or is_strictly_inside(c, d, a) { meetings.push(exactly(a)) }
+      if is_strictly_inside(a, b, c) { meetings.push(exactly(c)) }
       if side(a, b, c) * side(a, b, d) < 0 and side(c, d, a) * side(c, d, b) < 0 {
-        places.push(intersection(a, b, c, d))
+        meetings.push(intersection(a, b, c, d))
       }
 
-      for place in places {
-        (x, y) = (nearest(place.x, place.scale), nearest(place.y, place.scale))
+      for exact in meetings {
+        (x, y) = (nearest(exact.x, exact.scale), nearest(exact.y, exact.scale))
         found.push(Crossing {
           other,
           at: Point { x: Coordinate(x), y: Coordinate(y) },
-          here: model_reading(first, i, place, gap),
-          there: model_reading(second, j, place, gap),
+          here: model_reading(first, i, exact, gap),
+          there: model_reading(second, j, exact, gap),
         })
       }
     }
@@ -202,7 +202,7 @@ fn in_full_order(crossings: [Crossing]) -> List<Crossing> {
   crossings.sorted_by(crossing => (line_and_samples(crossing), crossing.at.x, crossing.at.y))
 }
 
-test "the search finds the places and delays that a slow model does" (seed: u64) {
+test "the search finds the points and delays that a slow model does" (seed: u64) {
   var rng = random.new(seed)
 
   // With a stride of 5, a leg may be shorter than 1 m, longer, or exactly that long.

@@ -3,11 +3,11 @@ must not panic
 
 import ./survey { Coordinate, Point }
 
-// A leg includes `from` and leaves out `to`, so that a place where two legs of a line join belongs
+// A leg includes `from` and leaves out `to`, so that a point where two legs of a line join belongs
 // to only one of them. If the two are equal, the leg is just that point.
 pub data Leg { from: Point, to: Point }
 
-// How far along a leg a place is.
+// How far along a leg a point is.
 pub data Fraction { part: Int, whole: Int } where 0 <= part < whole
 
 pub data Meeting { along_first: Fraction, along_second: Fraction }
@@ -58,7 +58,7 @@ fn Leg.locate(self, point: Point) -> Fraction? {
   fraction(dot(direction, to_point), dot(direction, direction))
 }
 
-// Both fractions lead to exactly the same place.
+// Both fractions lead to exactly the same point.
 pub spec fn is_shared(first: Leg, second: Leg, meeting: Meeting) -> Bool {
   (a, b) = (meeting.along_first, meeting.along_second)
   scaled(first.from.x, first.to.x, a) * b.whole == scaled(second.from.x, second.to.x, b) * a.whole
@@ -126,7 +126,7 @@ pub fn Leg.is_longer_than(self, meters: Int) -> Bool {
   meters < (1 << 29) / 10 and dot(direction, direction) > 100 * meters * meters
 }
 
-// The point is the nearest one to the place that's so far along the leg.
+// Of the points on the grid, this is the nearest to the exact one that's so far along the leg.
 pub spec fn Leg.is_point_at(self, along: Fraction, point: Point) -> Bool {
   is_interpolated(point.x, @from.x, @to.x, along)
     and is_interpolated(point.y, @from.y, @to.y, along)
@@ -203,12 +203,12 @@ pub spec fn are_parallel(first: Leg, second: Leg) -> Bool {
 }
 
 // Legs that cross at an angle, however slight, are found to meet there, and only once.
-pub proof fn no_crossing_is_missed(first: Leg, second: Leg, place: Meeting) {
-  require is_shared(first, second, place), not are_parallel(first, second)
+pub proof fn no_crossing_is_missed(first: Leg, second: Leg, meeting: Meeting) {
+  require is_shared(first, second, meeting), not are_parallel(first, second)
   claim meetings(first, second).size == 1
 
-  // By Cramer's rule, the fractions that `meetings` works out equal those of the place.
-  (a, b) = (place.along_first, place.along_second)
+  // By Cramer's rule, the fractions that `meetings` works out equal those of the meeting.
+  (a, b) = (meeting.along_first, meeting.along_second)
   (u, v) = (vector(first.from, first.to), vector(second.from, second.to))
   w = vector(first.from, second.from)
   prove (cross(u, v) * a.part - cross(w, v) * a.whole) * b.whole == 0
@@ -223,12 +223,12 @@ proof fn is_fraction(part: Int, whole: Int, equal: Fraction) {
 }
 
 // Legs that meet overlap on both axes.
-pub proof fn shared_legs_overlap(first: Leg, second: Leg, place: Meeting) {
-  require is_shared(first, second, place)
+pub proof fn shared_legs_overlap(first: Leg, second: Leg, meeting: Meeting) {
+  require is_shared(first, second, meeting)
   claim overlap(first.from.x, first.to.x, second.from.x, second.to.x)
   claim overlap(first.from.y, first.to.y, second.from.y, second.to.y)
 
-  (a, b) = (place.along_first, place.along_second)
+  (a, b) = (meeting.along_first, meeting.along_second)
   shared_ranges_overlap(first.from.x, first.to.x, a, second.from.x, second.to.x, b)
   shared_ranges_overlap(first.from.y, first.to.y, a, second.from.y, second.to.y, b)
 }
@@ -257,12 +257,12 @@ proof fn shared_ranges_overlap(
     <= max(other_from, other_to) * b.whole
 }
 
-// A shared place rounds to the same point, whichever leg it's worked out from.
-pub proof fn same_point(first: Leg, second: Leg, place: Meeting, point: Point) {
-  require is_shared(first, second, place), first.is_point_at(place.along_first, point)
-  claim second.is_point_at(place.along_second, point)
+// A meeting rounds to the same point, whichever leg it's worked out from.
+pub proof fn same_point(first: Leg, second: Leg, meeting: Meeting, point: Point) {
+  require is_shared(first, second, meeting), first.is_point_at(meeting.along_first, point)
+  claim second.is_point_at(meeting.along_second, point)
 
-  (a, b) = (place.along_first, place.along_second)
+  (a, b) = (meeting.along_first, meeting.along_second)
   same_rounding(
     point.x,
     scaled(first.from.x, first.to.x, a),

@@ -26,7 +26,7 @@ type Stretch { bounds: Bounds, parts: Parts }
 type Parts = legs(List<Size>) | halves(List<Stretch>)
 data Bounds { low: Point, high: Point }
 
-// What a line recorded at a place, which is at the sample or between it and the next.
+// What a line recorded at a point, which is at the sample or between it and the next.
 pub data Reading { sample: Size, delay: Delay? }
 
 spec fn leg_at(samples: [Sample], index: Int) -> Leg? {
@@ -66,7 +66,7 @@ spec fn is_reading(reading: Reading, samples: [Sample], max_gap: MaxGap?, along:
   }
 }
 
-// The two lines really do pass through a place that rounds to `at`, and these are their readings.
+// The two lines really do pass through a point that rounds to `at`, and these are their readings.
 pub spec fn is_meeting(
   ours: [Sample],
   theirs: [Sample],
@@ -93,7 +93,7 @@ pub spec fn legs_cross(ours: [Sample], leg: Int, theirs: [Sample], other_leg: In
 
   (some(first), some(second)) = (leg_at(ours, leg), leg_at(theirs, other_leg)) else return false
   not geometry.are_parallel(first, second)
-    and any place: geometry.Meeting { geometry.is_shared(first, second, place) }
+    and any meeting: geometry.Meeting { geometry.is_shared(first, second, meeting) }
 }
 
 pub proof fn meeting_is_mutual(
@@ -131,7 +131,7 @@ const legs_per_stretch = 8
 pub fn Track.new(samples: [Sample], max_gap: MaxGap?) -> Track {
   claim result.samples == samples and result.max_gap == max_gap
 
-  // Where the radar stood still, only its last sample starts a leg, so that the place counts once.
+  // Where the radar stood still, only its last sample starts a leg, so that the stop counts once.
   var legs = List<Size>()
   for index, sample in samples {
     invariant every done in 0..index {
@@ -310,18 +310,18 @@ fn meetings_of(
 
   (first, second) = (path_of(ours, leg), path_of(theirs, other_leg))
   found = geometry.meetings(first, second)
-  prove every place: geometry.Meeting {
-    if geometry.is_shared(first, second, place) and not geometry.are_parallel(first, second) {
+  prove every meeting: geometry.Meeting {
+    if geometry.is_shared(first, second, meeting) and not geometry.are_parallel(first, second) {
       found.size == 1
     }
   } by {
-    geometry.no_crossing_is_missed(first, second, place)
+    geometry.no_crossing_is_missed(first, second, meeting)
   }
 
   found
 }
 
-// Each place where the two legs meet, with this line's reading and then the other's.
+// Each point where the two legs meet, with this line's reading and then the other's.
 pub fn Track.readings_at(
   self,
   leg: Size,
@@ -351,13 +351,14 @@ fn Track.reading(self, leg: Size, along: Fraction) -> Reading {
   proved require along.part == 0 or moves(@samples, leg)
   claim result.sample == leg and is_reading(result, @samples, @max_gap, along)
 
-  is_in_gap = if along.part == 0 {
+  // Right on a sample, --max-gap asks whether that's a stray. Between two, it limits their gap.
+  exceeds_max_gap = if along.part == 0 {
     @strays[leg]
   } else {
     @max_gap is some(meters) and path_of(@samples, leg).is_longer_than(meters)
   }
 
-  if is_in_gap { return Reading { sample: leg, delay: none } }
+  if exceeds_max_gap { return Reading { sample: leg, delay: none } }
   Reading { sample: leg, delay: delay_between(@samples[leg], leg_end(@samples, leg), along) }
 }
 

@@ -27,7 +27,7 @@ def true_delay(x, y):
 
 def make_line(number, rng, offset):
     """Lines run east and north by turns, in a chain of overlapping square grids of 50."""
-    grid, place = divmod(number, 50)
+    grid, lane = divmod(number, 50)
     corner_x, corner_y = grid % 20 * 800000, grid // 20 * 800000
     if number >= LINES - CUT_OFF:
         corner_x = corner_y = -5000000
@@ -35,7 +35,7 @@ def make_line(number, rng, offset):
     records = []
     for index in range(SAMPLES):
         along = index * 200
-        across = 20000 + place * 19000 + round(3000 * math.sin(index / 90 + number))
+        across = 20000 + lane * 19000 + round(3000 * math.sin(index / 90 + number))
         x, y = (along, across) if number % 2 else (across, along)
         x, y = x + corner_x, y + corner_y
         delay = round(true_delay(x, y)) + offset + rng.randint(-NOISE, NOISE)

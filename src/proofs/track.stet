@@ -51,8 +51,8 @@ proof fn apart_legs_never_cross(ours: [Sample], first: Bounds, theirs: [Sample],
 
   prove every path: Leg {
     every other: Leg {
-      every place: geometry.Meeting {
-        if geometry.is_shared(path, other, place) {
+      every meeting: geometry.Meeting {
+        if geometry.is_shared(path, other, meeting) {
           not (first.has(path.from)
             and first.has(path.to)
             and second.has(other.from)
@@ -61,6 +61,6 @@ proof fn apart_legs_never_cross(ours: [Sample], first: Bounds, theirs: [Sample],
       }
     }
   } by {
-    geometry.shared_legs_overlap(path, other, place)
+    geometry.shared_legs_overlap(path, other, meeting)
   }
 }
