@@ -14,6 +14,42 @@ fn pack_line(name: Str, rows: Str) {
   expect run_command("pack rows.csv --out {name}") == CommandResult {}
 }
 
+fn correct_command(
+  arguments: Str,
+  offsets: [Int] = [0, 400],
+  tolerance: Int = 50,
+  reports: Str = "out",
+) -> Text {
+  listed = offsets.map(offset => "--offset {offset}").join(" ")
+  "correct {listed} --tolerance {tolerance} --reports {reports} {arguments}"
+}
+
+fn run_correct(
+  arguments: Str,
+  offsets: [Int] = [0, 400],
+  tolerance: Int = 50,
+  reports: Str = "out",
+) -> CommandResult {
+  run_command(correct_command(arguments, offsets, tolerance, reports))
+}
+
+fn saved_report(name: Str) -> Text? { read_file("out/{name}") }
+
+fn saved_reports() -> List<Text?> { Report.all.map(report => saved_report(report.file_name)) }
+
+// The report's rows, without its header.
+fn report_rows(name: Str) -> List<Text> {
+  report = saved_report(name) else panic("it was written")
+  report.lines()[1..].map(row => Text(row))
+}
+
+// The cell under this heading in each row of a report that has no quotes.
+fn column(name: Str, heading: Str) -> List<Text> {
+  report = saved_report(name) else panic("it was written")
+  at = report.lines()[0].split(',').list().find(heading) else panic("there's no such column")
+  report_rows(name).map(row => Text(row.split(',').get(at) else panic("the row is too short")))
+}
+
 fn refusal(exit_code: u8, message: Str) -> CommandResult {
   CommandResult { exit_code, stderr: "icecross: {message}\n" }
 }
@@ -59,8 +95,6 @@ test "compare reports on every file, and fails if one is damaged" with scenarios
   })
 }
 
-const rules = "--offset 0 --offset 500 --offset -300 --tolerance 50"
-
 // "late" crosses the trusted line, "early" crosses only "late", and "far" crosses nothing.
 fn pack_survey() {
   pack_line("base", "0,0,1000 100,0,2000")
@@ -69,26 +103,29 @@ fn pack_survey() {
   pack_line("far", "900,900,1000")
 }
 
+const survey_offsets: List<Int> = [0, 500, -300]
+
 const lines_header =
   "file,status,offset_ns,round,crossings,supporting,contradicting,note,campaign,estimate_ns\n"
 
 test "correct writes its four reports" with scenarios {
   with_tool(() => {
     pack_survey()
-    expect run_command(
-      "correct {rules} --speed 200 --reports out --others far early --trusted base --others late"
+    expect run_correct(
+      "--speed 200 --others far early --trusted base --others late",
+      survey_offsets,
     ) == CommandResult { stdout: "1 trusted, 2 corrected, 1 unresolved\n" }
 
-    expect read_file("out/lines.csv") == """
+    expect saved_report("lines.csv") == """
       {lines_header}far,unresolved,,,0,0,0,no_chain,,
       early,corrected,-300,2,1,1,0,,,-300
       base,trusted,0,0,1,1,0,,,0
       late,corrected,500,1,2,2,0,,,500
 
       """
-    expect read_file("out/campaigns.csv")
+    expect saved_report("campaigns.csv")
       == "campaign,offset_ns,round,members,corrected,votes,median_ns,note\n"
-    expect read_file("out/crossings.csv") == """
+    expect saved_report("crossings.csv") == """
       file,sample,other_file,other_sample,x_m,y_m,delay_ns,other_delay_ns,implied_offset_ns,verdict,voted,place
       early,1,late,2,10.0,20.0,1000,1800,-300,supports,yes,1
       base,1,late,1,10.0,0.0,1100,1600,0,supports,no,1
@@ -96,7 +133,7 @@ test "correct writes its four reports" with scenarios {
       late,2,early,1,10.0,20.0,1800,1000,500,supports,no,1
 
       """
-    expect read_file("out/thickness.csv") == """
+    expect saved_report("thickness.csv") == """
       file,sample,x_m,y_m,delay_ns,thickness_m,status
       far,1,900.0,900.0,1000,,unresolved
       early,1,0.0,20.0,1000,130.00,ok
@@ -116,9 +153,10 @@ test "--max-gap breaks a chain that rests on a long gap" with scenarios {
   with_tool(() => {
     pack_survey()
     files = each("--trusted base --others late early", "--others early late --trusted base")
-    correct = "correct {rules} --reports out {files}"
-    expect run_command("{correct} --max-gap 100").stdout == "1 trusted, 2 corrected, 0 unresolved\n"
-    expect run_command("{correct} --max-gap 99").stdout == "1 trusted, 0 corrected, 2 unresolved\n"
+    expect run_correct("{files} --max-gap 100", survey_offsets).stdout
+      == "1 trusted, 2 corrected, 0 unresolved\n"
+    expect run_correct("{files} --max-gap 99", survey_offsets).stdout
+      == "1 trusted, 0 corrected, 2 unresolved\n"
   })
 }
 
@@ -126,7 +164,7 @@ test "without --max-gap, no gap is too long" with scenarios {
   with_tool(() => {
     pack_line("base", "-13421772.8,-13421772.8,1000 13421772.7,13421772.7,1000")
     pack_line("late", "0,0,1500")
-    expect run_command("correct {rules} --reports out --trusted base --others late").stdout
+    expect run_correct("--trusted base --others late", survey_offsets).stdout
       == "1 trusted, 1 corrected, 0 unresolved\n"
   })
 }
@@ -135,23 +173,22 @@ test "only a listed offset is chosen, and only within the tolerance" with scenar
   with_tool(() => {
     pack_line("base", "0,0,1000")
     pack_line("near", "0,0,1050")
-    (options, row) = each(
-      ("--offset 0 --tolerance 50", "near,corrected,0,1,1,1,0,"),
-      ("--offset 0 --tolerance 49", "near,unresolved,,,1,0,0,no_majority"),
-      ("--offset 500 --tolerance 50", "near,unresolved,,,1,0,0,no_majority"),
-      ("--offset 0 --offset 100 --tolerance 50", "near,unresolved,,,1,0,0,tied"),
+    (offsets, tolerance, row) = each(
+      ([0][..], 50, "near,corrected,0,1,1,1,0,"),
+      ([0][..], 49, "near,unresolved,,,1,0,0,no_majority"),
+      ([500][..], 50, "near,unresolved,,,1,0,0,no_majority"),
+      ([0, 100][..], 50, "near,unresolved,,,1,0,0,tied"),
     )
 
-    expect run_command("correct {options} --reports out --others near --trusted base").exit_code
-      == 0
-    expect read_file("out/lines.csv")?.lines().get(1) == "{row},,50"
+    expect run_correct("--others near --trusted base", offsets, tolerance).exit_code == 0
+    expect report_rows("lines.csv")[0] == "{row},,50"
   })
 }
 
 test "a copy of a trusted file is the same line" with scenarios {
   with_tool(() => {
     for name in ["base", "twin"] { pack_line(name, "0,0,1000") }
-    expect run_command("correct {rules} --reports out --trusted base --others twin").stdout
+    expect run_correct("--trusted base --others twin").stdout
       == "1 trusted, 0 corrected, 0 unresolved\ntwin is a copy of base\n"
   })
 }
@@ -161,8 +198,8 @@ test "every file after --trusted is trusted, even if it's also among the others"
     pack_survey()
     files =
       each("--trusted base late --others ./late base", "--others base late --trusted ./late base")
-    expect run_command("correct {rules} --reports out {files}").exit_code == 0
-    expect read_file("out/lines.csv")
+    expect run_correct(files).exit_code == 0
+    expect saved_report("lines.csv")
       == "{lines_header}base,trusted,0,0,1,0,1,disputed,,-500\nlate,trusted,0,0,1,0,1,disputed,,500\n"
   })
 }
@@ -171,18 +208,18 @@ test "correct writes nothing if an input is wrong" with scenarios {
   with_tool(() => {
     pack_survey()
     pack_line("lines.csv", "0,0,1")
-    correct = "correct {rules} --reports ."
-    expect run_command("{correct} base") == refusal(2, "base: put it after --trusted or --others")
-    expect run_command("{correct} --others base") == refusal(2, "--trusted needs a file")
-    expect run_command("{correct} --trusted gone") == refusal(2, "gone: no such file or folder")
-    expect run_command("{correct} --trusted base --others rows.csv")
+    expect run_correct("base", reports: ".")
+      == refusal(2, "base: put it after --trusted or --others")
+    expect run_correct("--others base", reports: ".") == refusal(2, "--trusted needs a file")
+    expect run_correct("--trusted gone", reports: ".") == refusal(2, "gone: no such file or folder")
+    expect run_correct("--trusted base --others rows.csv", reports: ".")
       == refusal(1, "rows.csv: it isn't a survey file")
-    expect run_command("{correct} --trusted lines.csv")
+    expect run_correct("--trusted lines.csv", reports: ".")
       == refusal(2, "lines.csv: the output would replace it")
 
-    expect run_command("{correct} --trusted base --speed 0.17").exit_code == 2
-    expect run_command("{correct} --trusted base --tolerance -1").exit_code == 2
-    expect run_command("correct --tolerance 1 --reports . --trusted base").exit_code == 2
+    expect run_correct("--trusted base --speed 0.17", reports: ".").exit_code == 2
+    expect run_correct("--trusted base", tolerance: -1, reports: ".").exit_code == 2
+    expect run_correct("--trusted base", offsets: [], reports: ".").exit_code == 2
     expect read_file("thickness.csv") is none
   })
 }
@@ -193,24 +230,21 @@ test "no report replaces an input" with scenarios {
     name = each("lines.csv", "crossings.csv", "thickness.csv", "campaigns.csv")
     pack_line(name, "0,0,1")
     files = each("--trusted {name} --others base", "--trusted base --others {name}")
-    expect run_command("correct {rules} --reports . {files}")
-      == refusal(2, "{name}: the output would replace it")
+    expect run_correct(files, reports: ".") == refusal(2, "{name}: the output would replace it")
     expect run_command("dump {name}").stdout == "{raw_csv.header}0.0,0.0,1\n"
   })
 }
 
-const first_run = "correct {rules} --reports out --trusted base --others late"
-const second_run = "correct {rules} --reports out --trusted late --others base --campaign old early"
+const first_run = correct_command("--trusted base --others late", survey_offsets)
+
+const second_run =
+  correct_command("--trusted late --others base --campaign old early", survey_offsets)
 
 test "two runs into one folder act as if one ran after the other" with scenarios {
   with_tool(() => {
     pack_survey()
     check_concurrent(first_run, second_run)
   })
-}
-
-fn saved_reports() -> List<Text?> {
-  Report.all.map(report => read_file("out/{report.file_name}"))
 }
 
 test "whatever fails, the folder never mixes two runs' reports" with scenarios {
@@ -225,8 +259,11 @@ test "whatever fails, the folder never mixes two runs' reports" with scenarios {
     simulate(() => { exit_code = run_command(second_run).exit_code })
 
     now = saved_reports()
-    expect [before, after].any(run => [0, 1, 2, 3].all(at => now[at] is none or now[at] == run[at]))
-    if now[0] is not none { expect now == before or now == after }
+    expect [before, after].any(run => every at, report in now {
+      report is none or report == run[at]
+    })
+
+    if saved_report("lines.csv") is not none { expect now == before or now == after }
     if exit_code == 0 { expect now == after }
   })
 }
@@ -246,8 +283,7 @@ test "correct leaves the folder as it was if the readers differ" with scenarios 
     OldFormat.read.answer_next(base_values)
     OldFormat.read.answer_next(misread_late)
     trust = each("--trusted", "--others")
-    expect run_command("correct {rules} --reports out --trusted base {trust} late")
-      == refusal(1, difference)
+    expect run_correct("--trusted base {trust} late") == refusal(1, difference)
     expect saved_reports() == before
   })
 }
@@ -271,12 +307,10 @@ test "a file's name can't forge a line of output, or control the terminal" with 
     write_file(name, read_file_bytes("late") else panic("it was packed"))
     expect run_command("compare '{name}'").stdout
       == "{shown}: the readers agree on 4 samples, 1 with no echo\n"
-    expect run_command("correct {rules} --reports out --trusted '{name}' base").stdout.lines()[1]
+    expect run_correct("--trusted '{name}' base").stdout.lines()[1]
       == "{shown} is disputed: its places are 0 for and 1 against"
-    expect run_command("correct {rules} --reports out --trusted '{name}' late").stdout.lines()[1]
-      == "late is a copy of {shown}"
-    expect run_command("correct {rules} --reports out --trusted late '{name}'").stdout.lines()[1]
-      == "{shown} is a copy of late"
+    expect run_correct("--trusted '{name}' late").stdout.lines()[1] == "late is a copy of {shown}"
+    expect run_correct("--trusted late '{name}'").stdout.lines()[1] == "{shown} is a copy of late"
   })
 }
 
@@ -287,7 +321,7 @@ test "an output that's out of reach isn't blamed on the input" with scenarios {
     file_details.chmod("shut", 0)
     expect run_command("pack rows.csv --out shut/a.icr")
       == refusal(3, "couldn't write the output: shut/a.icr: access is denied")
-    expect run_command("correct {rules} --reports shut --trusted base").exit_code == 3
+    expect run_correct("--trusted base", reports: "shut").exit_code == 3
     expect run_command("pack shut/a.csv --out a.icr") == refusal(2, "shut/a.csv: access is denied")
   })
 }
@@ -304,9 +338,9 @@ test "a path that can't be used exits with 2 as an input, and 3 as an output" wi
       ("pack {path} --out new", 2),
       ("dump {path}", 2),
       ("compare {path}", 2),
-      ("correct {rules} --reports out --trusted {path}", 2),
+      (correct_command("--trusted {path}"), 2),
       ("pack rows.csv --out {path}", 3),
-      ("correct {rules} --reports {path} --trusted base", 3),
+      (correct_command("--trusted base", reports: path), 3),
     )
 
     expect run_command(command).exit_code == exit_code
@@ -322,7 +356,7 @@ test "a link to a file is the same line, and is no way to replace it" with scena
       file_details.make_hard_link("base", "alias")
     }
 
-    expect run_command("correct {rules} --reports out --others alias --trusted base").stdout
+    expect run_correct("--others alias --trusted base").stdout
       == "1 trusted, 0 corrected, 0 unresolved\n"
     expect run_command("pack base --out alias") == refusal(2, "base: the output would replace it")
     expect run_command("pack alias --out base") == refusal(2, "alias: the output would replace it")
@@ -337,7 +371,8 @@ test "files on two disks are two lines, even with the same inode number" with sc
       FileInfo.stat.answer_next(:ok(unix.Metadata { ..base, device }))
     }
 
-    expect run_command(first_run).stdout == "1 trusted, 1 corrected, 0 unresolved\n"
+    expect run_correct("--trusted base --others late", survey_offsets).stdout
+      == "1 trusted, 1 corrected, 0 unresolved\n"
   })
 }
 
@@ -352,18 +387,12 @@ fn pack_camp() {
   pack_line("line.icr", "{camp} {after_camp}")
 }
 
-const correct_camp = "correct --tolerance 50 --reports r"
 const camp_files = "--trusted base.icr --others line.icr"
-
-fn report_rows(name: Str) -> List<Text> {
-  report = read_file("r/{name}") else panic("it was written")
-  report.lines()[1..].map(row => Text(row))
-}
 
 test "--vote-distance sets the places in crossings.csv, and can't be negative" with scenarios {
   with_tool(() => {
     pack_camp()
-    refused = run_command("{correct_camp} --offset 0 --vote-distance -1 {camp_files}")
+    refused = run_correct("--vote-distance -1 {camp_files}", offsets: [0])
     expect refused.exit_code == 2 and refused.stdout == ""
     expect refused.stderr.contains("vote-distance")
 
@@ -374,12 +403,8 @@ test "--vote-distance sets the places in crossings.csv, and can't be negative" w
       ("--vote-distance 970", "1111111"),
     )
 
-    expect run_command("{correct_camp} --offset 400 {option} {camp_files}").exit_code == 0
-    expect report_rows("crossings.csv")
-        .map(row => Text(row.last_bytes(2)))
-        .join("")
-        .replace(",", "")
-      == numbers.repeat(2)
+    expect run_correct("{option} {camp_files}", offsets: [400]).exit_code == 0
+    expect column("crossings.csv", "place").join("") == numbers.repeat(2)
   })
 }
 
@@ -387,16 +412,15 @@ test "without --vote-distance, a place reaches 500 m" with scenarios {
   with_tool(() => {
     pack_camp()
     pack_line("line.icr", "0,0,10000 500,0,10000 1000.1,0,10000")
-    expect run_command("{correct_camp} --offset 0 {camp_files}").exit_code == 0
-    expect report_rows("crossings.csv").map(row => Text(row.last_bytes(2)))[3..]
-      == [",1", ",1", ",2"]
+    expect run_correct(camp_files, offsets: [0]).exit_code == 0
+    expect column("crossings.csv", "place")[3..] == ["1", "1", "2"]
   })
 }
 
 test "a camp doesn't outvote the rest of a line" with scenarios {
   with_tool(() => {
     pack_camp()
-    expect run_command("{correct_camp} --offset 0 --offset 400 {camp_files}")
+    expect run_correct(camp_files)
       == CommandResult { stdout: "1 trusted, 1 corrected, 0 unresolved\n" }
     expect report_rows("lines.csv")
       == ["base.icr,trusted,0,0,7,3,1,,,0", "line.icr,corrected,400,1,7,3,1,,,400"]
@@ -406,17 +430,18 @@ test "a camp doesn't outvote the rest of a line" with scenarios {
 test "the distance decides how many votes the camp and the rest have" with scenarios {
   with_tool(() => {
     pack_camp()
-    (options, counts, row) = each(
-      ("--offset 400", "1 corrected, 0", "corrected,400,1,7,3,1,,,400"),
+    (offsets, option, counts, row) = each(
+      ([400][..], "", "1 corrected, 0", "corrected,400,1,7,3,1,,,400"),
       (
-        "--offset 0 --offset 400 --vote-distance 600",
+        [0, 400][..],
+        "--vote-distance 600",
         "0 corrected, 1",
         "unresolved,,,7,0,0,no_majority,,200",
       ),
-      ("--offset 0 --vote-distance 970", "1 corrected, 0", "corrected,0,1,7,1,0,,,0"),
+      ([0][..], "--vote-distance 970", "1 corrected, 0", "corrected,0,1,7,1,0,,,0"),
     )
 
-    expect run_command("{correct_camp} {options} {camp_files}")
+    expect run_correct("{option} {camp_files}", offsets)
       == CommandResult { stdout: "1 trusted, {counts} unresolved\n" }
     expect report_rows("lines.csv")[1] == "line.icr,{row}"
   })
@@ -425,13 +450,12 @@ test "the distance decides how many votes the camp and the rest have" with scena
 test "--min-votes counts a line's places, and can't be less than 1" with scenarios {
   with_tool(() => {
     pack_camp()
-    correct = "{correct_camp} --offset 400 {camp_files} --min-votes"
-    refused = run_command("{correct} {each(0, -1)}")
+    refused = run_correct("{camp_files} --min-votes {each(0, -1)}", offsets: [400])
     expect refused.exit_code == 2 and refused.stderr.contains("min-votes")
-    expect read_file("r/lines.csv") is none
+    expect saved_report("lines.csv") is none
 
     (least, row) = each((4, "corrected,400,1,7,3,1,"), (5, "unresolved,,,7,0,0,too_few"))
-    expect run_command("{correct} {least}").exit_code == 0
+    expect run_correct("{camp_files} --min-votes {least}", offsets: [400]).exit_code == 0
     expect report_rows("lines.csv")[1] == "line.icr,{row},,400"
   })
 }
@@ -440,7 +464,7 @@ test "a stray copy doesn't vouch for its original" with scenarios {
   with_tool(() => {
     pack_camp()
     pack_line("copy.icr", "{camp} {after_camp}")
-    expect run_command("{correct_camp} --offset 0 --offset 400 {camp_files} copy.icr").stdout
+    expect run_correct("{camp_files} copy.icr").stdout
       == "1 trusted, 1 corrected, 0 unresolved\ncopy.icr is a copy of line.icr\n"
     expect report_rows("lines.csv")
       == ["base.icr,trusted,0,0,7,3,1,,,0", "line.icr,corrected,400,1,7,3,1,,,400"]
@@ -452,7 +476,7 @@ test "a line is trusted if its copy is, and the copy doesn't hide its dispute" w
     pack_camp()
     pack_line("copy.icr", "{camp} {after_camp}")
     files = "--others line.icr --trusted base.icr copy.icr"
-    expect run_command("{correct_camp} --offset 0 --offset 400 {files}") == CommandResult {
+    expect run_correct(files) == CommandResult {
       stdout: """
         2 trusted, 0 corrected, 0 unresolved
         copy.icr is a copy of line.icr
@@ -479,7 +503,7 @@ data Mention { line: Size, file: Text, heading: Text }
 
 fn correct_all(mentions: [Mention]) -> List<Text> {
   files = mentions.map(one => "{one.heading} {one.file}")
-  ended = run_command("correct {rules} --reports out {files.join(" ")}")
+  ended = run_correct(files.join(" "), survey_offsets)
   expect ended.exit_code == 0
   ended.stdout.lines().map(line => Text(line))
 }
@@ -505,7 +529,7 @@ test "naming a copy gives the same reports as naming the file again" (seed: u64)
   with_tool(() => {
     for mention in mentions { pack_line(mention.file, near_twins[mention.line]) }
     (printed, expected) = (correct_all(repeats), saved_reports())
-    expect read_file("out/lines.csv")?.lines().size == 1 + first_names.size
+    expect saved_report("lines.csv")?.lines().size == 1 + first_names.size
 
     expect correct_all(mentions) == printed[..1] + notices + printed[1..]
     expect saved_reports() == expected
@@ -518,18 +542,18 @@ test "a copy is still compared, and is never replaced by a report" with scenario
     agreement = "the readers agree on 1 sample, 0 with no echo"
     expect run_command("compare base lines.csv").stdout
       == "base: {agreement}\nlines.csv: {agreement}\n"
-    expect run_command("correct {rules} --reports . --trusted base lines.csv")
+    expect run_correct("--trusted base lines.csv", reports: ".")
       == refusal(2, "lines.csv: the output would replace it")
 
     for delay in [1, 2] { OldFormat.read.answer_next([0, 0, i32(delay)]) }
-    expect run_command("correct {rules} --reports out --trusted base lines.csv").exit_code == 1
+    expect run_correct("--trusted base lines.csv").exit_code == 1
   })
 }
 
 test "files with no samples are copies of each other" with scenarios {
   with_tool(() => {
     for name in ["a", "b"] { pack_line(name, "") }
-    expect run_command("correct {rules} --reports out --others a --trusted b").stdout
+    expect run_correct("--others a --trusted b").stdout
       == "1 trusted, 0 corrected, 0 unresolved\nb is a copy of a\n"
   })
 }
@@ -545,18 +569,12 @@ fn pack_season() {
   pack_line("c.icr", "5500,-500,10600 6500,-500,10600")
 }
 
-const correct_season = "correct --offset 0 --offset 400 --reports r"
-const one_campaign = "--tolerance 50 --trusted base.icr --campaign old a.icr b.icr c.icr"
-
-// One cell from each row of a report.
-fn column(report: Str, at: Size) -> List<Text> {
-  report_rows(report).map(row => Text(row.split(',').get(at) else panic("the row is too short")))
-}
+const one_campaign = "--trusted base.icr --campaign old a.icr b.icr c.icr"
 
 test "a campaign settles lines that are too noisy to be decided alone" with scenarios {
   with_tool(() => {
     pack_season()
-    expect run_command("{correct_season} {one_campaign}") == CommandResult {
+    expect run_correct(one_campaign) == CommandResult {
       stdout: """
         1 trusted, 3 corrected, 0 unresolved
         campaign old: offset 400, 3 of 3 corrected
@@ -577,7 +595,7 @@ test "a campaign settles lines that are too noisy to be decided alone" with scen
     ]
 
     // These are base.icr's five crossings, a.icr's three, b.icr's three and c.icr's one.
-    expect column("crossings.csv", 10).join(" ") == "no no no no no yes yes yes yes yes no no"
+    expect column("crossings.csv", "voted").join(" ") == "no no no no no yes yes yes yes yes no no"
   })
 }
 
@@ -591,17 +609,17 @@ test "--campaign covers the files up to the next heading, and can be repeated" w
       ("--others a.icr --campaign x ./a.icr b.icr --others b.icr c.icr", "x,x,"),
     )
 
-    expect run_command("{correct_season} --tolerance 50 --trusted base.icr {files}").exit_code == 0
-    expect column("lines.csv", 8)[1..].join(",") == campaigns
+    expect run_correct("--trusted base.icr {files}").exit_code == 0
+    expect column("lines.csv", "campaign")[1..].join(",") == campaigns
   })
 }
 
 test "a campaign's name can't be empty" with scenarios {
   with_tool(() => {
     pack_season()
-    refused = run_command("{correct_season} {one_campaign} {each("--campaign ''", "--campaign=")}")
+    refused = run_correct("{one_campaign} {each("--campaign ''", "--campaign=")}")
     expect refused == refusal(2, "--campaign: can't be empty (see --help)")
-    expect read_file("r/lines.csv") is none
+    expect saved_report("lines.csv") is none
   })
 }
 
@@ -619,11 +637,11 @@ test "a line can't be in two campaigns, even through a copy, unless it's trusted
       ("--others a.icr --campaign x twin --campaign y triplet", "x (as twin) and y (as triplet)"),
     )
 
-    correct = "{correct_season} --tolerance 50 --trusted base.icr {files}"
-    expect run_command(correct) == refusal(2, "a.icr: it's in two campaigns, {both}")
-    expect not io.exists("r")
+    arguments = "--trusted base.icr {files}"
+    expect run_correct(arguments) == refusal(2, "a.icr: it's in two campaigns, {both}")
+    expect not io.exists("out")
 
-    expect run_command("{correct} --trusted {each("a.icr", "triplet")}").exit_code == 0
+    expect run_correct("{arguments} --trusted {each("a.icr", "triplet")}").exit_code == 0
     expect report_rows("lines.csv")[1] == "a.icr,trusted,0,0,3,0,3,disputed,,410"
   })
 }
@@ -632,7 +650,7 @@ test "a trusted line is no member, and a member with no chain stays unresolved" 
   with_tool(() => {
     pack_season()
     files = "--others a.icr --campaign old a.icr base.icr --trusted base.icr --campaign old c.icr"
-    expect run_command("{correct_season} --tolerance 50 {files}") == CommandResult {
+    expect run_correct(files) == CommandResult {
       stdout: """
         1 trusted, 1 corrected, 1 unresolved
         campaign old: offset 400, 1 of 2 corrected
@@ -650,7 +668,7 @@ test "--min-votes counts a campaign's members that have an estimate" with scenar
   with_tool(() => {
     pack_season()
     files = "--trusted base.icr --campaign new c.icr --campaign old a.icr b.icr"
-    expect run_command("{correct_season} --tolerance 100 --min-votes 2 {files}") == CommandResult {
+    expect run_correct("--min-votes 2 {files}", tolerance: 100) == CommandResult {
       stdout: """
         1 trusted, 2 corrected, 1 unresolved
         campaign new: too_few
@@ -667,7 +685,7 @@ test "each campaign goes by its own members' estimates" with scenarios {
   with_tool(() => {
     pack_season()
     files = "--trusted base.icr --campaign one a.icr --campaign two b.icr"
-    expect run_command("{correct_season} --tolerance 9 {files}") == CommandResult {
+    expect run_correct(files, tolerance: 9) == CommandResult {
       stdout: """
         1 trusted, 1 corrected, 1 unresolved
         campaign one: no_fit
@@ -685,12 +703,14 @@ test "a campaign keeps an offset that its final estimates dispute" with scenario
     pack_season()
     pack_line("link", "8000,50,10000 8000,-500,10000 6200,-400,10000 6200,-600,10000")
     files = "--trusted base.icr --others link --campaign old a.icr c.icr"
-    expect run_command("{correct_season} --tolerance 50 {files}").stdout.lines()[1]
+    expect run_correct(files).stdout.lines()[1]
       == "campaign old: offset 400, 2 of 2 corrected, disputed"
     expect report_rows("campaigns.csv") == ["old,400,1,2,2,2,505,disputed"]
 
     // c.icr was reached after the vote, so it had no say.
-    expect report_rows("crossings.csv").last()?.ends_with(",600,contradicts,no,1") == true
+    headings = ["file", "implied_offset_ns", "verdict", "voted", "place"]
+    expect headings.filter_map(heading => column("crossings.csv", heading).last()).join(",")
+      == "c.icr,600,contradicts,no,1"
   })
 }
 
@@ -698,7 +718,7 @@ test "campaigns follow the copies in the order first named, even with no members
   with_tool(() => {
     for name in ["base", "twin"] { pack_line(name, "0,0,1000") }
     files = "--campaign z --campaign a twin --campaign z --trusted base"
-    expect run_command("{correct_season} --tolerance 50 {files}").stdout == """
+    expect run_correct(files).stdout == """
       1 trusted, 0 corrected, 0 unresolved
       base is a copy of twin
       campaign z: no_chain
@@ -713,8 +733,7 @@ test "a campaign's name can't forge a line of output, or a cell" with scenarios 
   with_tool(() => {
     pack_season()
     files = "--trusted base.icr --campaign 'a,\nb' c.icr"
-    expect run_command("{correct_season} --tolerance 50 {files}").stdout.lines()[1..]
-      == [`campaign a,\x0ab: no_chain`]
+    expect run_correct(files).stdout.lines()[1..] == [`campaign a,\x0ab: no_chain`]
     expect report_rows("campaigns.csv").join("\n") == "\"a,\nb\",,,1,0,0,,no_chain"
     expect report_rows("lines.csv")[1..].join("\n")
       == "c.icr,unresolved,,,0,0,0,no_chain,\"a,\nb\","
@@ -728,17 +747,15 @@ fn pack_gaps() {
   pack_line("b.icr", "1000,1000,21000 1100,1000,")
 }
 
-const correct_gaps = "correct --offset 0 --offset 400 --tolerance 50 --reports r"
 const gap_files = "--trusted t.icr --others a.icr b.icr"
 
 test "--no-data fills thickness.csv's empty cells with the marker as it was given" with scenarios {
   with_tool(() => {
     pack_gaps()
     marker = each("-9999", "-9999.0", "-09", "NaN", "9999999")
-    expect run_command("{correct_gaps} --no-data{each(" ", "=")}{marker} {gap_files}")
-      == CommandResult {
-        stdout: "1 trusted, 1 corrected, 1 unresolved\nno data: 4 of 9 marked {marker}\n",
-      }
+    expect run_correct("--no-data{each(" ", "=")}{marker} {gap_files}") == CommandResult {
+      stdout: "1 trusted, 1 corrected, 1 unresolved\nno data: 4 of 9 marked {marker}\n",
+    }
 
     expect report_rows("thickness.csv")[4..] == [
       "a.icr,2,50.0,50.0,20400,1685.00,ok",
@@ -755,12 +772,12 @@ test "the other reports keep their empty cells" with scenarios {
     pack_gaps()
     pack_line("deaf.icr", "150,-50, 150,50,")
     files = "--trusted t.icr --others a.icr deaf.icr --campaign old b.icr"
-    expect run_command("{correct_gaps} {files}").exit_code == 0
+    expect run_correct(files).exit_code == 0
     others = ["lines.csv", "crossings.csv", "campaigns.csv"]
     before = others.map(name => report_rows(name))
     expect before.all(rows => rows.any(row => row.contains(",,")))
 
-    expect run_command("{correct_gaps} --no-data NaN {files}").exit_code == 0
+    expect run_correct("--no-data NaN {files}").exit_code == 0
     expect others.map(name => report_rows(name)) == before
   })
 }
@@ -769,7 +786,7 @@ test "the count of marked rows comes last, even if it's 0, and only with a marke
   with_tool(() => {
     pack_gaps()
     files = "--trusted t.icr a.icr --campaign old b.icr a.icr"
-    expect run_command("{correct_gaps} --no-data NaN {files}") == CommandResult {
+    expect run_correct("--no-data NaN {files}") == CommandResult {
       stdout: """
         2 trusted, 0 corrected, 1 unresolved
         campaign old: no_chain
@@ -780,11 +797,11 @@ test "the count of marked rows comes last, even if it's 0, and only with a marke
         """,
     }
 
-    expect run_command("{correct_gaps} --no-data=-9999.0 --trusted t.icr") == CommandResult {
+    expect run_correct("--no-data=-9999.0 --trusted t.icr") == CommandResult {
       stdout: "1 trusted, 0 corrected, 0 unresolved\nno data: 0 of 3 marked -9999.0\n",
     }
 
-    expect run_command("{correct_gaps} {gap_files}")
+    expect run_correct(gap_files)
       == CommandResult { stdout: "1 trusted, 1 corrected, 1 unresolved\n" }
   })
 }
@@ -802,46 +819,47 @@ test "a marker that's misspelled, or could be a thickness, writes nothing" with 
 
     for marker in markers {
       for joint in [" ", "="] {
-        expect run_command("{correct_gaps} --no-data{joint}{marker} {gap_files}")
+        expect run_correct("--no-data{joint}{marker} {gap_files}")
           == refusal(2, "--no-data: {reason} (see --help)")
       }
     }
 
-    expect not io.exists("r")
+    expect not io.exists("out")
   })
 }
 
-// t.icr and a.icr each begin with a lost fix, and a.icr is 400 ns late. m.icr crosses only a.icr,
-// and d.icr crosses only m.icr, twice.
+// Each line begins with a lost fix, and a.icr is 400 ns late.
 fn pack_lost_fixes() {
   pack_line("t.icr", "0,0,10000 500000,800000,10000 509000,800000,10000")
   pack_line("a.icr", "0,0,10400 501000,799950,10400 501000,803000,10400")
-  pack_line("m.icr", "500900,801000,10000 504000,801000,10000")
-  pack_line(
-    "d.icr",
-    "502000,800900,10000 502000,801100,10000 503000,801100,10000 503000,800900,10000",
-  )
 }
-
-const correct_from_t = "correct --offset 0 --offset 400 --tolerance 50 --reports r --trusted t.icr"
 
 test "with --max-gap, a lost fix is no evidence, but keeps its row" with scenarios {
   with_tool(() => {
     pack_lost_fixes()
-    expect run_command("{correct_from_t} --max-gap 100 --others a.icr")
+    expect run_correct("--trusted t.icr --max-gap 100 --others a.icr")
       == CommandResult { stdout: "1 trusted, 0 corrected, 1 unresolved\n" }
     expect report_rows("crossings.csv")[0] == "t.icr,1,a.icr,1,0.0,0.0,,,,no_echo,no,1"
     expect report_rows("thickness.csv")[0] == "t.icr,1,0.0,0.0,10000,842.50,ok"
 
-    expect run_command("{correct_from_t} --others a.icr").exit_code == 0
+    expect run_correct("--trusted t.icr --others a.icr").exit_code == 0
     expect report_rows("crossings.csv")[0] == "t.icr,1,a.icr,1,0.0,0.0,10000,10400,0,supports,no,1"
   })
 }
 
+// a.icr crosses t.icr twice, and is 400 ns late. m.icr crosses a.icr, and d.icr crosses only m.icr,
+// twice. Those two need no offset.
+fn pack_chain() {
+  pack_line("t.icr", "0,0,10000 9000,0,10000")
+  pack_line("a.icr", "200,50,10400 200,-50,10400 1000,-50,10400 1000,3000,10400")
+  pack_line("m.icr", "900,1000,10000 4000,1000,10000")
+  pack_line("d.icr", "2000,900,10000 2000,1100,10000 3000,1100,10000 3000,900,10000")
+}
+
 test "a misfiled member is disputed, though the line that it misled agrees with it" with scenarios {
   with_tool(() => {
-    pack_lost_fixes()
-    expect run_command("{correct_from_t} --campaign old a.icr m.icr --others d.icr")
+    pack_chain()
+    expect run_correct("--trusted t.icr --campaign old a.icr m.icr --others d.icr")
       == CommandResult {
         stdout: """
           1 trusted, 3 corrected, 0 unresolved
@@ -853,7 +871,7 @@ test "a misfiled member is disputed, though the line that it misled agrees with 
 
     expect report_rows("lines.csv")[2..]
       == ["m.icr,corrected,400,2,3,2,1,disputed,old,400", "d.icr,corrected,400,3,2,2,0,,,400"]
-    expect column("thickness.csv", 5)[6..] == List.filled(6, Text("808.80"))
+    expect column("thickness.csv", "thickness_m")[6..] == List.filled(6, Text("808.80"))
   })
 }
 
@@ -863,9 +881,9 @@ fn file_as_campaign(name: Str) -> CommandResult {
 
 test "a campaign whose name was forgotten doesn't swallow its first file" with scenarios {
   with_tool(() => {
-    pack_lost_fixes()
-    expect run_command("{correct_from_t} --campaign m.icr a.icr") == file_as_campaign("m.icr")
-    expect not io.exists("r")
+    pack_chain()
+    expect run_correct("--trusted t.icr --campaign m.icr a.icr") == file_as_campaign("m.icr")
+    expect not io.exists("out")
   })
 }
 
@@ -878,20 +896,20 @@ test "a run either reports on every file that's named, or writes nothing" (seed:
   rng.shuffle(edit words)
 
   with_tool(() => {
-    pack_lost_fixes()
-    ended = run_command("{correct_from_t} {words.join(" ")}")
+    pack_chain()
+    ended = run_correct("--trusted t.icr {words.join(" ")}")
     if ended.exit_code == 0 {
-      expect files.all(file => column("thickness.csv", 0).has(file))
+      expect files.all(file => column("thickness.csv", "file").has(file))
     } else {
-      expect ended.exit_code == 2 and not io.exists("r")
+      expect ended.exit_code == 2 and not io.exists("out")
       expect files.any(file => words.has("--campaign {file}"))
     }
   })
 }
 
-// Adds a path of each kind to the lines of `pack_lost_fixes`.
+// Adds a path of each kind to the lines of `pack_chain`.
 fn make_odd_paths() {
-  pack_lost_fixes()
+  pack_chain()
   io.make_folders("old")
   io.make_folders("shut")
   write_file("old/empty", "")
@@ -907,11 +925,11 @@ test "a campaign can't be named after any kind of file" with scenarios {
     make_odd_paths()
     for name in ["t.icr", "./m.icr", "rows.csv", "old/empty", "old/../m.icr", "to_file"] {
       for option in ["--campaign {name} a.icr", "--campaign x a.icr --campaign={name}"] {
-        expect run_command("{correct_from_t} {option}") == file_as_campaign(name)
+        expect run_correct("--trusted t.icr {option}") == file_as_campaign(name)
       }
     }
 
-    expect not io.exists("r")
+    expect not io.exists("out")
   })
 }
 
@@ -921,7 +939,7 @@ test "a campaign can be named after a folder, or a path that leads nowhere" with
     folders: List<Text> = ["old", "old/", ".", "to_folder", "shut"]
     nowhere: List<Text> = ["-", "-x", "1998/99", "m.icr/a", "shut/a", "to_nothing", "loop"]
     for name in folders + nowhere + ["a".repeat(300)] {
-      expect run_command("{correct_from_t} --campaign={name} a.icr") == CommandResult {
+      expect run_correct("--trusted t.icr --campaign={name} a.icr") == CommandResult {
         stdout: "1 trusted, 1 corrected, 0 unresolved\ncampaign {name}: offset 400, 1 of 1 corrected\n",
       }
     }
@@ -991,25 +1009,25 @@ test "compare goes on past a file that isn't a survey" with scenarios {
   })
 }
 
-const correct_tie = "correct --offset 380 --offset 420 --tolerance 50 --reports r --trusted t.icr"
-
 test "a campaign that two offsets fit is tied, and its member gets no thickness" with scenarios {
   with_tool(() => {
     pack_from_spreadsheets()
-    expect run_command("{correct_tie} --speed 200 --campaign old old/a.icr")
+    expect run_correct("--trusted t.icr --speed 200 --campaign old old/a.icr", offsets: [380, 420])
       == CommandResult { stdout: "1 trusted, 0 corrected, 1 unresolved\ncampaign old: tied\n" }
-    expect column("thickness.csv", 5) == ["1000.00", "1000.00", "", "", ""]
+    expect column("thickness.csv", "thickness_m") == ["1000.00", "1000.00", "", "", ""]
   })
 }
 
 test "correct makes no folder for a line in two campaigns, or for a CSV" with scenarios {
   with_tool(() => {
     pack_from_spreadsheets()
-    expect run_command("{correct_tie} --campaign old old/a.icr --campaign new old/a.icr")
-      == refusal(2, "old/a.icr: it's in two campaigns, old and new")
-    expect run_command("{correct_tie} --others old/a.csv")
+    expect run_correct(
+      "--trusted t.icr --campaign old old/a.icr --campaign new old/a.icr",
+      offsets: [380, 420],
+    ) == refusal(2, "old/a.icr: it's in two campaigns, old and new")
+    expect run_correct("--trusted t.icr --others old/a.csv", offsets: [380, 420])
       == refusal(1, "old/a.csv: it isn't a survey file")
-    expect not io.exists("r")
+    expect not io.exists("out")
   })
 }
 
@@ -1017,9 +1035,9 @@ test "of several mistakes in a list of files, correct names the one that it chec
     with scenarios {
   with_tool(() => {
     pack_from_spreadsheets()
-    io.make_folders("r")
-    pack_line("r/lines.csv", "0,0,1")
-    later = "--campaign x old/a.icr --campaign y old/a.icr t.csv r/lines.csv"
+    io.make_folders("out")
+    pack_line("out/lines.csv", "0,0,1")
+    later = "--campaign x old/a.icr --campaign y old/a.icr t.csv out/lines.csv"
     (files, exit_code, message) = each(
       (
         "t.icr {later} gone --campaign t.icr",
@@ -1029,10 +1047,10 @@ test "of several mistakes in a list of files, correct names the one that it chec
       ("t.icr {later} gone", 2, "t.icr: put it after --trusted or --others"),
       ("{later} gone", 2, "gone: no such file or folder"),
       ("{later}", 2, "--trusted needs a file"),
-      ("{later} --trusted t.icr", 2, "r/lines.csv: the output would replace it"),
-      ("{later.trim_suffix("r/lines.csv")} --trusted t.icr", 1, "t.csv: it isn't a survey file"),
+      ("{later} --trusted t.icr", 2, "out/lines.csv: the output would replace it"),
+      ("{later.trim_suffix("out/lines.csv")} --trusted t.icr", 1, "t.csv: it isn't a survey file"),
     )
 
-    expect run_command("correct {rules} --reports r {files}") == refusal(u8(exit_code), message)
+    expect run_correct(files) == refusal(u8(exit_code), message)
   })
 }
