@@ -1,128 +1,164 @@
 # icecross
 
-Reads ice radar surveys, and finds each line's unrecorded timing offset from where it crosses trusted lines, directly or through others. It reports corrected thicknesses, and the crossings for and against each choice. It replaces the C reader in legacy/, and checks its own raw values against that reader's.
+icecross turns ice radar surveys into ice thicknesses that agree with each other.
+
+A radar records the delay of the echo from the bed as it moves along a survey line. Older instruments added a timing offset to every delay, and nobody wrote it down. But two lines measured the same ice where they cross, so a line that you trust shows the offset of a line that crosses it. You list the possible offsets, and icecross chooses one for each line. It reports the corrected thicknesses, and the crossings for and against each choice.
+
+It also replaces the C reader in legacy/, and checks its own raw values against that reader's.
 
 ## Try it
-`stet build` writes tmp/main, which needs the folder tmp/main.foreign beside it. Then:
+example/ has four lines as CSV. Run this from the top of the project. It builds the program, packs each line into a survey file, and corrects the three older lines against the one from 2019.
 
+    stet build
     for year in 2019 1998 1974 1967; do tmp/main pack example/$year.csv --out tmp/$year.icr; done
-    tmp/main dump tmp/1998.icr
-    tmp/main compare tmp/*.icr
     tmp/main correct --offset 0 --offset 400 --offset -250 --tolerance 50 \
-      --reports tmp/reports --trusted tmp/2019.icr --others tmp/*.icr
+      --reports tmp/reports --trusted tmp/2019.icr --others tmp/19*.icr
     cat tmp/reports/lines.csv
 
-The last prints:
+The last two commands print:
 
+    1 trusted, 2 corrected, 1 unresolved
     file,status,offset_ns,round,crossings,supporting,contradicting,note,campaign,estimate_ns
     tmp/2019.icr,trusted,0,0,4,3,1,,,-10
     tmp/1967.icr,unresolved,,,0,0,0,no_chain,,
     tmp/1974.icr,corrected,-250,2,2,1,0,,,-260
     tmp/1998.icr,corrected,400,1,6,4,1,,,410
 
-| Command | What it does |
+The 1998 line crosses the trusted one, and was 400 ns late. The 1974 line crosses only the 1998 line, so it got its offset a round later. The 1967 line crosses nothing, so it has no offset and no thicknesses. The other lines' thicknesses are in tmp/reports/thickness.csv.
+
+Before you rely on your own results, read [Limits](#limits). If you move tmp/main, keep the folder main.foreign beside it.
+
+## Commands
+One survey file holds one line, and legacy/icr.h gives its layout.
+
+- `pack CSV --out FILE` makes a survey file. The CSV needs a header with the columns `x_m`, `y_m` and `delay_ns`, in any order, and other columns are ignored. Positions are meters on a flat grid, with at most one decimal. A delay is whole nanoseconds, and is blank if the echo is missing.
+- `dump FILE` prints a file's raw values as CSV, with the new reader alone.
+- `compare FILE...` reads each file with both readers, and reports any difference or damage.
+- `correct` makes the same comparison, chooses the offsets and writes four reports.
+
+These are the options of `correct`. It needs the first four.
+
+| Option | What it does |
 |-|-|
-| `pack` | Packs a CSV with the C module. Positions are on a flat grid, to 0.1 m. A blank delay is a missing echo. A cell with a line break is refused, in any column or the header, since two ditto marks (`"`) would make one cell of the rows between them. |
-| `dump` | Prints a file's raw values, with the new reader alone. |
-| `compare` | Reads each file with both readers, and reports any difference or damage. |
-| `correct` | Makes the same comparison, chooses the offsets and writes four reports. |
+| `--trusted FILE...` | These lines are never adjusted. |
+| `--offset NS` | This offset is possible. Repeat the option for each, and list 0 if a line may need no correction. |
+| `--tolerance NS` | Two corrected delays agree if they're this close. Keep it under half of the distance between two offsets, or those may tie. |
+| `--reports FOLDER` | The reports go in this folder. |
+| `--others FILE...` | Each of these lines may have an offset of its own. |
+| `--campaign NAME FILE...` | These lines share one offset. |
+| `--max-gap METERS` | No delay is taken from between two samples that are further apart than this. |
+| `--vote-distance METERS` | Crossings this close share one vote. The default is 500. |
+| `--min-votes N` | Nothing is decided on fewer votes than this. The default is 1. |
+| `--speed N` | Radio waves travel this many meters a microsecond in the ice. The default is 168.5. |
+| `--no-data MARKER` | This fills the empty cells of thickness.csv. It's `NaN`, or a number that can't be a thickness, such as `-9999`. |
 
-One file is one line, and legacy/icr.h gives its layout. In `correct`, files with exactly the same samples in the same order are one line, which goes under the first name and is trusted if any of them is. Each later one is named as a copy in what's printed, after the counts. A line for each campaign comes next, and then the disputes.
+Files with exactly the same samples in the same order are *copies*, and count as one line. It goes under the first name, and is trusted if any of them is.
 
-The exit code is 1 for a damaged file or a difference between the readers, 2 for a wrong command line, a line in two campaigns or a file that can't be read, and 3 if output couldn't be written, though `dump` ends quietly with 141 if its pipe is closed. Unresolved lines aren't an error.
+The exit code is 1 for a damaged file or a difference between the readers, 2 for a wrong command line or a file that can't be read, and 3 if output couldn't be written. An unresolved line isn't an error.
 
 ## How an offset is chosen
-At a crossing, each line's delay is interpolated between its two samples there. If either has no echo, or they're more than `--max-gap` meters apart, the crossing is no evidence. Otherwise it supports an offset if the two corrected delays are within `--tolerance` nanoseconds.
+A line is *settled* once its offset is known, which means that it's trusted or has been corrected. Until then it's *unresolved*.
 
-Right on a sample, the delay is that sample's, unless it's a *stray*, such as a lost GPS fix that was logged as `0,0`. Take the line's last sample before it at another position, and its first after it at another. If there's at least one, and each is more than `--max-gap` away, the line has no delay at that crossing. The sample keeps its row in thickness.csv. So a lost fix still counts if you don't set `--max-gap`, if its line has no other position, or if the next or the previous position is a lost fix near it.
+At a crossing, each line's delay is interpolated between its two samples there. The line has no delay if either echo is missing, or if the samples are more than `--max-gap` apart. Right on a sample, it has that sample's delay, unless the sample is a *stray*. That's one that is more than `--max-gap` from the positions on both sides of it, as a lost GPS fix is.
 
-Where the radar stood still, only its last sample speaks for the spot. So nine good echoes and then a missing one are no evidence, which can leave a line unresolved, and nine and then a wrong one count as wrong.
+A crossing is *usable* if both lines have a delay there and the other line is settled. It *supports* an offset if the two corrected delays are then within the tolerance.
 
-Take a line's crossings with one other line, in order along its own path. Each that's at most `--vote-distance` meters from the one before it, in a straight line between the reported positions, is at the same *place*, with an echo or without. Any other starts a new place. The distance is 500 unless you set it. So a camp is one place, and so is a stretch that two lines share, if its crossings are that close. Each line forms its own places.
+A radar that lingers may cross one line many times, so crossings vote in groups. A *place* is a run of a line's crossings with one other line, in which each is within `--vote-distance` of the one before. A place with a usable crossing has one vote. It supports an offset if more than half of its usable crossings do, and is otherwise against it.
 
-A place has one vote if any of its crossings is evidence. It supports an offset if more than half of those do, and is otherwise against it.
+The trusted lines are settled in round 0. In each later round, a line's places vote if their other line was settled in an earlier round. An offset wins if more than half of the votes support it, and every other offset has fewer. The line keeps that offset for good, and can then settle others.
 
-Trusted lines are settled in round 0. In each later round, a line's places with the lines that were settled before vote. An offset wins if more than half of those that vote support it, and every other offset has fewer. So one place can settle a line, unless you set `--min-votes N`: a line with fewer than N voting places isn't decided in that round. Only the offsets that you list can win, so list 0 if a line may need no correction. Keep the tolerance under half of the distance between two offsets, or they may tie.
+The thickness is (delay − offset) × speed / 2.
 
-A place's *value* is the median of the offsets that its usable crossings imply. A line's *estimate* is the median of the values of its places with settled lines, apart from any in its own campaign. The median of an even count is the mean of the middle two, with a half going up.
-
-The thickness is (delay − offset) × speed / 2. `--speed` is 168.5 m/µs unless you set it.
-
-## Campaigns
-Files that were recorded with one instrument share one offset, and together can show it where each alone is too noisy:
+### Campaigns
+Lines that were recorded with one instrument share one offset, and together they can show it where each alone is too noisy. Name them as the *members* of a campaign:
 
     tmp/main correct --offset 0 --offset 400 --offset -250 --tolerance 50 \
       --reports tmp/reports --trusted tmp/2019.icr --campaign old tmp/1998.icr tmp/1967.icr
 
-`--campaign NAME` covers the files after it, as `--others` does, and makes them its *members*. Repeat a name to add to that campaign. A name is refused if it's the path of anything but a folder, since `--campaign old/*.icr` would otherwise lose its first file. A trusted line is never a member, and a member that's also named under `--others` stays one. An untrusted line can't be in two campaigns, even through a copy.
+Each usable crossing implies an offset, and a place's value is the median of those. A line's *estimate* is the median of its places' values, leaving out its places with fellow members. In each round, a member's estimate is its one vote. An offset *fits* if it's within the tolerance of the middle vote, or of both middle ones. The campaign takes an offset for good once there are enough votes and exactly one fits.
 
-Members aren't decided alone. In each round, a member's estimate from the lines that were settled before is its one vote. An offset *fits* if it's within the tolerance of the middle vote, or of both middle ones. If there are at least `--min-votes` votes and exactly one listed offset fits, the campaign takes it for good. Otherwise it tries again in the next round.
+From then on, a member gets that offset as soon as it has a usable crossing, even one that disagrees or is with a fellow member. A trusted line is never a member, and no other line can be in two campaigns.
 
-From then on, a member gets that offset as soon as it has a usable crossing with a line that was settled in an earlier round, even one that disagrees or is a fellow member. It's then evidence like any other line. So a misfiled line gets the wrong offset, and can pass that error on.
+### Disputes
+A dispute is a warning, which is printed and noted in the reports. It changes no offset or thickness.
 
-The lines that it misled then agree with it, so each corrected member is also checked without them. Its places with the lines that were settled in earlier rounds, fellow members included, vote as for a line in no campaign, whatever `--min-votes` is. If another offset wins, the member is `disputed`, which is printed as `m.icr is disputed: earlier lines give it 0`. If it also has at least as many places against it as for it, only that is printed. A dispute changes no offset, count, estimate or thickness, and the lines that were misled aren't marked.
-
-That check can't catch a misfiled line:
-- whose earlier lines have the same error, as when it's reached only through a fellow that was misfiled the same way, or through a line that such a fellow misled.
-- whose true offset you didn't list, or is so near the campaign's that the tolerance covers both.
-- whose places with earlier lines are too noisy or too split for any offset to win.
-- that decided its campaign's offset, as the only voter or with others like it. The campaign then has the misfiled line's offset, and it's the rightly filed members that are disputed.
-
-So also look for a member whose `estimate_ns` is far from its `offset_ns`, and in crossings.csv for a member's crossing that `contradicts`.
+- A settled line, even a trusted one, is disputed if in the end some places are against its offset, and no more than that are for it.
+- A corrected member is also disputed if the lines that were settled before it vote for another offset. It may have been filed in the wrong campaign.
+- A campaign is disputed if its offset no longer fits its members' final estimates.
 
 ## The reports
-- **lines.csv** has each line's offset. Its note says why there's none: `no_chain` (no usable crossing with a settled line), `too_few`, `no_majority` or `tied`. A member with such a crossing has its campaign's note. `disputed` marks a settled line, even a trusted one, that in the end has at least as many places against it as for it, and a member to which earlier lines give another offset. `crossings` counts crossings, and `supporting` and `contradicting` count places. `campaign` is the one that it's a member of, and `estimate_ns` is its estimate after the last round. Either may be blank.
-- **crossings.csv** lists each crossing under both of its lines. `implied_offset_ns` would make this line agree exactly, so it can reveal an offset that you didn't list. The verdict is the crossing's own, and is `supports`, `contradicts`, `no_echo` or `unresolved`. `voted` says whether the crossing had a say in this line's choice, or for a member, in its campaign's last vote. `place` is numbered from 1 along the line, afresh for each other line.
-- **campaigns.csv** has each campaign's offset, in the order first named. `votes` and `median_ns` are the count and median of its members' final estimates. Its note says why there's no offset: `no_chain` (no votes), `too_few`, `no_fit` or `tied`. `disputed` marks an offset that's kept, but no longer fits those estimates.
-- **thickness.csv** has every sample. The thickness is blank unless the status is `ok`. The others are `no_echo`, `unresolved` and `negative`, for a delay that's less than the offset.
+- **lines.csv** has each line's offset and final estimate. `supporting` and `contradicting` count places. The note says `disputed`, or why there's no offset: `no_chain` (no usable crossing), `too_few`, `no_majority` or `tied`. An unresolved member with a usable crossing has its campaign's note.
+- **crossings.csv** lists each crossing under both of its lines, with the verdict `supports`, `contradicts`, `no_echo` or `unresolved`. `implied_offset_ns` would make this line agree exactly, so it can reveal an offset that you didn't list. `voted` says whether the crossing took part in the last vote of this line, or of its campaign.
+- **campaigns.csv** has each campaign's offset, and the count and median of its members' final estimates. The note says `disputed`, or why there's no offset: `no_chain` (no votes), `too_few`, `no_fit` or `tied`.
+- **thickness.csv** has every sample, with a thickness if its status is `ok`. The other statuses are `no_echo`, `unresolved` and `negative`, which is for a delay that's less than the offset.
 
-For a tool that can't read an empty cell, `--no-data MARKER` fills those in thickness.csv: the thickness wherever the status isn't `ok`, and the delay too for `no_echo`. The other reports keep theirs. The marker is written just as you give it. It's `NaN`, or digits with an optional minus sign and decimals, such as `-9999` or `-9999.0`. A number from 0 to 5033164.2 is refused, since that could be a real thickness. The last line that's printed then counts the rows, as in `no data: 4 of 9 marked -9999`.
+NOTES.md has the finer rules.
 
-An archive of 4,000 lines and 20 million samples took 7 seconds and 0.9 GB. Memory grows with the samples and the crossings. Each place is counted once, so a long line that stays unresolved through thousands of rounds takes no longer than one that's settled. Where two radars were parked at one spot and their positions wandered, the time grows with the product of their samples there, and so may the crossings: 4,000 samples each gave 3.6 million, in 0.6 GB.
+## Limits
+The rules can choose a wrong offset, often with no warning.
+
+**Votes**
+- One place can settle a line, unless you set `--min-votes`.
+- A camp has a vote for each file that passes through it, and a line that returns to a spot can vote there again. So bad echoes at a busy camp can outvote the rest of a line.
+- A trimmed or reversed copy of a file is a line of its own, and has its own votes.
+
+**Echoes and positions**
+- Without `--max-gap`, a gap of any length is evidence, and so is a lost GPS fix.
+- Even with `--max-gap`, a lost fix counts if its line has no other position, or if the next or the previous position is a lost fix near it.
+- Where the radar stood still on a crossing, only its last echo counts. If that one is missing or wrong, the good ones before it don't help. A crossing on the way into a stop uses the stop's first echo.
+- A missing echo that's written as `0` is a delay. Leave its cell blank.
+
+**Campaigns**
+- A trusted file that's named in a campaign isn't compared with that campaign's offset.
+- A line that's filed in the wrong campaign gets the wrong offset, and can pass that error on. The lines that it misleads aren't marked.
+- The dispute of a member can miss such a line in four cases:
+  - The lines that were settled before it have the same error.
+  - You didn't list its true offset, or the tolerance covers both that and the campaign's.
+  - Its places with earlier lines are too noisy or too split for any offset to win.
+  - It decided its campaign's offset, alone or with others like it. The rightly filed members are then the ones that are disputed.
+
+So also look in lines.csv for a member whose `estimate_ns` is far from its `offset_ns`, and in crossings.csv for a member's crossing that `contradicts`.
+
+**Reports**
+- thickness.csv calls a disputed line's samples `ok`, so check lines.csv too.
+- A large `--no-data` marker, such as `9999999`, could equal a real `delay_ns`.
+- A run that fails while writing loses the old reports.
+
+**Time and memory**
+- Memory grows with the samples and the crossings. An archive of 4,000 lines and 20 million samples took 7 seconds and 0.9 GB.
+- If two radars were parked at one spot and their positions wandered, the time grows with the product of their samples there, and so may the crossings. With 4,000 samples each, there were 3.6 million, which took 0.6 GB.
 
 ## What's proved
-The proofs are about the answers that the program gives. Unless it says so, none rules out a crash, and none rules out running out of memory. They show that the rules above are followed, and not that the offset which those choose is the instrument's true one.
-
-Two jobs are only tested, and all of the rules below rely on them. One is reading the command line, which includes which files are trusted or in each campaign, and passing on `--speed` and `--no-data`. The other is putting each result in the right row and cell of a report, or printing it.
+`stet prove` shows that these hold for every input. They say that the rules are followed, and not that the chosen offset is the instrument's true one. They rule out a crash only in the new reader, and don't rule out running out of memory.
 
 **Reading**
-- The new reader never crashes. It refuses a file exactly when its first four bytes, its size or its checksum is wrong. Otherwise it gives every sample, with the position and the delay or missing echo that the file holds.
-- `correct` uses only samples for which both readers gave the same values, and writes no file if a comparison fails.
+- The new reader never crashes. It refuses a file exactly when its first four bytes, its size or its checksum is wrong, and otherwise gives every sample as the file holds it.
+- `correct` uses only samples on which both readers agreed, and writes no file if a comparison fails.
+- Copies become one line, with the name and trust that are described above. No untrusted line gets through in two campaigns.
 
-**Crossings**
-- Each crossing that's found is a point that two different lines pass through, with its position to the nearest 0.1 m, and is listed under both.
-- Each line's delay there is its sample's, or else is interpolated to the nearest nanosecond. It has none exactly when an echo that it needs is missing, the gap is longer than `--max-gap`, or the sample that it's on is a stray. So a line that moves has none on a position that's more than `--max-gap` from all of its others. A crossing that lacks a delay has no vote, and is neither for nor against an offset.
-- Wherever two lines cross at an angle, however slight, a crossing is found. Finding those at a line's last sample, or where lines run along each other, is only tested.
-- That no crossing is listed twice is only tested, and so is that only the last sample counts where the radar stood still.
+**Crossings and places**
+- Each crossing that's found is a point that two different lines pass through, to the nearest 0.1 m, and is listed under both. Wherever two lines cross at an angle, however slight, a crossing is found.
+- Each line's delay at a crossing follows the rules above. A crossing that lacks a delay is neither for nor against any offset.
+- Each of a line's crossings is in exactly one place, and the places follow the rules above. A place has at most one vote. That it's counted only once is checked on every call.
 
-**Places**
-- Each of a line's crossings is in exactly one of its places, and those are formed and numbered as described above, with the `--vote-distance` that you gave. Rounding the positions doesn't change their order along the path.
-- A place has at most one vote, however many crossings it has. That it's added to its line's count only once is checked on every call.
-
-**Copies**
-- No two of the lines that `correct` works on have exactly the same samples in the same order. A trimmed or reversed copy is a line of its own, and has its own votes.
-- Exact copies become one line, under the first one's name. It's trusted exactly if one of them is, and keeps the campaigns that each was named in. That this gives the same reports as naming one file twice is only tested.
-- `correct` never goes on with an untrusted line that's in two campaigns.
-
-**Offsets,** given the crossings and places that were found
-- A trusted line is never adjusted. Any other gets at most one offset, which is one that you listed.
-- For a line in no campaign, that offset won its vote as described above, in the first round in which any did. Such a line stays unresolved only if none won in any round, and its note gives the right reason.
-- A campaign takes an offset in the first round in which it has enough votes and exactly one fits. If that never happens, its note gives the right reason. Each member has at most one vote, which is its estimate, and crossings between fellow members are no part of that.
-- No campaign takes an offset if half or more of its votes in that round are too high for it by more than the tolerance, or half or more are that much too low.
-- Once its campaign has an offset, a member gets it in the first round in which it has a usable crossing with a line that was settled before. If it never does, its note gives the right reason. All corrected members of a campaign have the same offset.
+**Offsets**
+- A trusted line is never adjusted. Any other line gets at most one offset, which is one that you listed.
 - A line with no chain of usable crossings to a trusted one stays unresolved, whatever its campaign chose.
-- The order of the lines, of their places and crossings, of the campaigns and of the offsets changes no line's or campaign's offset, round or reason. That the same crossings and places are found in any order of the files is only tested.
+- Each line and campaign gets the offset that the rules give, in the first round in which they give one. If they never do, its note has the right reason.
+- All corrected members of a campaign have the same offset. No campaign takes an offset if half or more of its votes are beyond the tolerance on one side of it.
+- Given the same crossings and places, the order of the files, campaigns and offsets changes no offset, round or reason.
 
-**Values in the reports**
-- These are worked out as described above: whether a crossing supports or contradicts an offset, whether it voted, how many of a line's places are for and against, each line's estimate, a campaign's final votes, whether a line or a campaign is disputed, and the offset that earlier lines give a disputed member. A campaign's counts of members and of corrected ones are only tested, and so is that the order of the files and offsets changes no dispute.
-- A missing echo or an unresolved line gets no thickness, and nor does a delay that's less than its offset. Any other sample's is the formula's, to the nearest centimeter.
-- A `--no-data` marker, read as a 64-bit float, is never zero or a thickness that any sample could have. A large one such as `9999999` could still equal a real `delay_ns`.
-- The marker doesn't change the delay, thickness or status in a row that's `ok`. In any other it fills the cells described above, and the status stays. Which markers are accepted, the count of marked rows and that the other reports stay the same are only tested.
+**Results**
+- The verdicts, the `voted` column, the counts of places, the estimates and the disputes follow the rules above.
+- A missing echo, an unresolved line and a delay that's less than its offset get no thickness. Any other thickness is the formula's, to the nearest centimeter.
+- A `--no-data` marker never reads as zero or as a possible thickness. It changes no status, and no row that's `ok`.
 
-## What's only tested or checked
-- The search for crossings is tested against a slow model, which includes lines that run along each other or stand still. That memory grows only with the samples and crossings is tested on drawn lines.
-- Drawn surveys are tested from their samples to the reports. Shuffling the files and offsets has to give the same rows, and every place, estimate, choice, verdict and thickness is worked out again from the CSV. Crossing more often at one place, with the same echo, has to change no offset or vote. With exact echoes and misfiled lines, the first line to get a wrong offset has to be disputed.
-- That `pack` makes one sample of each line that holds a value is tested on drawn CSVs.
-- The C module, `pack`, `dump`, `compare`, the command line (including which files are trusted, or named in each campaign) and saving the reports are tested, and so is a made-up archive with known offsets.
-- That a line which stays unresolved doesn't slow a run is tested, by timing the built program.
-- Nothing is proved about the C reader. That the two readers agree is tested, and is checked on every file that `compare` or `correct` reads.
+## What's only tested
+`stet test --scripts` runs the tests. All of the proofs rely on the first two jobs here.
+
+- Reading the command line is only tested. That includes which files are trusted or in each campaign, which markers are accepted, and passing on `--speed` and `--no-data`.
+- Putting each result in the right cell or printed line is only tested, and so are the counts of lines, members and marked rows. For drawn surveys, a test works out every place, choice, verdict and thickness again from the reports.
+- The search for crossings is compared with a slow model. Only that shows that crossings are found at a line's last sample and where lines run along each other, that none is listed twice, and that a stop counts once.
+- Only tests show that the crossings, places and disputes are the same in any order of the files, that naming a copy gives the same reports as naming the file again, and that a marker leaves the other reports alone.
+- `pack`, `dump`, `compare`, saving the reports, time and memory are only tested.
+- Nothing is proved about the C module. That the two readers agree is tested, and is checked on every file that `compare` or `correct` reads.
