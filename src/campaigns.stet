@@ -167,6 +167,7 @@ pub fn Poll.decide(edit self, ledger: Ledger, round: Size, rules: Rules) -> List
 
   var affected = List<Size>()
   for campaign, voters in @members {
+    // The campaigns before this one have voted, and the rest are as they were.
     invariant @is_decided(old self, ledger, campaign, affected, round, rules)
 
     if @decisions[campaign] is :chosen(_, _) { continue }

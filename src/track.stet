@@ -156,6 +156,8 @@ fn find_strays(samples: [Sample], max_gap: MaxGap?) -> List<Bool> {
 
     // The samples that are still to be judged are those of the stop that the line is at.
     invariant every waiting in start..index { samples[waiting].at == samples[index].at }
+
+    // That stop begins at `start`.
     invariant if 0 < start < samples.size { samples[start - 1].at != samples[start].at }
 
     if samples.get(index + 1)?.at == sample.at { continue }

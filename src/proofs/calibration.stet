@@ -216,6 +216,7 @@ proof fn poll_is_right(
     if line.campaign is some(campaign) { campaigns.members_of(lines, campaign).has(index) }
   }
 
+  // What the Ledger gives a campaign is what a fresh count would.
   prove every campaign, voters in before.members {
     ledger.estimates_of(voters) == campaigns.votes(lines, campaign, known)
   }
